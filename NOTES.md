@@ -1,0 +1,17 @@
+# Notes
+
+## Open questions about the spec
+- **Does a replacement count again when the generator repeats it?** Here it does, and the test is
+  run again, but only once every different value that was drawn has been tried. Otherwise a flag,
+  which has just one other value, could never be a wildcard. A value that equals the original part
+  never counts.
+- **When are two failures the same?** Here, when the test gives the same reason, letter for letter.
+
+## Rules that must always hold
+1. My original failure fits the template.
+2. No input that was seen to pass fits the template, and nor does one that failed in another way.
+3. A part is a wildcard only if the required number of valid replacements all failed the way that
+   my original did, both alone and with every other wildcard replaced too.
+4. An invalid input neither supports a template nor rules one out.
+5. The trials that I'm shown are the calls that my test really got, with the answers that it gave.
+6. Each example of a limit really passed, and breaks just the one rule that it's shown for.

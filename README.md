@@ -1,0 +1,4 @@
+# generalize
+
+Generalizes one failing value into a template, which shows the parts that can be anything, those
+that must be equal and those that must stay exactly as they are.
