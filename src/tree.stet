@@ -1,0 +1,85 @@
+// The form in which a caller gives us a value, and the paths that lead to its parts.
+
+// What a node holds, apart from its children.
+pub type Label = tag(Text) | number(Int) | text(Text) | list
+
+// A node's kind, such as "expression", says what may stand in its place. The children are frozen so
+// that the many trials of one search can share the parts that they leave alone.
+pub data Tree { kind: Text, label: Label, children: List<Frozen<Tree>> = [] }
+
+// The child to take at each level, on the way from the root to a part. The root's place is empty.
+pub type Place = List<Size>
+
+// A record, an operator or a case of a variant, which the tag names.
+pub fn Tree.node(kind: Str, tag: Str, children: [Tree] = []) -> Tree {
+  Tree { kind, label: :tag(tag), children: children.map(child => Frozen.of(child)) }
+}
+
+pub fn Tree.list(kind: Str, items: [Tree]) -> Tree {
+  Tree { kind, label: :list, children: items.map(item => Frozen.of(item)) }
+}
+
+pub fn Tree.number(kind: Str, number: Int) -> Tree { Tree { kind, label: :number(number) } }
+
+pub fn Tree.string(kind: Str, text: Str) -> Tree { Tree { kind, label: :text(text) } }
+
+// Returns the part at a place, or none if this tree has no such place.
+pub fn Tree.at(self, place: [Size]) -> Tree? {
+  [index, ..] = place else return self
+  (try @children.get(index)).at(place[1..])
+}
+
+// Returns this tree with another part at a place, which has to exist.
+internal fn Tree.replaced(self, place: [Size], part: Tree) -> Tree {
+  [index, ..] = place else return part
+  var children = @children
+  children[index] = Frozen.of(children[index].replaced(place[1..], part))
+  Tree { kind: @kind, label: @label, children }
+}
+
+// Returns every place in this tree, in reading order, with each part before its children.
+internal fn Tree.places(self) -> List<Place> {
+  var places: List<Place> = [[]]
+  for index, child in @children {
+    for below in child.places() { places.push([index] + below) }
+  }
+
+  places
+}
+
+// Whether one of two places is the other, or lies inside it.
+internal fn overlap(a: [Size], b: [Size]) -> Bool {
+  shared_size = min(a.size, b.size)
+  a[..shared_size] == b[..shared_size]
+}
+
+Tree is Shown {
+  fn text(self) -> Text { format_node(@label, @children.map(child => "{child}")) }
+}
+
+// Writes a node, given the text of each child, as in `div(1, 0)` or `[1, "a"]`.
+internal fn format_node(label: Label, children: [Text]) -> Text {
+  inner = children.join(", ")
+  head = match label {
+    :list => return "[{inner}]"
+    :tag(tag) => tag
+    :number(number) => "{number}"
+    :text(text) => quoted(text)
+  }
+
+  if children.is_empty() { head } else { "{head}({inner})" }
+}
+
+fn quoted(text: Str) -> Text {
+  var output = "\""
+  for char in text.chars {
+    match char {
+      '"' | '\\' => output.add("\\{char}")
+      '\n' => output.add("\\n")
+      _ if char.is_unsafe_to_print() => output.add("\\u\{{Int(char).hex(1)}}")
+      else => output.push_char(char)
+    }
+  }
+
+  output + "\""
+}
