@@ -3,8 +3,11 @@
 
 pub module
 
+import ./src/template
 import ./src/tree
 
 pub type Tree = tree.Tree
 pub type Label = tree.Label
 pub type Place = tree.Place
+pub type Template = template.Template
+pub type Wildcard = template.Wildcard

@@ -1,0 +1,112 @@
+// A template is the original failure with wildcards in place of some of its parts.
+
+import ./tree { Label, Place, Tree, format_node }
+
+// Stands for any value of a kind. If it has several places, they all hold the same value.
+pub data Wildcard { kind: Text, places: List<Place> } where places.size > 0
+
+// Whether an input has one and the same suitable value in all of this wildcard's places.
+internal fn Wildcard.accepts(self, input: Tree) -> Bool {
+  value = input.at(@places[0]) else return false
+  value.kind == @kind and @places.all(place => input.at(place) == value)
+}
+
+// Whether an input has something other than the original's part in each of this wildcard's places.
+internal fn Wildcard.is_replaced(self, input: Tree, original: Tree) -> Bool {
+  @places.all(place => input.at(place) != original.at(place))
+}
+
+// Returns the input with a value in all of this wildcard's places.
+internal fn Wildcard.filled(self, input: Tree, value: Tree) -> Tree {
+  var output = input
+  for place in @places { output = output.replaced(place, value) }
+  output
+}
+
+// The nodes that have to stay as they are. It's open wherever a wildcard stands.
+type Outline = open | fixed(Text, Label, List<Frozen<Outline>>)
+
+fn outline_of(tree: Tree) -> Outline {
+  :fixed(tree.kind, tree.label, tree.children.map(child => Frozen.of(outline_of(child))))
+}
+
+fn Outline.matches(self, input: Tree) -> Bool {
+  :fixed(kind, label, children) = self else return true
+  if input.label != label or input.kind != kind { return false }
+  if input.children.size != children.size { return false }
+  for index, child in children {
+    if not child.matches(input.children[index]) { return false }
+  }
+
+  true
+}
+
+fn Outline.opened(self, place: [Size]) -> Outline {
+  [index, ..] = place else return :open
+  :fixed(kind, label, children) = self else return :open
+  var opened = children
+  opened[index] = Frozen.of(children[index].opened(place[1..]))
+  :fixed(kind, label, opened)
+}
+
+pub type Template {
+  pub readonly original: Tree,
+  // These are in reading order, which gives them their names.
+  pub readonly wildcards: List<Wildcard>,
+  outline: Outline,
+}
+
+// Returns the template that only the original fits.
+internal fn Template.exact(original: Tree) -> Template {
+  Template { original, wildcards: [], outline: outline_of(original) }
+}
+
+// Returns this template with one more wildcard.
+internal fn Template.widened(self, wildcard: Wildcard) -> Template {
+  require wildcard.accepts(@original)
+
+  var outline = @outline
+  for place in wildcard.places { outline = outline.opened(place) }
+  var wildcards = @wildcards + [wildcard]
+  wildcards.sort_by(each => each.places[0][..])
+  Template { original: @original, wildcards, outline }
+}
+
+// Whether an input is the original with a suitable value in place of each wildcard.
+pub fn Template.fits(self, input: Tree) -> Bool {
+  @outline.matches(input) and @wildcards.all(wildcard => wildcard.accepts(input))
+}
+
+// Writes the template with a name for each wildcard, as in `div(?a, ?a)`.
+pub fn Template.shape(self) -> Text {
+  var names = Map<Place, Text>()
+  for index, wildcard in @wildcards {
+    for place in wildcard.places { names[place] = wildcard_name(index) }
+  }
+
+  format_part(@original, [], names)
+}
+
+fn format_part(part: Tree, place: Place, names: Map<Place, Text>) -> Text {
+  if names.get(place) is some(name) { return name }
+  var children = List<Text>()
+  for index, child in part.children { children.push(format_part(child, place + [index], names)) }
+  format_node(part.label, children)
+}
+
+// The names run from ?a to ?z, and then from ?a2.
+internal fn wildcard_name(index: Size) -> Text {
+  letter = Char(u8('a' + index % 26))
+  if index < 26 { "?{letter}" } else { "?{letter}{index / 26 + 1}" }
+}
+
+Template is Shown {
+  fn text(self) -> Text {
+    var meanings = List<Text>()
+    for index, wildcard in @wildcards {
+      meanings.push("{wildcard_name(index)} is any {wildcard.kind}")
+    }
+
+    if meanings.is_empty() { @shape() } else { "{@shape()} where {meanings.join(", ")}" }
+  }
+}
