@@ -3,6 +3,7 @@
 
 pub module
 
+import ./src/evidence
 import ./src/template
 import ./src/tree
 
@@ -11,3 +12,5 @@ pub type Label = tree.Label
 pub type Place = tree.Place
 pub type Template = template.Template
 pub type Wildcard = template.Wildcard
+pub type Outcome = evidence.Outcome
+pub type Trial = evidence.Trial

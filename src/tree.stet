@@ -24,7 +24,7 @@ pub fn Tree.number(kind: Str, number: Int) -> Tree { Tree { kind, label: :number
 pub fn Tree.string(kind: Str, text: Str) -> Tree { Tree { kind, label: :text(text) } }
 
 // Returns the part at a place, or none if this tree has no such place.
-pub fn Tree.at(self, place: [Size]) -> Tree? {
+pub fn Tree.at(self, place: [Size]) -> read Tree? {
   [index, ..] = place else return self
   (try @children.get(index)).at(place[1..])
 }

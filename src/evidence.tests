@@ -1,0 +1,53 @@
+import ./samples { row }
+
+const first = Wildcard { kind: "int", places: [[0]] }
+const second = Wildcard { kind: "int", places: [[1]] }
+
+// The original is [0, 0], and a wildcard needs two replacements.
+fn new_evidence() -> Evidence { Evidence.new(row([0, 0]), "boom", required: 2) }
+
+fn Evidence.see(edit self, numbers: [Int], outcome: Outcome = :failed("boom")) {
+  _ = @run(row(numbers), _ => outcome)
+}
+
+test "a wildcard needs the required number of failures, and invalid inputs don't count" {
+  var evidence = new_evidence()
+  evidence.see([1, 0])
+  evidence.see([2, 0], :invalid)
+  expect not evidence.accept(first)
+  evidence.see([3, 0])
+  expect evidence.accept(first)
+  evidence.see([4, 0], :invalid)
+  expect evidence.template().shape() == "[?a, 0]"
+}
+
+test "one pass or one other failure outweighs any support" {
+  var evidence = new_evidence()
+  for number in 1..9 { evidence.see([number, 0]) }
+  evidence.see([9, 0], each(Outcome.passed, :failed("bang")))
+  expect not evidence.accept(first)
+}
+
+test "a second wildcard needs trials that replace both" {
+  var evidence = new_evidence()
+  for numbers in [[1, 0], [2, 0], [0, 1], [0, 2], [1, 1]] { evidence.see(numbers) }
+  expect evidence.accept(first) and not evidence.accept(second)
+  evidence.see([2, 1])
+  expect evidence.accept(second)
+}
+
+test "a late pass withdraws just the templates that it fits" {
+  var evidence = new_evidence()
+  for numbers in [[1, 0], [2, 0], [1, 1], [2, 1]] { evidence.see(numbers) }
+  expect evidence.accept(first) and evidence.accept(second)
+  evidence.see([5, 5], :passed)
+  expect evidence.template().shape() == "[?a, 0]"
+  evidence.see([5, 0], :passed)
+  expect evidence.template().shape() == "[0, 0]"
+}
+
+test "the original isn't tested again" {
+  var evidence = new_evidence()
+  evidence.see([0, 0], :passed)
+  expect evidence.trials.is_empty()
+}
