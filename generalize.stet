@@ -3,14 +3,40 @@
 
 pub module
 
+import random
 import ./src/evidence
+import ./src/explain as engine
+import ./src/finding
+import ./src/options as settings
+import ./src/supply
 import ./src/template
 import ./src/tree
+
+pub type Count = settings.Count
 
 pub type Tree = tree.Tree
 pub type Label = tree.Label
 pub type Place = tree.Place
+pub type Outcome = evidence.Outcome
+pub type Options = settings.Options
+
+pub type Finding = finding.Finding
 pub type Template = template.Template
 pub type Wildcard = template.Wildcard
-pub type Outcome = evidence.Outcome
 pub type Trial = evidence.Trial
+
+pub type NotAFailure = engine.NotAFailure
+pub type WrongKind = supply.WrongKind
+
+// Finds a template for the inputs that fail the way that `original` does.
+//
+// `generate` returns a random value of the kind that it's given, or none if it has none to offer.
+// If either closure fails, the search stops and that failure is passed on.
+pub fn explain<E>(
+  original: Tree,
+  generate: fn(Str, edit random.Rng) -> Tree? fails E,
+  run_test: fn(Tree) -> Outcome fails E,
+  options: Options = Options {},
+) -> Finding fails E | NotAFailure | WrongKind {
+  engine.explain(original, generate, run_test, options)
+}

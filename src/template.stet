@@ -1,6 +1,6 @@
 // A template is the original failure with wildcards in place of some of its parts.
 
-import ./tree { Label, Place, Tree, format_node }
+import ./tree { Label, Place, Tree, format_node, overlap }
 
 // Stands for any value of a kind. If it has several places, they all hold the same value.
 pub data Wildcard { kind: Text, places: List<Place> } where places.size > 0
@@ -75,6 +75,11 @@ internal fn Template.widened(self, wildcard: Wildcard) -> Template {
 // Whether an input is the original with a suitable value in place of each wildcard.
 pub fn Template.fits(self, input: Tree) -> Bool {
   @outline.matches(input) and @wildcards.all(wildcard => wildcard.accepts(input))
+}
+
+// Whether a wildcard stands at this place, above it or inside it.
+internal fn Template.overlaps(self, place: [Size]) -> Bool {
+  @wildcards.any(wildcard => wildcard.places.any(taken => overlap(taken, place)))
 }
 
 // Writes the template with a name for each wildcard, as in `div(?a, ?a)`.

@@ -29,6 +29,13 @@ pub fn Tree.at(self, place: [Size]) -> read Tree? {
   (try @children.get(index)).at(place[1..])
 }
 
+// Returns the part at a place that's known to exist.
+internal fn Tree.part(self, place: [Size]) -> read Tree {
+  @at(place) else panic("a place comes from the tree that it's used on")
+}
+
+internal fn Tree.node_count(self) -> Int { 1 + @children.sum(child => child.node_count()) }
+
 // Returns this tree with another part at a place, which has to exist.
 internal fn Tree.replaced(self, place: [Size], part: Tree) -> Tree {
   [index, ..] = place else return part

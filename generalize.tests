@@ -1,0 +1,120 @@
+import ./src/samples { fails_if, int, number_in, numbers_in, pair, row, small_ints }
+
+// Explains a row of numbers, by a test that looks at the numbers alone.
+fn explain_row(
+  numbers: [Int],
+  judge: fn([Int]) -> Outcome,
+  options: Options = Options {},
+) -> Finding {
+  explain(row(numbers), small_ints, input => judge(numbers_in(input)), options)
+}
+
+test "the parts that don't matter become wildcards" {
+  finding = explain_row([1, 7, 3], numbers => fails_if(numbers[1] == 7))
+  expect "{finding.template}" == "[?a, 7, ?b] where ?a is any int, ?b is any int"
+  expect finding.failure == "boom"
+  expect finding.support().size == 150  // Each was replaced alone, and then both were.
+}
+
+test "a whole subtree is replaced before anything inside it" {
+  original = pair(Tree.node("int", "negate", [int(4)]), int(7))
+  finding = explain(original, small_ints, input => fails_if(input.children[1].value == int(7)))
+  expect finding.template.shape() == "pair(?a, 7)"
+}
+
+test "two parts that can each go alone don't both become wildcards" {
+  finding = explain_row([7, 9], numbers => fails_if(numbers[0] == 7 or numbers[1] == 9))
+  expect finding.template.shape() == "[?a, 9]"
+}
+
+test "another failure doesn't count as the same one" {
+  finding = explain_row([7], numbers => :failed(if numbers[0] == 7 { "boom" } else { "bang" }))
+  expect finding.template.shape() == "[7]"
+}
+
+test "invalid replacements don't stop a wildcard" {
+  finding =
+    explain_row([0], numbers => if numbers[0] % 4 == 0 { :failed("boom") } else { :invalid })
+  expect finding.template.shape() == "[?a]" and finding.support().size == 50
+}
+
+test "invalid replacements don't make a wildcard" {
+  finding = explain_row([0], numbers => if numbers[0] == 0 { :failed("boom") } else { :invalid })
+  expect finding.template.shape() == "[0]"
+  expect finding.trials.size == 40  // Each other number was tried once.
+}
+
+test "many parts that are each often invalid can still be replaced together" {
+  finding = explain_row(List.filled_by(12, index => index), numbers => {
+    if numbers.any(number => number < 0) { :invalid } else { :failed("boom") }
+  })
+
+  expect finding.template.wildcards.size == 12
+}
+
+test "a wildcard takes exactly the required number of replacements" {
+  offered = each(4, 5)
+  var next = 0
+  finding = explain(
+    int(0),
+    (_, edit _rng) => {
+      next += 1
+      if next <= offered { int(next) } else { none }
+    },
+    _ => :failed("boom"),
+    Options { required: 5 },
+  )
+
+  expect finding.template.shape() == if offered == 5 { "?a" } else { "0" }
+}
+
+test "a generator that only returns the original shows nothing" {
+  finding = explain(int(3), (_, edit _rng) => int(3), _ => :failed("boom"))
+  expect finding.template.shape() == "3" and finding.trials.is_empty()
+}
+
+test "a flag can be a wildcard, though it has just one other value" {
+  finding = explain(int(0), (_, edit rng) => int(rng.below(2)), _ => :failed("boom"))
+  expect finding.template.shape() == "?a"
+}
+
+test "a rare value is tried before a common one counts twice" {
+  finding = explain(
+    int(0),
+    (_, edit rng) => int(if rng.below(300) == 0 { 2 } else { 1 }),
+    input => fails_if(number_in(input) != 2),
+  )
+
+  expect not finding.template.fits(int(2))
+}
+
+test "the same seed gives the same trials, and another gives others" {
+  first = explain_row([1, 2], _ => :failed("boom"), Options { seed: 5 })
+  expect explain_row([1, 2], _ => :failed("boom"), Options { seed: 5 }).trials == first.trials
+  expect explain_row([1, 2], _ => :failed("boom"), Options { seed: 6 }).trials != first.trials
+}
+
+test "an original that doesn't fail is refused" {
+  expect explain(int(0), small_ints, _ => :passed) fails NotAFailure.passed
+  expect explain(int(0), small_ints, _ => :invalid) fails NotAFailure.invalid
+}
+
+test "a generator that returns the wrong kind is refused" {
+  expect explain(row([]), (_, edit _rng) => int(1), _ => :failed("boom")) fails WrongKind {
+    asked_for: "row",
+    got: "int",
+  }
+}
+
+data OutOfTime {}
+
+test "a test can stop the search by failing" {
+  var calls = 0
+  expect explain(int(0), small_ints, _ => {
+    calls += 1
+    if calls == 3 { fail OutOfTime {} }
+    :failed("boom")
+  }) fails OutOfTime {}
+
+  expect calls == 3
+}

@@ -1,0 +1,39 @@
+// Runs a whole search, from the caller's failing value to a finding.
+
+import random
+import ./evidence { Evidence, Outcome }
+import ./finding { Finding }
+import ./options { Options }
+import ./search
+import ./supply { Supply, WrongKind }
+import ./tree { Tree }
+
+// There's nothing to generalize, because the test didn't fail on the original.
+pub type NotAFailure = passed | invalid
+
+NotAFailure is Shown {
+  fn text(self) -> Text {
+    match self {
+      :passed => "the original passes the test"
+      :invalid => "the test says that the original is invalid"
+    }
+  }
+}
+
+pub fn explain<E>(
+  original: Tree,
+  generate: fn(Str, edit random.Rng) -> Tree? fails E,
+  run_test: fn(Tree) -> Outcome fails E,
+  options: Options,
+) -> Finding fails E | NotAFailure | WrongKind {
+  failure = match run_test(original) {
+    :failed(reason) => reason
+    :passed => fail NotAFailure.passed
+    :invalid => fail NotAFailure.invalid
+  }
+
+  var rng = random.new(options.seed)
+  supply = Supply.draw(original, options.draws(), edit rng, generate)
+  start = Evidence.new(original, failure, options.required)
+  Finding.new(search.widen(start, supply, options, rng, run_test))
+}

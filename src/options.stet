@@ -1,0 +1,16 @@
+// How hard a search tries.
+
+// The product of two of these is a number of draws, which has to fit in a list.
+pub type Count = Int where 1 <= it <= 1 << 24
+
+pub data Options {
+  // How many valid replacements have to fail the same way before a part becomes a wildcard.
+  required: Count = 50,
+  // How many values to draw for each replacement that's required. The spare ones make up for those
+  // that can't be used.
+  draws_per_replacement: Count = 40,
+  seed: Int = 0,
+}
+
+// How many values are drawn of each kind.
+internal fn Options.draws(self) -> Size { @required * @draws_per_replacement }

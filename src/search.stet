@@ -1,0 +1,134 @@
+// Proposes wildcards, largest parts first, and runs the trials that decide each one.
+
+import random
+import ./evidence { Evidence, Outcome }
+import ./options { Options }
+import ./supply { Supply }
+import ./template { Template, Wildcard }
+import ./tree { Place, Tree }
+
+// A part of the original, with every place where it occurs.
+data Part { value: Tree, places: List<Place> }
+
+// The replacements for a wildcard, and those of them that failed the same way when tried alone.
+data Choices { all: List<Tree>, confirmed: List<Tree> }
+
+// A wildcard is undecided if its replacements ran out before enough of them were valid.
+type Verdict = holds | refuted | undecided
+
+type Search {
+  evidence: Evidence,
+  supply: read Supply,
+  options: Options,
+  rng: random.Rng,
+  choices: Map<List<Place>, Choices> = Map(),
+}
+
+// Adds as many wildcards to the evidence's template as the trials allow.
+internal fn widen<E>(
+  take evidence: Evidence,
+  supply: Supply,
+  options: Options,
+  take rng: random.Rng,
+  run_test: fn(Tree) -> Outcome fails E,
+) -> Evidence fails E {
+  parts = parts_of(evidence.original)
+  var search = Search { evidence, supply, options, rng }
+  for part in parts { search.generalize(part, run_test) }
+  search.evidence
+}
+
+// The largest come first, so a part is always tried before anything inside it.
+fn parts_of(original: Tree) -> List<Part> {
+  var places_by_value = Map<Tree, List<Place>>()
+  for place in original.places() {
+    places_by_value.get_or_insert(original.part(place), []).push(place)
+  }
+
+  places_by_value
+    .map((value, places) => Part { value, places })
+    .sorted_by(part => -part.value.node_count())
+}
+
+fn Search.generalize<E>(edit self, part: Part, run_test: fn(Tree) -> Outcome fails E) fails E {
+  template = @evidence.template()
+  for place in part.places {
+    if template.overlaps(place) { continue }
+    _ = @propose(Wildcard { kind: part.value.kind, places: [place] }, run_test)
+  }
+}
+
+// Tries a wildcard alone, then together with those found so far, and keeps it if it holds.
+fn Search.propose<E>(
+  edit self,
+  wildcard: Wildcard,
+  run_test: fn(Tree) -> Outcome fails E,
+) -> Verdict fails E {
+  wider = @evidence.template().widened(wildcard)
+  if @evidence.rules_out(wider) { return :refuted }
+
+  var verdict = @try_alone(wildcard, run_test)
+  if verdict == :holds and wider.wildcards.size > 1 { verdict = @try_together(wider, run_test) }
+  if verdict == :holds and not @evidence.accept(wildcard) { return :refuted }
+  verdict
+}
+
+// Replaces one wildcard, and leaves the rest of the original as it is.
+fn Search.try_alone<E>(
+  edit self,
+  wildcard: Wildcard,
+  run_test: fn(Tree) -> Outcome fails E,
+) -> Verdict fails E {
+  original = @evidence.original
+  all = @supply.replacements(original.part(wildcard.places[0]))
+  var confirmed = List<Tree>(), invalid = Set<Tree>()
+  for value in all {
+    if invalid.has(value) { continue }
+    match @evidence.run(wildcard.filled(original, value), run_test) {
+      :supports => confirmed.push(value)
+      :contradicts => return :refuted
+      :neither => _ = invalid.add(value)
+    }
+
+    if confirmed.size == @options.required {
+      @choices[wildcard.places] = Choices { all, confirmed }
+      return :holds
+    }
+  }
+
+  :undecided
+}
+
+// Replaces all of a template's wildcards at once.
+fn Search.try_together<E>(
+  edit self,
+  template: Template,
+  run_test: fn(Tree) -> Outcome fails E,
+) -> Verdict fails E {
+  var support = 0
+  for attempt in 0..@options.draws() {
+    // Many random values at once are seldom all valid, so every other input is made of values that
+    // were valid alone. The rest reach the values that are only valid in combination.
+    input = @random_input(template, only_confirmed: attempt % 2 == 1)
+    match @evidence.run(input, run_test) {
+      :supports => support += 1
+      :contradicts => return :refuted
+      :neither => {}
+    }
+
+    if support == @options.required { return :holds }
+  }
+
+  :undecided
+}
+
+fn Search.random_input(edit self, template: Template, only_confirmed: Bool) -> Tree {
+  var input = template.original
+  for wildcard in template.wildcards {
+    choices = @choices[wildcard.places]
+    values = if only_confirmed { choices.confirmed[..] } else { choices.all[..] }
+    input = wildcard.filled(input, values[@rng.below(values.size)])
+  }
+
+  input
+}
