@@ -94,6 +94,42 @@ test "the same seed gives the same trials, and another gives others" {
   expect explain_row([1, 2], _ => :failed("boom"), Options { seed: 6 }).trials != first.trials
 }
 
+test "parts that only fail when they're equal share a wildcard" {
+  finding = explain_row([0, 0], numbers => fails_if(numbers[0] == numbers[1]))
+  expect "{finding.template}" == "[?a, ?a] where ?a is any int"
+}
+
+test "parts that just happen to be equal don't" {
+  expect explain_row([0, 0], _ => :failed("boom")).template.shape() == "[?a, ?b]"
+}
+
+test "one value can play several roles" {
+  finding = explain_row(List.filled(7, 0), n => {
+    fails_if(n[0] == n[2] == n[6] and n[1] == n[5] and n[3] == 0)
+  })
+
+  expect finding.template.shape() == "[?a, ?b, ?a, 0, ?c, ?b, ?a]"
+}
+
+test "equal subtrees share a wildcard, even at different depths" {
+  part = Tree.node("int", "negate", [int(4)])
+  finding = explain(pair(part, pair(int(4), part)), small_ints, input => {
+    fails_if(input.children[0] == input.children[1].children[1])
+  })
+
+  expect finding.template.shape() == "pair(?a, pair(?b, ?a))"
+}
+
+test "parts that are only valid when they're equal share a wildcard" {
+  finding = explain_row([0, 0], n => if n[0] == n[1] { :failed("boom") } else { :invalid })
+  expect finding.template.shape() == "[?a, ?a]"
+}
+
+test "all the equal parts are tried as one, however many groups they could form" {
+  finding = explain_row(List.filled(30, 0), numbers => fails_if(Set.of(numbers).size == 1))
+  expect finding.template.wildcards.map(wildcard => wildcard.places.size) == [30]
+}
+
 test "an original that doesn't fail is refused" {
   expect explain(int(0), small_ints, _ => :passed) fails NotAFailure.passed
   expect explain(int(0), small_ints, _ => :invalid) fails NotAFailure.invalid

@@ -9,6 +9,9 @@ pub data Options {
   // How many values to draw for each replacement that's required. The spare ones make up for those
   // that can't be used.
   draws_per_replacement: Count = 40,
+  // How many groups to try among the places that hold one value, before trying them all as one. The
+  // default covers every group of up to 8 places.
+  max_groups: Size = 256,
   seed: Int = 0,
 }
 

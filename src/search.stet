@@ -2,6 +2,7 @@
 
 import random
 import ./evidence { Evidence, Outcome }
+import ./groups { smaller_groups }
 import ./options { Options }
 import ./supply { Supply }
 import ./template { Template, Wildcard }
@@ -50,12 +51,28 @@ fn parts_of(original: Tree) -> List<Part> {
     .sorted_by(part => -part.value.node_count())
 }
 
+// Tries each of a part's places by itself, and then ties together those that are left. Small groups
+// come first, so that places are only said to be equal if they need to be.
 fn Search.generalize<E>(edit self, part: Part, run_test: fn(Tree) -> Outcome fails E) fails E {
-  template = @evidence.template()
-  for place in part.places {
-    if template.overlaps(place) { continue }
-    _ = @propose(Wildcard { kind: part.value.kind, places: [place] }, run_test)
+  for place in @still_exact(part.places) { @try_places([place], run_test) }
+
+  for group in smaller_groups(@still_exact(part.places), @options.max_groups) {
+    if @still_exact(group) == group { @try_places(group, run_test) }
   }
+
+  rest = @still_exact(part.places)
+  if rest.size > 1 { @try_places(rest, run_test) }
+}
+
+fn Search.still_exact(self, places: [Place]) -> List<Place> {
+  template = @evidence.template()
+  places.filter(place => not template.overlaps(place))
+}
+
+fn Search.try_places<E>(edit self, places: List<Place>, run_test: fn(Tree) -> Outcome fails E)
+    fails E {
+  kind = @evidence.original.part(places[0]).kind
+  _ = @propose(Wildcard { kind, places }, run_test)
 }
 
 // Tries a wildcard alone, then together with those found so far, and keeps it if it holds.
