@@ -4,6 +4,7 @@
 pub module
 
 import random
+import ./src/condition
 import ./src/evidence
 import ./src/explain as engine
 import ./src/finding
@@ -18,11 +19,13 @@ pub type Tree = tree.Tree
 pub type Label = tree.Label
 pub type Place = tree.Place
 pub type Outcome = evidence.Outcome
+pub type Predicate = condition.Predicate
 pub type Options = settings.Options
 
 pub type Finding = finding.Finding
 pub type Template = template.Template
 pub type Wildcard = template.Wildcard
+pub type Condition = condition.Condition
 pub type Trial = evidence.Trial
 
 pub type NotAFailure = engine.NotAFailure

@@ -130,6 +130,56 @@ test "all the equal parts are tried as one, however many groups they could form"
   expect finding.template.wildcards.map(wildcard => wildcard.places.size) == [30]
 }
 
+// Returns the template for a single number, by a test that fails if `is_bad` says so.
+fn template_for(number: Int, is_bad: fn(Int) -> Bool) -> Text {
+  "{explain(int(number), small_ints, input => fails_if(is_bad(number_in(input)))).template}"
+}
+
+test "a number gets the widest condition that holds" {
+  expect template_for(-5, n => n < 0) == "?a where ?a is any int that is negative"
+  expect template_for(-5, n => n <= 0) == "?a where ?a is any int that is not positive"
+  expect template_for(-5, n => n != 0) == "?a where ?a is any int that is nonzero"
+  expect template_for(1, n => n % 2 != 0) == "?a where ?a is any int that is odd"
+  expect template_for(10, n => n >= 10) == "?a where ?a is any int that is at least 10"
+  expect template_for(3, n => n == 3) == "3"
+}
+
+test "equal parts can share a condition" {
+  finding = explain_row([1, 1], n => fails_if(n[0] == n[1] and n[0] > 0))
+  expect "{finding.template}" == "[?a, ?a] where ?a is any int that is positive"
+}
+
+test "a condition can rescue a part that can't be anything alongside another" {
+  finding = explain_row([-1, -2], n => fails_if(n[0] < 0 or n[1] < 0))
+  expect "{finding.template}" == "[?a, ?b] where ?a is any int, ?b is any int that is negative"
+}
+
+fn rows_and_ints(kind: Str, edit rng: random.Rng) -> Tree? {
+  if kind != "row" { return small_ints(kind, edit rng) }
+  row(List.filled_by(rng.below(6), _ => rng.between(-20, 20)))
+}
+
+test "a list can be any that's long enough" {
+  nonempty = explain(row([0]), rows_and_ints, input => fails_if(input.children.size > 0))
+  expect "{nonempty.template}" == "?a where ?a is any row that is nonempty"
+  long = explain(row([0, 0, 0]), rows_and_ints, input => fails_if(input.children.size > 2))
+  expect "{long.template}" == "?a where ?a is any row that is at least 3 long"
+}
+
+fn is_unsorted(tree: Tree) -> Bool { not numbers_in(tree).is_sorted() }
+
+test "a caller can add a condition, which only sees its own kind" {
+  options = Options {
+    predicates: [Predicate { kind: "row", name: "unsorted", holds: is_unsorted }],
+  }
+
+  finding = explain(pair(row([1, 0]), int(3)), rows_and_ints, input => {
+    fails_if(is_unsorted(input.children[0]) and number_in(input.children[1]) == 3)
+  }, options)
+
+  expect "{finding.template}" == "pair(?a, 3) where ?a is any row that is unsorted"
+}
+
 test "an original that doesn't fail is refused" {
   expect explain(int(0), small_ints, _ => :passed) fails NotAFailure.passed
   expect explain(int(0), small_ints, _ => :invalid) fails NotAFailure.invalid

@@ -1,5 +1,7 @@
 // How hard a search tries.
 
+import ./condition { Predicate }
+
 // The product of two of these is a number of draws, which has to fit in a list.
 pub type Count = Int where 1 <= it <= 1 << 24
 
@@ -12,6 +14,8 @@ pub data Options {
   // How many groups to try among the places that hold one value, before trying them all as one. The
   // default covers every group of up to 8 places.
   max_groups: Size = 256,
+  // Conditions to try as well as the built-in ones.
+  predicates: List<Predicate> = [],
   seed: Int = 0,
 }
 

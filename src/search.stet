@@ -1,6 +1,7 @@
 // Proposes wildcards, largest parts first, and runs the trials that decide each one.
 
 import random
+import ./condition { Condition, conditions_for }
 import ./evidence { Evidence, Outcome }
 import ./groups { smaller_groups }
 import ./options { Options }
@@ -23,6 +24,8 @@ type Search {
   options: Options,
   rng: random.Rng,
   choices: Map<List<Place>, Choices> = Map(),
+  // These had too few valid replacements with no condition, and a condition would leave fewer.
+  hopeless: Set<List<Place>> = Set(),
 }
 
 // Adds as many wildcards to the evidence's template as the trials allow.
@@ -51,17 +54,30 @@ fn parts_of(original: Tree) -> List<Part> {
     .sorted_by(part => -part.value.node_count())
 }
 
+// A wildcard only gets a condition if it can't do without one, whether alone or in a group.
+fn Search.generalize<E>(edit self, part: Part, run_test: fn(Tree) -> Outcome fails E) fails E {
+  @try_groupings(part, [:anything], run_test)
+  if @still_exact(part.places).is_empty() { return }
+  conditions = conditions_for(part.value, @supply.replacements(part.value), @options.predicates)
+  @try_groupings(part, conditions, run_test)
+}
+
 // Tries each of a part's places by itself, and then ties together those that are left. Small groups
 // come first, so that places are only said to be equal if they need to be.
-fn Search.generalize<E>(edit self, part: Part, run_test: fn(Tree) -> Outcome fails E) fails E {
-  for place in @still_exact(part.places) { @try_places([place], run_test) }
+fn Search.try_groupings<E>(
+  edit self,
+  part: Part,
+  conditions: [Condition],
+  run_test: fn(Tree) -> Outcome fails E,
+) fails E {
+  for place in @still_exact(part.places) { @try_places([place], conditions, run_test) }
 
   for group in smaller_groups(@still_exact(part.places), @options.max_groups) {
-    if @still_exact(group) == group { @try_places(group, run_test) }
+    if @still_exact(group) == group { @try_places(group, conditions, run_test) }
   }
 
   rest = @still_exact(part.places)
-  if rest.size > 1 { @try_places(rest, run_test) }
+  if rest.size > 1 { @try_places(rest, conditions, run_test) }
 }
 
 fn Search.still_exact(self, places: [Place]) -> List<Place> {
@@ -69,10 +85,22 @@ fn Search.still_exact(self, places: [Place]) -> List<Place> {
   places.filter(place => not template.overlaps(place))
 }
 
-fn Search.try_places<E>(edit self, places: List<Place>, run_test: fn(Tree) -> Outcome fails E)
-    fails E {
+// Puts one wildcard in these places, with the first of the conditions that holds up.
+fn Search.try_places<E>(
+  edit self,
+  places: List<Place>,
+  conditions: [Condition],
+  run_test: fn(Tree) -> Outcome fails E,
+) fails E {
+  if @hopeless.has(places) { return }
   kind = @evidence.original.part(places[0]).kind
-  _ = @propose(Wildcard { kind, places }, run_test)
+  for condition in conditions {
+    match @propose(Wildcard { kind, places, condition }, run_test) {
+      :holds => return
+      :undecided if condition is :anything => _ = @hopeless.add(places)
+      :undecided | :refuted => {}
+    }
+  }
 }
 
 // Tries a wildcard alone, then together with those found so far, and keeps it if it holds.
@@ -98,6 +126,9 @@ fn Search.try_alone<E>(
 ) -> Verdict fails E {
   original = @evidence.original
   all = @supply.replacements(original.part(wildcard.places[0]))
+    .filter(value => wildcard.admits(value))
+  if all.size < @options.required { return :undecided }
+
   var confirmed = List<Tree>(), invalid = Set<Tree>()
   for value in all {
     if invalid.has(value) { continue }

@@ -1,14 +1,28 @@
 // A template is the original failure with wildcards in place of some of its parts.
 
+import ./condition { Condition }
 import ./tree { Label, Place, Tree, format_node, overlap }
 
-// Stands for any value of a kind. If it has several places, they all hold the same value.
-pub data Wildcard { kind: Text, places: List<Place> } where places.size > 0
+// Stands for any value of a kind that meets a condition. If it has several places, they all hold
+// the same value.
+pub data Wildcard { kind: Text, places: List<Place>, condition: Condition = :anything }
+  where places.size > 0
+
+internal fn Wildcard.admits(self, value: Tree) -> Bool {
+  value.kind == @kind and @condition.holds(value)
+}
+
+// Says what the wildcard stands for, as in "any int that is negative".
+Wildcard is Shown {
+  fn text(self) -> Text {
+    if @condition is :anything { "any {@kind}" } else { "any {@kind} that is {@condition}" }
+  }
+}
 
 // Whether an input has one and the same suitable value in all of this wildcard's places.
 internal fn Wildcard.accepts(self, input: Tree) -> Bool {
   value = input.at(@places[0]) else return false
-  value.kind == @kind and @places.all(place => input.at(place) == value)
+  @admits(value) and @places.all(place => input.at(place) == value)
 }
 
 // Whether an input has something other than the original's part in each of this wildcard's places.
@@ -108,9 +122,7 @@ internal fn wildcard_name(index: Size) -> Text {
 Template is Shown {
   fn text(self) -> Text {
     var meanings = List<Text>()
-    for index, wildcard in @wildcards {
-      meanings.push("{wildcard_name(index)} is any {wildcard.kind}")
-    }
+    for index, wildcard in @wildcards { meanings.push("{wildcard_name(index)} is {wildcard}") }
 
     if meanings.is_empty() { @shape() } else { "{@shape()} where {meanings.join(", ")}" }
   }

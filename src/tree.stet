@@ -36,6 +36,15 @@ internal fn Tree.part(self, place: [Size]) -> read Tree {
 
 internal fn Tree.node_count(self) -> Int { 1 + @children.sum(child => child.node_count()) }
 
+// The number of items in a list or of characters in a text. Other nodes have no length.
+internal fn Tree.length(self) -> Int? {
+  match @label {
+    :list => @children.size
+    :text(text) => text.char_count()
+    :tag(_) | :number(_) => none
+  }
+}
+
 // Returns this tree with another part at a place, which has to exist.
 internal fn Tree.replaced(self, place: [Size], part: Tree) -> Tree {
   [index, ..] = place else return part
