@@ -13,7 +13,10 @@ test "the parts that don't matter become wildcards" {
   finding = explain_row([1, 7, 3], numbers => fails_if(numbers[1] == 7))
   expect "{finding.template}" == "[?a, 7, ?b] where ?a is any int, ?b is any int"
   expect finding.failure == "boom"
-  expect finding.support().size == 150  // Each was replaced alone, and then both were.
+  support = finding.support().map(trial => numbers_in(trial.input))
+  expect support.count(numbers => numbers[0] != 1 and numbers[2] != 3) == 50
+  expect support.count(numbers => numbers[0] == 1) >= 50
+  expect support.count(numbers => numbers[2] == 3) >= 50
 }
 
 test "a whole subtree is replaced before anything inside it" {
@@ -35,7 +38,8 @@ test "another failure doesn't count as the same one" {
 test "invalid replacements don't stop a wildcard" {
   finding =
     explain_row([0], numbers => if numbers[0] % 4 == 0 { :failed("boom") } else { :invalid })
-  expect finding.template.shape() == "[?a]" and finding.support().size == 50
+  expect finding.template.shape() == "[?a]"
+  expect finding.support().size == 52  // The two extremes were tried on top of the 50.
 }
 
 test "invalid replacements don't make a wildcard" {
@@ -178,6 +182,36 @@ test "a caller can add a condition, which only sees its own kind" {
   }, options)
 
   expect "{finding.template}" == "pair(?a, 3) where ?a is any row that is unsorted"
+}
+
+// Counts from -500 to 500 in a scattered order, which doesn't reach 0 or either end early.
+fn scattered_ints(edit calls: Int, kind: Str) -> Tree? {
+  if kind != "int" { return none }
+  calls += 1
+  int((calls * 3 + 100) % 1001 - 500)
+}
+
+test "one passing value is found if it's zero, an extreme or a neighbor" {
+  exception = each(0, -500, 500, 76, 78)
+  var calls = 0
+  finding = explain(
+    int(77),
+    (kind, edit _rng) => scattered_ints(edit calls, kind),
+    input => { fails_if(number_in(input) != exception) },
+  )
+
+  expect not finding.template.fits(int(exception))
+}
+
+test "a failure that needs two parts to differ doesn't let them be equal" {
+  var calls = 0
+  finding = explain(
+    row([77, 333]),
+    (kind, edit _rng) => scattered_ints(edit calls, kind),
+    input => { fails_if(input.children[0] != input.children[1]) },
+  )
+
+  expect not finding.template.fits(row([77, 77])) and not finding.template.fits(row([333, 333]))
 }
 
 test "an original that doesn't fail is refused" {

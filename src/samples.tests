@@ -10,10 +10,7 @@ pub fn pair(left: Tree, right: Tree) -> Tree { Tree.node("pair", "pair", [left, 
 // A row of numbers. No test has a generator of rows, so only the numbers can be replaced.
 pub fn row(numbers: [Int]) -> Tree { Tree.list("row", numbers.map(int)) }
 
-pub fn number_in(tree: Tree) -> Int {
-  :number(number) = tree.label else panic("not a number")
-  number
-}
+pub fn number_in(tree: Tree) -> Int { tree.as_number() else panic("not a number") }
 
 pub fn numbers_in(tree: Tree) -> List<Int> { tree.children.map(number_in) }
 

@@ -5,7 +5,7 @@ import ./condition { Condition, conditions_for }
 import ./evidence { Evidence, Outcome }
 import ./groups { smaller_groups }
 import ./options { Options }
-import ./supply { Supply }
+import ./supply { Supply, edge_cases }
 import ./template { Template, Wildcard }
 import ./tree { Place, Tree }
 
@@ -125,20 +125,29 @@ fn Search.try_alone<E>(
   run_test: fn(Tree) -> Outcome fails E,
 ) -> Verdict fails E {
   original = @evidence.original
-  all = @supply.replacements(original.part(wildcard.places[0]))
-    .filter(value => wildcard.admits(value))
+  part = original.part(wildcard.places[0])
+  all = @supply.replacements(part).filter(value => wildcard.admits(value))
   if all.size < @options.required { return :undecided }
 
-  var confirmed = List<Tree>(), invalid = Set<Tree>()
-  for value in all {
+  // These are tried first, and on top of the required number, so they never crowd out a fresh draw.
+  look_alikes = @supply.look_alikes(part, @options.required).filter(value => wildcard.admits(value))
+  probes = edge_cases(all, part) + look_alikes
+
+  var confirmed = List<Tree>(), invalid = Set<Tree>(), support = 0
+  for index in 0..probes.size + all.size {
+    is_probe = index < probes.size
+    value = if is_probe { probes[index] } else { all[index - probes.size] }
     if invalid.has(value) { continue }
     match @evidence.run(wildcard.filled(original, value), run_test) {
-      :supports => confirmed.push(value)
       :contradicts => return :refuted
       :neither => _ = invalid.add(value)
+      :supports => {
+        confirmed.push(value)
+        if not is_probe { support += 1 }
+      }
     }
 
-    if confirmed.size == @options.required {
+    if support == @options.required {
       @choices[wildcard.places] = Choices { all, confirmed }
       return :holds
     }

@@ -1,6 +1,8 @@
-// The fresh values that a search swaps in. They're all drawn at the start.
+// The values that a search swaps in. They're all drawn at the start, or taken from the original, so
+// the test never gets a value that the caller didn't supply for that kind.
 
 import random
+import ./nearness { nearest }
 import ./tree { Tree }
 
 // The generator was asked for one kind of node, and returned another.
@@ -12,7 +14,7 @@ WrongKind is Shown {
   }
 }
 
-internal type Supply { draws_by_kind: Map<Text, List<Tree>> }
+internal type Supply { draws_by_kind: Map<Text, List<Tree>>, parts_by_kind: Map<Text, List<Tree>> }
 
 // Calls the generator `count` times for each kind of node in the original.
 internal fn Supply.draw<E>(
@@ -21,10 +23,14 @@ internal fn Supply.draw<E>(
   edit rng: random.Rng,
   generate: fn(Str, edit random.Rng) -> Tree? fails E,
 ) -> Supply fails E | WrongKind {
-  var draws_by_kind = Map<Text, List<Tree>>()
+  var parts_by_kind = Map<Text, List<Tree>>()
   for place in original.places() {
-    kind = original.part(place).kind
-    if draws_by_kind.has(kind) { continue }
+    part = original.part(place)
+    parts_by_kind.get_or_insert(part.kind, []).push(part)
+  }
+
+  var draws_by_kind = Map<Text, List<Tree>>()
+  for kind, _ in parts_by_kind {
     var draws = List<Tree>()
     for _ in 0..count {
       value = generate(kind, edit rng) else continue
@@ -35,7 +41,7 @@ internal fn Supply.draw<E>(
     draws_by_kind[kind] = with_repeats_last(draws)
   }
 
-  Supply { draws_by_kind }
+  Supply { draws_by_kind, parts_by_kind }
 }
 
 // In this order, a repeat can only count toward a wildcard once every different value was tried.
@@ -51,4 +57,34 @@ fn with_repeats_last(draws: [Tree]) -> List<Tree> {
 // Returns the draws that could replace a part of the original, in the order to try them.
 internal fn Supply.replacements(self, part: Tree) -> List<Tree> {
   @draws_by_kind[part.kind].filter(value => value != part)
+}
+
+// Returns the original's other parts of the same kind. A failure may need two parts to differ, and
+// a random value seldom happens to equal the other one.
+internal fn Supply.look_alikes(self, part: Tree, count: Size) -> List<Tree> {
+  nearest(@parts_by_kind[part.kind].filter(value => value != part), part, count)
+}
+
+// Returns the replacements that a random sample would likely miss, and that are the likeliest to
+// pass: a part's neighbors, the number nearest to zero, and the least and greatest by each measure.
+internal fn edge_cases(replacements: [Tree], part: Tree) -> List<Tree> {
+  var cases = Set.of(nearest(replacements, part, 2))
+  cases.extend(extremes(replacements, value => value.as_number().map(number => i128(number))))
+  cases.extend(extremes(replacements, value => value.as_number().map(number => i128(number).abs())))
+  cases.extend(extremes(replacements, value => value.length().map(length => i128(length))))
+  cases.extend(extremes(replacements, value => i128(value.node_count())))
+  cases.keys()
+}
+
+// Returns the least and the greatest of the values that a measure applies to, if it tells any
+// apart.
+fn extremes(values: [Tree], measure: fn(Tree) -> i128?) -> List<Tree> {
+  var measured = List<(i128, Size)>()
+  for index, value in values {
+    if measure(value) is some(amount) { measured.push((amount, index)) }
+  }
+
+  (least, least_at) = measured.min() else return []
+  (greatest, greatest_at) = measured.max() else return []
+  if least == greatest { [] } else { [values[least_at], values[greatest_at]] }
 }

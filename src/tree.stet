@@ -23,6 +23,10 @@ pub fn Tree.number(kind: Str, number: Int) -> Tree { Tree { kind, label: :number
 
 pub fn Tree.string(kind: Str, text: Str) -> Tree { Tree { kind, label: :text(text) } }
 
+pub fn Tree.as_number(self) -> Int? {
+  if @label is :number(number) { number } else { none }
+}
+
 // Returns the part at a place, or none if this tree has no such place.
 pub fn Tree.at(self, place: [Size]) -> read Tree? {
   [index, ..] = place else return self
