@@ -214,6 +214,18 @@ test "a failure that needs two parts to differ doesn't let them be equal" {
   expect not finding.template.fits(row([77, 77])) and not finding.template.fits(row([333, 333]))
 }
 
+// With so few trials, the first part often becomes a wildcard before 13 has been tried there.
+test "a pass that turns up late is blamed on the part that caused it" {
+  options = Options { required: 8, seed: each(0..20) }
+  finding = explain_row(List.filled(8, 0), numbers => fails_if(numbers[0] != 13), options)
+  for place in 1..8 {
+    expect finding.template.wildcards.has(Wildcard { kind: "int", places: [[place]] })
+  }
+
+  // The first part gets another try, with a condition.
+  expect finding.template.wildcards.size == 8
+}
+
 test "an original that doesn't fail is refused" {
   expect explain(int(0), small_ints, _ => :passed) fails NotAFailure.passed
   expect explain(int(0), small_ints, _ => :invalid) fails NotAFailure.invalid

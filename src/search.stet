@@ -26,6 +26,8 @@ type Search {
   choices: Map<List<Place>, Choices> = Map(),
   // These had too few valid replacements with no condition, and a condition would leave fewer.
   hopeless: Set<List<Place>> = Set(),
+  // Whether a wildcard has been withdrawn, so that larger parts are due another try.
+  must_restart: Bool = false,
 }
 
 // Adds as many wildcards to the evidence's template as the trials allow.
@@ -38,7 +40,14 @@ internal fn widen<E>(
 ) -> Evidence fails E {
   parts = parts_of(evidence.original)
   var search = Search { evidence, supply, options, rng }
-  for part in parts { search.generalize(part, run_test) }
+
+  // This ends, because each restart follows a trial that rules out one more template for good.
+  var next = 0
+  while next < parts.size {
+    search.generalize(parts[next], run_test)
+    next = if replace(edit search.must_restart, false) { 0 } else { next + 1 }
+  }
+
   search.evidence
 }
 
@@ -95,6 +104,7 @@ fn Search.try_places<E>(
   if @hopeless.has(places) { return }
   kind = @evidence.original.part(places[0]).kind
   for condition in conditions {
+    if @must_restart { return }
     match @propose(Wildcard { kind, places, condition }, run_test) {
       :holds => return
       :undecided if condition is :anything => _ = @hopeless.add(places)
@@ -169,14 +179,35 @@ fn Search.try_together<E>(
     input = @random_input(template, only_confirmed: attempt % 2 == 1)
     match @evidence.run(input, run_test) {
       :supports => support += 1
-      :contradicts => return :refuted
       :neither => {}
+      :contradicts => {
+        @isolate_cause(template, input, run_test)
+        return :refuted
+      }
     }
 
     if support == @options.required { return :holds }
   }
 
   :undecided
+}
+
+// Undoes each replacement that a contradicting input doesn't need. If the newest wildcard wasn't to
+// blame, one of these trials contradicts an earlier one, which the evidence then withdraws.
+fn Search.isolate_cause<E>(
+  edit self,
+  template: Template,
+  input: Tree,
+  run_test: fn(Tree) -> Outcome fails E,
+) fails E {
+  standing = @evidence.template().wildcards.size
+  var simplest = input
+  for wildcard in template.wildcards {
+    simpler = wildcard.filled(simplest, template.original.part(wildcard.places[0]))
+    if @evidence.run(simpler, run_test) == :contradicts { simplest = simpler }
+  }
+
+  @must_restart = @evidence.template().wildcards.size < standing
 }
 
 fn Search.random_input(edit self, template: Template, only_confirmed: Bool) -> Tree {
