@@ -26,6 +26,7 @@ pub type Finding = finding.Finding
 pub type Template = template.Template
 pub type Wildcard = template.Wildcard
 pub type Condition = condition.Condition
+pub type Rule = template.Rule
 pub type Trial = evidence.Trial
 
 pub type NotAFailure = engine.NotAFailure

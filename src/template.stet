@@ -1,7 +1,7 @@
 // A template is the original failure with wildcards in place of some of its parts.
 
 import ./condition { Condition }
-import ./tree { Label, Place, Tree, format_node, overlap }
+import ./tree { Label, Place, Tree, format_node, is_within, overlap }
 
 // Stands for any value of a kind that meets a condition. If it has several places, they all hold
 // the same value.
@@ -55,6 +55,20 @@ fn Outline.matches(self, input: Tree) -> Bool {
   true
 }
 
+// Adds each place where the input has another node than the outline, but none inside those.
+fn Outline.find_mismatches(self, input: Tree, place: Place, edit found: List<Place>) {
+  :fixed(kind, label, children) = self else return
+  if input.label != label or input.kind != kind or input.children.size != children.size {
+    return found.push(place)
+  }
+
+  for index, child in children {
+    if not child.matches(input.children[index]) {
+      child.find_mismatches(input.children[index], place + [index], edit found)
+    }
+  }
+}
+
 fn Outline.opened(self, place: [Size]) -> Outline {
   [index, ..] = place else return :open
   :fixed(kind, label, children) = self else return :open
@@ -94,6 +108,45 @@ pub fn Template.fits(self, input: Tree) -> Bool {
 // Whether a wildcard stands at this place, above it or inside it.
 internal fn Template.overlaps(self, place: [Size]) -> Bool {
   @wildcards.any(wildcard => wildcard.places.any(taken => overlap(taken, place)))
+}
+
+// One thing that a template asks of an input. A wildcard is given by its index in the template.
+pub type Rule =
+  | exact(Place)     // The node here keeps its kind, its label and its number of children.
+  | condition(Size)  // This wildcard's value has the right kind, and meets its condition.
+  | equal(Size)      // This wildcard has the same value in all of its places.
+
+// Returns the rules that a replacement of the right kind could break.
+internal fn Template.rules(self) -> List<Rule> {
+  var rules = List<Rule>()
+  for place in @original.places() {
+    is_open = @wildcards.any(wildcard => wildcard.places.any(taken => is_within(place, taken)))
+    if not is_open { rules.push(:exact(place)) }
+  }
+
+  for index, wildcard in @wildcards {
+    if wildcard.condition is not :anything { rules.push(:condition(index)) }
+    if wildcard.places.size > 1 { rules.push(:equal(index)) }
+  }
+
+  rules
+}
+
+// Says why an input doesn't fit. Where a node is wrong, nothing inside it is looked at.
+pub fn Template.broken_rules(self, input: Tree) -> List<Rule> {
+  var mismatches = List<Place>()
+  @outline.find_mismatches(input, [], edit mismatches)
+  var broken = mismatches.map(place => Rule.exact(place))
+  for index, wildcard in @wildcards {
+    values = wildcard.places
+      .filter(place => not mismatches.any(mismatch => is_within(place, mismatch)))
+      .map(place => copy input.part(place))
+
+    if not values.all(value => wildcard.admits(value)) { broken.push(:condition(index)) }
+    if not values.all(value => value == values[0]) { broken.push(:equal(index)) }
+  }
+
+  broken
 }
 
 // Writes the template with a name for each wildcard, as in `div(?a, ?a)`.

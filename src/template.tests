@@ -27,6 +27,37 @@ test "a wildcard's places have to be equal" {
   expect template.fits(pair(int(a), row([b, c]))) == (a == c)
 }
 
+fn negative_twins() -> Template {
+  Template.exact(pair(int(-1), row([-1, 5])))
+    .widened(Wildcard { kind: "int", places: [[0], [1, 0]], condition: :negative })
+}
+
+test "a template has a rule for each node that stays, each condition and each tie" {
+  expect negative_twins().rules()
+    == [:exact([]), :exact([1]), :exact([1, 1]), :condition(0), :equal(0)]
+}
+
+fn broken_by(first: Int, rest: List<Int>) -> List<Rule> {
+  negative_twins().broken_rules(pair(int(first), row(rest)))
+}
+
+test broken_by {
+  -3, [-3, 5] => []
+  -3, [-3, 6] => [:exact([1, 1])]
+  -3, [-4, 5] => [:equal(0)]
+  0, [0, 5]   => [:condition(0)]
+  -3, [0, 6]  => [:exact([1, 1]), :condition(0), :equal(0)]
+  -3, [0]     => [:exact([1])]
+}
+
+test "an input fits exactly when it breaks no rule" (part: Tree) {
+  template = negative_twins()
+  for place in template.original.places() {
+    input = template.original.replaced(place, part)
+    expect template.fits(input) == template.broken_rules(input).is_empty()
+  }
+}
+
 test "a template with no wildcards is written as the original is" {
   expect "{Template.exact(row([1, 2]))}" == "[1, 2]"
 }

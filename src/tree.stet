@@ -67,11 +67,12 @@ internal fn Tree.places(self) -> List<Place> {
   places
 }
 
-// Whether one of two places is the other, or lies inside it.
-internal fn overlap(a: [Size], b: [Size]) -> Bool {
-  shared_size = min(a.size, b.size)
-  a[..shared_size] == b[..shared_size]
+// Whether a place is the outer one, or lies inside it.
+internal fn is_within(place: [Size], outer: [Size]) -> Bool {
+  place.size >= outer.size and place[..outer.size] == outer
 }
+
+internal fn overlap(a: [Size], b: [Size]) -> Bool { is_within(a, b) or is_within(b, a) }
 
 Tree is Shown {
   fn text(self) -> Text { format_node(@label, @children.map(child => "{child}")) }
