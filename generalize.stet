@@ -8,6 +8,7 @@ import ./src/condition
 import ./src/evidence
 import ./src/explain as engine
 import ./src/finding
+import ./src/limits
 import ./src/options as settings
 import ./src/supply
 import ./src/template
@@ -27,6 +28,7 @@ pub type Template = template.Template
 pub type Wildcard = template.Wildcard
 pub type Condition = condition.Condition
 pub type Rule = template.Rule
+pub type Limit = limits.Limit
 pub type Trial = evidence.Trial
 
 pub type NotAFailure = engine.NotAFailure

@@ -226,6 +226,45 @@ test "a pass that turns up late is blamed on the part that caused it" {
   expect finding.template.wildcards.size == 8
 }
 
+test "each rule's limit is the nearest input that passes" {
+  finding = explain_row([-5, -5, 7], n => fails_if(n[0] == n[1] and n[0] < 0 and 5 <= n[2] <= 7))
+  expect finding.template.shape() == "[?a, ?a, 7]"
+  expect finding.limits.map(limit => limit.rule) == [:exact([2]), :condition(0), :equal(0)]
+  expect finding.limits[0].input == row([-5, -5, 8])
+  expect finding.limits[1].input == row([0, 0, 7])
+  expect numbers_in(finding.limits[2].input).sorted() is [-6, -5, 7] | [-5, -4, 7]
+}
+
+test "a part that only matters once another is replaced still has a limit" {
+  finding = explain_row([7, 9], numbers => fails_if(numbers[0] == 7 or numbers[1] == 9))
+  expect finding.limits.map(limit => limit.rule) == [:exact([1])]
+}
+
+fn operations(kind: Str, edit rng: random.Rng) -> Tree? {
+  if kind != "operation" { return small_ints(kind, edit rng) }
+  Tree.node(kind, if rng.chance(0.5) { "add" } else { "div" }, [int(rng.between(5, 9))])
+}
+
+test "an operator's limit keeps its operands" {
+  finding = explain(Tree.node("operation", "div", [int(1)]), operations, input => {
+    fails_if(input.label == :tag("div"))
+  })
+
+  expect finding.limits
+    == [Limit { rule: :exact([]), input: Tree.node("operation", "add", [int(1)]) }]
+  expect finding.unconfirmed.is_empty()
+}
+
+test "a part with no generator or no valid replacement stays, but isn't said to matter" {
+  finding = explain_row([1, 2], n => if n[0] != 1 { :invalid } else { fails_if(n[1] == 2) })
+  expect finding.unconfirmed == [:exact([]), :exact([0])]
+}
+
+test "another failure shows that a part matters, but isn't a limit" {
+  finding = explain_row([7], numbers => :failed(if numbers[0] == 7 { "boom" } else { "bang" }))
+  expect finding.limits.is_empty() and finding.unconfirmed == [:exact([])]
+}
+
 test "an original that doesn't fail is refused" {
   expect explain(int(0), small_ints, _ => :passed) fails NotAFailure.passed
   expect explain(int(0), small_ints, _ => :invalid) fails NotAFailure.invalid

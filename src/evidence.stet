@@ -52,13 +52,13 @@ internal fn Evidence.run<E>(
   edit self,
   input: Tree,
   run_test: fn(Tree) -> Outcome fails E,
-) -> Bearing fails E {
+) -> Outcome fails E {
   // If a flaky test passed the original on a second run, no template at all could stand.
-  if input == @original { return :supports }
+  if input == @original { return :failed(@failure) }
 
   trial = Trial { input, outcome: run_test(input) }
   @record(trial)
-  trial.outcome.bearing(@failure)
+  trial.outcome
 }
 
 fn Evidence.record(edit self, trial: Trial) {

@@ -3,6 +3,7 @@
 import random
 import ./evidence { Evidence, Outcome }
 import ./finding { Finding }
+import ./limits
 import ./options { Options }
 import ./search
 import ./supply { Supply, WrongKind }
@@ -35,5 +36,7 @@ pub fn explain<E>(
   var rng = random.new(options.seed)
   supply = Supply.draw(original, options.draws(), edit rng, generate)
   start = Evidence.new(original, failure, options.required)
-  Finding.new(search.widen(start, supply, options, rng, run_test))
+  var evidence = search.widen(start, supply, options, rng, run_test)
+  limits.explore(edit evidence, supply, run_test)
+  Finding.new(evidence)
 }

@@ -1,7 +1,8 @@
 // What a search hands back to its caller.
 
 import ./evidence { Evidence, Trial }
-import ./template { Template }
+import ./limits { Limit, nearest_limits, unconfirmed_rules }
+import ./template { Rule, Template }
 
 pub type Finding {
   pub readonly template: Template,
@@ -10,14 +11,22 @@ pub type Finding {
   pub readonly required: Size,
   // Every call of the test in order, apart from the first, which was for the original.
   pub readonly trials: List<Trial>,
+  // For each rule of the template, the nearest input that broke only that rule and passed, if any.
+  pub readonly limits: List<Limit>,
+  // The rules that weren't shown to matter. A part stays as it is if it had too few valid
+  // replacements, and is then listed here unless one of them passed or failed in another way.
+  pub readonly unconfirmed: List<Rule>,
 }
 
 internal fn Finding.new(evidence: Evidence) -> Finding {
+  template = evidence.template()
   Finding {
-    template: evidence.template(),
+    template,
     failure: evidence.failure,
     required: evidence.required,
     trials: evidence.trials,
+    limits: nearest_limits(template, evidence.trials),
+    unconfirmed: unconfirmed_rules(template, evidence.trials, evidence.failure),
   }
 }
 

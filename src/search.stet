@@ -2,7 +2,7 @@
 
 import random
 import ./condition { Condition, conditions_for }
-import ./evidence { Evidence, Outcome }
+import ./evidence { Bearing, Evidence, Outcome }
 import ./groups { smaller_groups }
 import ./options { Options }
 import ./supply { Supply, edge_cases }
@@ -148,7 +148,7 @@ fn Search.try_alone<E>(
     is_probe = index < probes.size
     value = if is_probe { probes[index] } else { all[index - probes.size] }
     if invalid.has(value) { continue }
-    match @evidence.run(wildcard.filled(original, value), run_test) {
+    match @try_input(wildcard.filled(original, value), run_test) {
       :contradicts => return :refuted
       :neither => _ = invalid.add(value)
       :supports => {
@@ -177,7 +177,7 @@ fn Search.try_together<E>(
     // Many random values at once are seldom all valid, so every other input is made of values that
     // were valid alone. The rest reach the values that are only valid in combination.
     input = @random_input(template, only_confirmed: attempt % 2 == 1)
-    match @evidence.run(input, run_test) {
+    match @try_input(input, run_test) {
       :supports => support += 1
       :neither => {}
       :contradicts => {
@@ -204,10 +204,16 @@ fn Search.isolate_cause<E>(
   var simplest = input
   for wildcard in template.wildcards {
     simpler = wildcard.filled(simplest, template.original.part(wildcard.places[0]))
-    if @evidence.run(simpler, run_test) == :contradicts { simplest = simpler }
+    if @try_input(simpler, run_test) == :contradicts { simplest = simpler }
   }
 
   @must_restart = @evidence.template().wildcards.size < standing
+}
+
+fn Search.try_input<E>(edit self, input: Tree, run_test: fn(Tree) -> Outcome fails E) -> Bearing
+    fails E {
+  outcome = @evidence.run(input, run_test)
+  outcome.bearing(@evidence.failure)
 }
 
 fn Search.random_input(edit self, template: Template, only_confirmed: Bool) -> Tree {

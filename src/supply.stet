@@ -1,5 +1,5 @@
 // The values that a search swaps in. They're all drawn at the start, or taken from the original, so
-// the test never gets a value that the caller didn't supply for that kind.
+// the test never gets a node that the caller didn't supply for that kind.
 
 import random
 import ./nearness { nearest }
@@ -64,6 +64,16 @@ internal fn Supply.replacements(self, part: Tree) -> List<Tree> {
 internal fn Supply.look_alikes(self, part: Tree, count: Size) -> List<Tree> {
   nearest(@parts_by_kind[part.kind].filter(value => value != part), part, count)
 }
+
+// Returns each drawn node that takes the same kinds of children as a part, with the part's own
+// children, as `add(1, 2)` is for `div(1, 2)`.
+internal fn Supply.relabelings(self, part: Tree) -> List<Tree> {
+  @draws_by_kind[part.kind]
+    .filter(value => child_kinds(value) == child_kinds(part))
+    .map(value => Tree { ..part, label: value.label })
+}
+
+fn child_kinds(tree: Tree) -> List<Text> { tree.children.map(child => child.kind) }
 
 // Returns the replacements that a random sample would likely miss, and that are the likeliest to
 // pass: a part's neighbors, the number nearest to zero, and the least and greatest by each measure.

@@ -1,0 +1,84 @@
+// Finds the passing inputs that mark a template's limits: for each rule, the nearest input to the
+// original that breaks only that rule.
+
+import ./evidence { Evidence, Outcome, Trial }
+import ./nearness { distance, nearest }
+import ./supply { Supply }
+import ./template { Rule, Template }
+import ./tree { Tree }
+
+// An input that passed, and the one rule of the template that it breaks.
+pub data Limit { rule: Rule, input: Tree }
+
+// Tests inputs just outside each rule, nearest first, until one passes. None of them fits the
+// template, so they can't change it.
+internal fn explore<E>(
+  edit evidence: Evidence,
+  supply: Supply,
+  run_test: fn(Tree) -> Outcome fails E,
+) fails E {
+  template = evidence.template()
+  known = Map.of(evidence.trials, trial => (trial.input, trial.outcome))
+  for rule in template.rules() {
+    for input in near_misses(template, rule, supply, evidence.required) {
+      outcome = known.get(input) else evidence.run(input, run_test)
+      if outcome is :passed { break }
+    }
+  }
+}
+
+// Returns up to `count` inputs that break just this rule, starting with the nearest.
+fn near_misses(template: Template, rule: Rule, supply: Supply, count: Size) -> List<Tree> {
+  original = template.original
+  match rule {
+    :exact(place) => {
+      part = original.part(place)
+      others = (supply.relabelings(part) + supply.replacements(part)).filter(
+        value => value.label != part.label or value.children.size != part.children.size
+      )
+
+      nearest(others, part, count).map(value => original.replaced(place, value))
+    }
+    :condition(index) => {
+      wildcard = template.wildcards[index]
+      part = original.part(wildcard.places[0])
+      others = supply.replacements(part).filter(value => not wildcard.admits(value))
+      nearest(others, part, count).map(value => wildcard.filled(original, value))
+    }
+    :equal(index) => {
+      wildcard = template.wildcards[index]
+      place = wildcard.places[wildcard.places.size - 1]
+      part = original.part(place)
+      others = supply.replacements(part).filter(value => wildcard.admits(value))
+      nearest(others, part, count).map(value => original.replaced(place, value))
+    }
+  }
+}
+
+// Returns the nearest passing trial for each rule that has one.
+internal fn nearest_limits(template: Template, trials: [Trial]) -> List<Limit> {
+  limits = trials.filter_map(trial => limit_marked_by(trial, template))
+  template.rules().filter_map(rule => {
+    limits
+      .filter(limit => limit.rule == rule)
+      .min_by(limit => distance(limit.input, template.original))
+  })
+}
+
+fn limit_marked_by(trial: Trial, template: Template) -> Limit? {
+  if trial.outcome is not :passed { return none }
+  [rule] = template.broken_rules(trial.input) else return none
+  Limit { rule, input: trial.input }
+}
+
+// Returns the rules that no trial showed to matter, by passing or failing in another way when it
+// broke just that one.
+internal fn unconfirmed_rules(template: Template, trials: [Trial], failure: Str) -> List<Rule> {
+  var confirmed = Set<Rule>()
+  for trial in trials {
+    if trial.outcome.bearing(failure) != :contradicts { continue }
+    if template.broken_rules(trial.input) is [rule] { confirmed.add(rule) }
+  }
+
+  template.rules().filter(rule => not confirmed.has(rule))
+}
