@@ -265,6 +265,42 @@ test "another failure shows that a part matters, but isn't a limit" {
   expect finding.limits.is_empty() and finding.unconfirmed == [:exact([])]
 }
 
+test "a report has the template, its support, its limits and what's still open" {
+  var calls = 0
+  finding = explain(
+    row([-1, 1]),
+    (kind, edit _rng) => {
+      if kind != "int" { return none }
+      calls += 1
+      int(calls % 7 - 3)
+    },
+    input => {
+      n = numbers_in(input)
+      if n[1] != 1 { :failed("bang") } else { fails_if(n[0] < 0) }
+    },
+    Options { required: 4 },
+  )
+
+  expect finding.report() == """
+    [?a, 1] where ?a is any int that is negative
+    Fails with: boom
+    Supported by 8 trials of 2 different inputs, such as:
+      [-2, 1]
+      [-3, 1]
+    Limits:
+      [0, 1] passes: ?a must be negative
+    Other failures:
+      [-1, 0] fails with: bang
+    Not shown to matter:
+      the root must be [_, _]
+    """
+}
+
+test "a report leaves out the sections that are empty" {
+  finding = explain(int(3), small_ints, input => fails_if(input == int(3)))
+  expect finding.report() == "3\nFails with: boom\nLimits:\n  4 passes: the root must be 3"
+}
+
 test "an original that doesn't fail is refused" {
   expect explain(int(0), small_ints, _ => :passed) fails NotAFailure.passed
   expect explain(int(0), small_ints, _ => :invalid) fails NotAFailure.invalid

@@ -2,6 +2,7 @@
 
 import ./evidence { Evidence, Trial }
 import ./limits { Limit, nearest_limits, unconfirmed_rules }
+import ./report
 import ./template { Rule, Template }
 
 pub type Finding {
@@ -36,3 +37,6 @@ pub fn Finding.support(self) -> List<Trial> {
     trial => trial.outcome.bearing(@failure) == :supports and @template.fits(trial.input)
   )
 }
+
+// Returns the template and a summary of its evidence, as a few lines for a person to read.
+pub fn Finding.report(self) -> Text { report.write(self) }
