@@ -265,6 +265,23 @@ test "another failure shows that a part matters, but isn't a limit" {
   expect finding.limits.is_empty() and finding.unconfirmed == [:exact([])]
 }
 
+test "an input that passes with another kind in a wildcard's place is a limit" {
+  word = Tree.string("word", "hi")
+  finding = explain(
+    pair(int(0), int(0)),
+    (kind, edit rng) => if kind == "pair" {
+      pair(word, int(0))
+    } else {
+      small_ints(kind, edit rng)
+    },
+    input => fails_if(input.children[0].kind == "int"),
+  )
+
+  expect finding.template.shape() == "pair(?a, ?b)"
+  expect finding.limits == [Limit { rule: :condition(0), input: pair(word, int(0)) }]
+  expect finding.report().contains(`pair("hi", 0) passes: ?a must be of the kind int`)
+}
+
 test "a report has the template, its support, its limits and what's still open" {
   var calls = 0
   finding = explain(

@@ -80,5 +80,10 @@ internal fn unconfirmed_rules(template: Template, trials: [Trial], failure: Str)
     if template.broken_rules(trial.input) is [rule] { confirmed.add(rule) }
   }
 
+  // A wildcard with no condition asks only for its kind, which we take on trust.
+  for index, wildcard in template.wildcards {
+    if wildcard.condition is :anything { confirmed.add(:condition(index)) }
+  }
+
   template.rules().filter(rule => not confirmed.has(rule))
 }

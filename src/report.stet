@@ -49,7 +49,10 @@ fn other_failures(finding: Finding) -> List<Text> {
 
 fn describe(rule: Rule, template: Template) -> Text {
   match rule {
-    :condition(index) => "{wildcard_name(index)} must be {template.wildcards[index].condition}"
+    :condition(index) => match template.wildcards[index].condition {
+      :anything => "{wildcard_name(index)} must be of the kind {template.wildcards[index].kind}"
+      condition => "{wildcard_name(index)} must be {condition}"
+    }
     :equal(index) => "each {wildcard_name(index)} must be the same"
     :exact(place) => {
       part = template.original.part(place)

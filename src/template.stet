@@ -116,7 +116,7 @@ pub type Rule =
   | condition(Size)  // This wildcard's value has the right kind, and meets its condition.
   | equal(Size)      // This wildcard has the same value in all of its places.
 
-// Returns the rules that a replacement of the right kind could break.
+// Returns every rule that an input could break.
 internal fn Template.rules(self) -> List<Rule> {
   var rules = List<Rule>()
   for place in @original.places() {
@@ -125,7 +125,7 @@ internal fn Template.rules(self) -> List<Rule> {
   }
 
   for index, wildcard in @wildcards {
-    if wildcard.condition is not :anything { rules.push(:condition(index)) }
+    rules.push(:condition(index))
     if wildcard.places.size > 1 { rules.push(:equal(index)) }
   }
 
