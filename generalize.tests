@@ -56,6 +56,13 @@ test "many parts that are each often invalid can still be replaced together" {
   expect finding.template.wildcards.size == 12
 }
 
+test "two parts that are never valid when both are replaced don't both become wildcards" {
+  finding =
+    explain_row([1, 2], n => if n[0] != 1 and n[1] != 2 { :invalid } else { :failed("boom") })
+  expect finding.template.shape() == "[?a, 2]"
+  expect finding.unconfirmed.has(:exact([1]))
+}
+
 test "a wildcard takes exactly the required number of replacements" {
   offered = each(4, 5)
   var next = 0
@@ -328,6 +335,13 @@ test "a generator that returns the wrong kind is refused" {
     asked_for: "row",
     got: "int",
   }
+}
+
+test "each refusal says what's wrong" {
+  expect "{NotAFailure.passed}" == "the original passes the test"
+  expect "{NotAFailure.invalid}" == "the test says that the original is invalid"
+  wrong = WrongKind { asked_for: "row", got: "int" }
+  expect "{wrong}" == "the generator was asked for the kind row, and returned the kind int"
 }
 
 data OutOfTime {}

@@ -10,7 +10,7 @@ pub data WrongKind { asked_for: Text, got: Text }
 
 WrongKind is Shown {
   fn text(self) -> Text {
-    "the generator was asked for a {@asked_for}, and returned a {@got}"
+    "the generator was asked for the kind {@asked_for}, and returned the kind {@got}"
   }
 }
 
