@@ -34,8 +34,9 @@ fn keeps_its_value(expression: Tree) -> Outcome {
   if evaluate(simplify(expression)) == value { :passed } else { :failed("the value changed") }
 }
 
+// allow(may-not-terminate): Each call has a smaller depth, and none is made at 0.
 fn random_expression(edit rng: random.Rng, depth: Int) -> Tree {
-  if depth == 0 or rng.chance(0.5) { return number(rng.between(-9, 9)) }
+  if depth <= 0 or rng.chance(0.5) { return number(rng.between(-9, 9)) }
   name = ["add", "sub", "div"][rng.below(3)]
   left = random_expression(edit rng, depth - 1)
   operation(name, left, random_expression(edit rng, depth - 1))

@@ -76,7 +76,13 @@ internal fn Evidence.rules_out(self, template: Template) -> Bool {
 internal fn Evidence.accept(edit self, wildcard: Wildcard) -> Bool {
   wider = @template().widened(wildcard)
   if @rules_out(wider) { return false }
-  if @trials.count(trial => trial.supports(wider, @failure)) < @required { return false }
+
+  // Most trials left the new wildcard's places alone, and that's much the quickest thing to test.
+  support = @trials.count(trial => {
+    wildcard.is_replaced(trial.input, @original) and trial.supports(wider, @failure)
+  })
+
+  if support < @required { return false }
   @accepted.push(wider)
   true
 }

@@ -105,7 +105,7 @@ fn Search.try_places<E>(
   kind = @evidence.original.part(places[0]).kind
   for condition in conditions {
     if @must_restart { return }
-    match @propose(Wildcard { kind, places, condition }, run_test) {
+    match @propose(Wildcard { kind, places: copy places, condition }, run_test) {
       :holds => return
       :undecided if condition is :anything => _ = @hopeless.add(places)
       :undecided | :refuted => {}
@@ -148,7 +148,7 @@ fn Search.try_alone<E>(
     is_probe = index < probes.size
     value = if is_probe { probes[index] } else { all[index - probes.size] }
     if invalid.has(value) { continue }
-    match @try_input(wildcard.filled(original, value), run_test) {
+    match @try_input(wildcard.filled(copy original, value), run_test) {
       :contradicts => return :refuted
       :neither => _ = invalid.add(value)
       :supports => {

@@ -31,7 +31,7 @@ internal fn Wildcard.is_replaced(self, input: Tree, original: Tree) -> Bool {
 }
 
 // Returns the input with a value in all of this wildcard's places.
-internal fn Wildcard.filled(self, input: Tree, value: Tree) -> Tree {
+internal fn Wildcard.filled(self, take input: Tree, value: Tree) -> Tree {
   var output = input
   for place in @places { output = output.replaced(place, value) }
   output
@@ -64,7 +64,7 @@ fn Outline.find_mismatches(self, input: Tree, place: Place, edit found: List<Pla
 
   for index, child in children {
     if not child.matches(input.children[index]) {
-      child.find_mismatches(input.children[index], place + [index], edit found)
+      child.find_mismatches(input.children[index], copy place + [index], edit found)
     }
   }
 }
@@ -72,7 +72,7 @@ fn Outline.find_mismatches(self, input: Tree, place: Place, edit found: List<Pla
 fn Outline.opened(self, place: [Size]) -> Outline {
   [index, ..] = place else return :open
   :fixed(kind, label, children) = self else return :open
-  var opened = children
+  var opened = copy children
   opened[index] = Frozen.of(children[index].opened(place[1..]))
   :fixed(kind, label, opened)
 }
@@ -162,7 +162,10 @@ pub fn Template.shape(self) -> Text {
 fn format_part(part: Tree, place: Place, names: Map<Place, Text>) -> Text {
   if names.get(place) is some(name) { return name }
   var children = List<Text>()
-  for index, child in part.children { children.push(format_part(child, place + [index], names)) }
+  for index, child in part.children {
+    children.push(format_part(child, copy place + [index], names))
+  }
+
   format_node(part.label, children)
 }
 

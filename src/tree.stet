@@ -50,11 +50,19 @@ internal fn Tree.length(self) -> Int? {
 }
 
 // Returns this tree with another part at a place, which has to exist.
-internal fn Tree.replaced(self, place: [Size], part: Tree) -> Tree {
-  [index, ..] = place else return part
-  var children = @children
-  children[index] = Frozen.of(children[index].replaced(place[1..], part))
-  Tree { kind: @kind, label: @label, children }
+internal fn Tree.replaced(take self, place: [Size], part: Tree) -> Tree {
+  var tree = take self
+  tree.put(place, part)
+  tree
+}
+
+// Only the nodes on the way to the place are copied, and only if another tree shares them.
+fn Tree.put(edit self, place: [Size], part: Tree) {
+  if place.is_empty() {
+    self = copy part
+  } else {
+    @children[place[0]].edit_value(child => child.put(place[1..], part))
+  }
 }
 
 // Returns every place in this tree, in reading order, with each part before its children.
