@@ -44,5 +44,14 @@ pub fn explain<E>(
   run_test: fn(Tree) -> Outcome fails E,
   options: Options = Options {},
 ) -> Finding fails E | NotAFailure | WrongKind {
+  claim if succeeds {
+    result.template.original == original and result.required == options.required
+  }
+
+  // `fits` may call a predicate of the caller's, so nothing can show that it returns.
+  claim if succeeds {
+    if result.template.fits(original) returns original_fits { original_fits }
+  }
+
   engine.explain(original, generate, run_test, options)
 }

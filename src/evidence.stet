@@ -31,6 +31,27 @@ fn Trial.contradicts(self, template: Template, failure: Str) -> Bool {
   @outcome.bearing(failure) == :contradicts and template.fits(@input)
 }
 
+// The claims are written in terms of these two definitions, which don't rely on `bearing`.
+
+// Whether each trial that fits a template was invalid, or else failed for this reason.
+internal spec fn is_uncontradicted(template: Template, trials: [Trial], failure: Str) -> Bool {
+  every trial in trials {
+    if template.fits(trial.input) {
+      trial.outcome is :invalid or (trial.outcome is :failed(reason) and reason == failure)
+    }
+  }
+}
+
+// How many trials fit a template and failed for this reason, with every wildcard replaced.
+internal spec fn support_count(template: Template, trials: [Trial], failure: Str) -> Int {
+  trials.count(
+    trial => trial.outcome is :failed(reason)
+      and reason == failure
+      and template.fits(trial.input)
+      and template.wildcards.all(wildcard => wildcard.is_replaced(trial.input, template.original))
+  )
+}
+
 internal type Evidence {
   pub readonly original: Tree,
   pub readonly failure: Text,
@@ -39,13 +60,25 @@ internal type Evidence {
   // The earlier templates are kept to fall back on, in case a later trial contradicts the last.
   accepted: List<Template> = [],
 }
+  claim every trial in @trials { trial.input != @original }
+  claim every template in @accepted {
+    template.original == @original
+      and is_uncontradicted(template, @trials, @failure)
+      and support_count(template, @trials, @failure) >= @required
+  }
 
 internal fn Evidence.new(original: Tree, failure: Str, required: Size) -> Evidence {
   Evidence { original, failure, required }
 }
 
 // Returns the widest template that still stands.
-internal fn Evidence.template(self) -> Template { @accepted.last() else Template.exact(@original) }
+internal fn Evidence.template(self) -> Template {
+  claim result.original == @original
+  claim is_uncontradicted(result, @trials, @failure)
+  claim result.wildcards.is_empty() or support_count(result, @trials, @failure) >= @required
+
+  @accepted.last() else Template.exact(@original)
+}
 
 // Tests an input, and withdraws any template that the outcome contradicts.
 internal fn Evidence.run<E>(
@@ -62,6 +95,8 @@ internal fn Evidence.run<E>(
 }
 
 fn Evidence.record(edit self, trial: Trial) {
+  proved require trial.input != @original
+
   failure = @failure
   @accepted.retain(template => not trial.contradicts(template, failure))
   @trials.push(trial)

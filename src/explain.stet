@@ -27,6 +27,10 @@ pub fn explain<E>(
   run_test: fn(Tree) -> Outcome fails E,
   options: Options,
 ) -> Finding fails E | NotAFailure | WrongKind {
+  claim if succeeds {
+    result.template.original == original and result.required == options.required
+  }
+
   failure = match run_test(original) {
     :failed(reason) => reason
     :passed => fail NotAFailure.passed

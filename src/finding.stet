@@ -1,6 +1,6 @@
 // What a search hands back to its caller.
 
-import ./evidence { Evidence, Trial }
+import ./evidence { Evidence, Trial, is_uncontradicted, support_count }
 import ./limits { Limit, nearest_limits, unconfirmed_rules }
 import ./report
 import ./template { Rule, Template }
@@ -18,8 +18,16 @@ pub type Finding {
   // replacements, and is then listed here unless one of them passed or failed in another way.
   pub readonly unconfirmed: List<Rule>,
 }
+  claim every trial in @trials {
+    if trial.outcome is :passed { not @template.fits(trial.input) }
+  }
+  claim is_uncontradicted(@template, @trials, @failure)
+  claim @template.wildcards.is_empty() or support_count(@template, @trials, @failure) >= @required
+  claim every limit in @limits { @trials.has(Trial { input: limit.input, outcome: :passed }) }
 
 internal fn Finding.new(evidence: Evidence) -> Finding {
+  claim result.template.original == evidence.original and result.required == evidence.required
+
   template = evidence.template()
   Finding {
     template,

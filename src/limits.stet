@@ -17,6 +17,8 @@ internal fn explore<E>(
   supply: Supply,
   run_test: fn(Tree) -> Outcome fails E,
 ) fails E {
+  claim evidence.original == old evidence.original and evidence.required == old evidence.required
+
   template = evidence.template()
   known = Map.of(evidence.trials, trial => (trial.input, trial.outcome))
   for rule in template.rules() {

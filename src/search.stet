@@ -38,6 +38,10 @@ internal fn widen<E>(
   take rng: random.Rng,
   run_test: fn(Tree) -> Outcome fails E,
 ) -> Evidence fails E {
+  claim if succeeds {
+    result.original == old evidence.original and result.required == old evidence.required
+  }
+
   parts = parts_of(evidence.original)
   var search = Search { evidence, supply, options, rng }
 

@@ -40,11 +40,24 @@ internal fn Wildcard.filled(self, take input: Tree, value: Tree) -> Tree {
 // The nodes that have to stay as they are. It's open wherever a wildcard stands.
 type Outline = open | fixed(Text, Label, List<Frozen<Outline>>)
 
+// Whether an input has each node that an outline fixes.
+spec fn follows(input: Tree, outline: Outline) -> Bool {
+  :fixed(kind, label, children) = outline else return true
+  input.kind == kind
+    and input.label == label
+    and input.children.size == children.size
+    and every index in 0..children.size { follows(input.children[index], children[index]) }
+}
+
 fn outline_of(tree: Tree) -> Outline {
+  claim every input: Tree { follows(input, result) == (input == tree) }
+
   :fixed(tree.kind, tree.label, tree.children.map(child => Frozen.of(outline_of(child))))
 }
 
 fn Outline.matches(self, input: Tree) -> Bool {
+  claim result == follows(input, self)
+
   :fixed(kind, label, children) = self else return true
   if input.label != label or input.kind != kind { return false }
   if input.children.size != children.size { return false }
@@ -70,6 +83,10 @@ fn Outline.find_mismatches(self, input: Tree, place: Place, edit found: List<Pla
 }
 
 fn Outline.opened(self, place: [Size]) -> Outline {
+  claim every input: Tree {
+    if follows(input, self) { follows(input, result) }
+  }
+
   [index, ..] = place else return :open
   :fixed(kind, label, children) = self else return :open
   var opened = copy children
@@ -83,9 +100,13 @@ pub type Template {
   pub readonly wildcards: List<Wildcard>,
   outline: Outline,
 }
+  claim follows(@original, @outline)
+  claim every wildcard in @wildcards { wildcard.accepts(@original) }
 
 // Returns the template that only the original fits.
 internal fn Template.exact(original: Tree) -> Template {
+  claim every input: Tree { result.fits(input) == (input == original) }
+
   Template { original, wildcards: [], outline: outline_of(original) }
 }
 
@@ -102,6 +123,8 @@ internal fn Template.widened(self, wildcard: Wildcard) -> Template {
 
 // Whether an input is the original with a suitable value in place of each wildcard.
 pub fn Template.fits(self, input: Tree) -> Bool {
+  claim if input == @original { result }
+
   @outline.matches(input) and @wildcards.all(wildcard => wildcard.accepts(input))
 }
 
