@@ -7,6 +7,16 @@ import ./tree { Tree }
 // What the caller's test says of an input. Two failures are the same if their reasons are equal.
 pub type Outcome = passed | failed(Text) | invalid
 
+Outcome is Shown {
+  fn text(self) -> Text {
+    match self {
+      :passed => "passed"
+      :failed(reason) => "failed: {reason}"
+      :invalid => "invalid"
+    }
+  }
+}
+
 pub data Trial { input: Tree, outcome: Outcome }
 
 // What an outcome says about a template that its input fits.

@@ -51,3 +51,8 @@ test "the original isn't tested again" {
   evidence.see([0, 0], :passed)
   expect evidence.trials.is_empty()
 }
+
+test "an outcome can be printed" {
+  expect "{Outcome.passed}, {Outcome.failed("boom")}, {Outcome.invalid}"
+    == "passed, failed: boom, invalid"
+}

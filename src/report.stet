@@ -2,15 +2,14 @@
 
 import ./finding { Finding }
 import ./nearness { nearest }
-import ./template { Rule, Template, wildcard_name }
-import ./tree { Tree, format_node }
+import ./tree { Tree }
 
 const examples_shown = 3
 
 internal fn write(finding: Finding) -> Text {
   template = finding.template
-  limits = finding.limits.map(limit => "{limit.input} passes: {describe(limit.rule, template)}")
-  unconfirmed = finding.unconfirmed.map(rule => describe(rule, template))
+  limits = finding.limits.map(limit => "{limit.input} passes: {template.describe(limit.rule)}")
+  unconfirmed = finding.unconfirmed.map(rule => template.describe(rule))
   "{template}\nFails with: {finding.failure}"
     + support_section(finding)
     + section("Limits:", limits)
@@ -45,23 +44,4 @@ fn other_failures(finding: Finding) -> List<Text> {
   inputs_by_reason.map((reason, inputs) => {
     "{nearest(inputs, finding.template.original, 1)[0]} fails with: {reason}"
   })
-}
-
-fn describe(rule: Rule, template: Template) -> Text {
-  match rule {
-    :condition(index) => match template.wildcards[index].condition {
-      :anything => "{wildcard_name(index)} must be of the kind {template.wildcards[index].kind}"
-      condition => "{wildcard_name(index)} must be {condition}"
-    }
-    :equal(index) => "each {wildcard_name(index)} must be the same"
-    :exact(place) => {
-      part = template.original.part(place)
-      node = format_node(part.label, part.children.map(_ => "_"))
-      if place.is_empty() {
-        "the root must be {node}"
-      } else {
-        "the part at {place} must be {node}"
-      }
-    }
-  }
 }

@@ -172,6 +172,26 @@ pub fn Template.broken_rules(self, input: Tree) -> List<Rule> {
   broken
 }
 
+// Puts one of this template's rules in words, as in "?a must be negative".
+pub fn Template.describe(self, rule: Rule) -> Text {
+  match rule {
+    :condition(index) => match @wildcards[index].condition {
+      :anything => "{wildcard_name(index)} must be of the kind {@wildcards[index].kind}"
+      condition => "{wildcard_name(index)} must be {condition}"
+    }
+    :equal(index) => "each {wildcard_name(index)} must be the same"
+    :exact(place) => {
+      part = @original.part(place)
+      node = format_node(part.label, part.children.map(_ => "_"))
+      if place.is_empty() {
+        "the root must be {node}"
+      } else {
+        "the part at {place} must be {node}"
+      }
+    }
+  }
+}
+
 // Writes the template with a name for each wildcard, as in `div(?a, ?a)`.
 pub fn Template.shape(self) -> Text {
   var names = Map<Place, Text>()
@@ -193,7 +213,7 @@ fn format_part(part: Tree, place: Place, names: Map<Place, Text>) -> Text {
 }
 
 // The names run from ?a to ?z, and then from ?a2.
-internal fn wildcard_name(index: Size) -> Text {
+fn wildcard_name(index: Size) -> Text {
   letter = Char(u8('a' + index % 26))
   if index < 26 { "?{letter}" } else { "?{letter}{index / 26 + 1}" }
 }

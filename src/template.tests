@@ -37,6 +37,17 @@ test "a template has a rule for each node that stays, each condition and each ti
     == [:exact([]), :exact([1]), :exact([1, 1]), :condition(0), :equal(0)]
 }
 
+test "each rule can be put in words" {
+  template = negative_twins()
+  expect template.rules().map(rule => template.describe(rule)) == [
+    "the root must be pair(_, _)",
+    "the part at [1] must be [_, _]",
+    "the part at [1, 1] must be 5",
+    "?a must be negative",
+    "each ?a must be the same",
+  ]
+}
+
 fn broken_by(first: Int, rest: List<Int>) -> List<Rule> {
   negative_twins().broken_rules(pair(int(first), row(rest)))
 }
