@@ -15,3 +15,16 @@
 4. An invalid input neither supports a template nor rules one out.
 5. The trials that I'm shown are the calls that my test really got, with the answers that it gave.
 6. Each example of a limit really passed, and breaks just the one rule that it's shown for.
+
+## Other rules that a user would notice
+- The original is tested just once, at the start. If a flaky test both passes and fails some other
+  input, the pass decides.
+- A part's neighbors, the extremes that were drawn and the original's other parts of its kind are
+  tried on top of the required number. They can rule a wildcard out, but don't replace fresh draws.
+- A part stays as it is if its draws run out before enough are valid.
+- When a pass shows that an earlier wildcard was wrong, that one and those after it are withdrawn and
+  tried again.
+- If two conditions admit the same number of draws, the stricter is tried first, so a generator with
+  few small numbers may give "at most -7" where "negative" holds too.
+- A list that isn't a wildcard keeps its length. There's no wildcard for a run of items.
+- The search for a limit tries the `required` nearest inputs that break the rule, and then gives up.

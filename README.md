@@ -1,4 +1,120 @@
 # generalize
 
-Generalizes one failing value into a template, which shows the parts that can be anything, those
-that must be equal and those that must stay exactly as they are.
+Even a small counterexample leaves you guessing which details matter. This Stet package turns one
+failing value into a template that shows which parts can be anything, which must be equal and which
+must stay exactly as they are. It comes with the trials that support it, and with nearby inputs that
+pass and so mark its limits.
+
+Add it with `stet add DIR you/generalize`, where DIR is this folder. Then give `explain` the failing
+value as a tree, a generator for each kind of node, and your test.
+
+```stet
+import random
+import you/generalize { Outcome, Tree }
+
+// The code under test. It's wrong when its arguments are equal and negative.
+fn larger(a: Int, b: Int) -> Int { if a > b { a } else if b > a { b } else { a.abs() } }
+
+fn check(input: Tree) -> Outcome {
+  [first, second] = input.children else return :invalid
+  a = first.as_number() else return :invalid
+  b = second.as_number() else return :invalid
+  if larger(a, b) == max(a, b) { :passed } else { :failed("wrong answer") }
+}
+
+fn generate(kind: Str, edit rng: random.Rng) -> Tree? {
+  if kind == "int" { Tree.number("int", rng.between(-100, 100)) } else { none }
+}
+
+fn main() {
+  failing = Tree.node("call", "larger", [Tree.number("int", -3), Tree.number("int", -3)])
+  finding = generalize.explain(failing, generate, check)
+  Console.print(finding.report())
+}
+```
+```
+larger(?a, ?a) where ?a is any int that is negative
+Fails with: wrong answer
+Supported by 60 trials of 51 different inputs, such as:
+  larger(-86, -86)
+  larger(-34, -34)
+  larger(-18, -18)
+Limits:
+  larger(0, 0) passes: ?a must be negative
+  larger(-4, -3) passes: each ?a must be the same
+Not shown to matter:
+  the root must be larger(_, _)
+```
+[demo/main.stet](demo/main.stet) is a longer example. It finds that a simplifier goes wrong on any
+expression divided by itself.
+
+## What you supply
+- **A tree,** made with `Tree.node(kind, tag, children)`, `Tree.list(kind, items)`,
+  `Tree.number(kind, n)` and `Tree.string(kind, text)`. A part is only replaced by another of its
+  kind. Your test reads a tree's `kind`, `label` and `children`, or calls `at(place)`, where a place
+  lists the child to take at each level.
+- **A generator,** which returns a random tree of the kind that it's asked for, or none if it has
+  none. The search only uses nodes from the generator and from the original, so have the generator
+  produce edge cases, such as 0, now and then.
+- **A test,** which returns `:passed`, `:failed(reason)` or `:invalid`. Two failures are the same if
+  their reasons are equal, so keep the input's own values out of the reason. If the code under test
+  can panic, call it inside `tasks.isolated`, and turn the panic into a reason.
+
+`explain` fails with `NotAFailure` if the original doesn't fail, and with `WrongKind` if the
+generator returns another kind than it was asked for. If either of your functions fails, the search
+stops and passes that on. A fourth argument, such as `generalize.Options { required: 200 }`, sets
+these:
+
+| Option | Default | What it sets |
+|-|-|-|
+| `required` | 50 | How many valid replacements have to fail the same way before a part is a wildcard |
+| `draws_per_replacement` | 40 | How many values are drawn of each kind, for each one that's required. Raise it if fewer than 1 in 40 are valid, or meet a condition |
+| `max_groups` | 256 | How many groups are tried among the places that hold one value, before all of them are tried as one |
+| `predicates` | `[]` | Your own conditions, such as `Predicate { kind: "row", name: "sorted", holds: is_sorted }` |
+| `seed` | 0 | The same seed gives the same search |
+
+## What you get
+| In a `Finding` | What it is |
+|-|-|
+| `report()` | A summary like the one above |
+| `template` | It prints as the report's first line, and has `fits(input)`, `broken_rules(input)`, `describe(rule)` and `wildcards`, each with its `kind`, `places` and `condition` |
+| `support()` | The trials that fit the template and failed as the original did |
+| `limits` | For each rule of the template, the nearest input that was seen to pass while breaking only that rule, if there was one |
+| `unconfirmed` | The rules that no trial showed to matter, as when a part has no generator or no valid replacement |
+| `trials` | Each input that was tested after the original, with its outcome |
+
+A template rests on samples, so an input that wasn't tried may fit it and still pass. It says nothing
+about invalid inputs, and it may not be the only template that holds, or the widest.
+
+## How it searches
+It takes the largest parts first. Each is replaced alone, and then together with every wildcard found
+so far. Equal parts that can't go by themselves are tried in groups that share one value, smallest
+group first. What's left is tried with a condition, widest first: negative, positive, not negative,
+not positive, nonzero, even, odd, any number, nonempty, at least or at most the original's value, or
+at least its length. A wildcard has at most one condition.
+
+Shrink a counterexample first. With the defaults, a wildcard costs 100 to 150 calls of your test, and
+a part that matters costs a few. A part or group whose replacements are invalid can cost one call for
+each different value that was drawn, and every trial is kept. With a test that takes no time:
+
+| A list of numbers that | Calls | Time | Memory |
+|-|-:|-:|-:|
+| has 100, and all can be anything | 15,000 | 0.5 s | 90 MB |
+| has 400, and all can be anything | 62,000 | 9 s | 1.3 GB |
+| has 20 equal ones, and every change is invalid | 350,000 | 2 s | 300 MB |
+
+## What's proved
+These hold of every finding, whatever the generator and the test answer, even if the test is flaky.
+- The original fits the template.
+- No trial that passed fits the template, and nor does one that failed for another reason.
+- If the template has wildcards, then at least the required number of trials fit it, had every
+  wildcard replaced, and failed for the finding's reason. Invalid trials aren't among them.
+- Each limit is a trial that passed.
+
+The rest is only tested, mostly on generated searches against a separate model:
+- that the trials are the calls that your test got, and that the finding's reason is the original's
+- that `fits` means what the printed template says, and that a part that's counted as replaced was
+- that each wildcard was also replaced alone, the required number of times
+- that invalid inputs don't count against a template
+- that each limit breaks just its own rule, and is the nearest
+- that the search finds the wildcards, ties and conditions that are there to find
