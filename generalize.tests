@@ -63,6 +63,31 @@ test "two parts that are never valid when both are replaced don't both become wi
   expect finding.unconfirmed.has(:exact([1]))
 }
 
+// The defaults allow 2,000 inputs with both parts replaced, and 50 of them have to be valid.
+test "invalid inputs don't stop parts from being replaced together, while any draws are left" {
+  invalid_count = each(1950, 1951)
+  var together = 0
+  finding = explain_row([1, 2], n => {
+    if n[0] == 1 or n[1] == 2 { return :failed("boom") }
+    together += 1
+    if together <= invalid_count { :invalid } else { :failed("boom") }
+  })
+
+  expect together == 2000
+  expect finding.template.shape() == if invalid_count == 1950 { "[?a, ?b]" } else { "[?a, 2]" }
+}
+
+test "a pass is found among values that are only valid in combination" {
+  finding = explain_row([1, 2], n => match (n[0] < 0, n[1] < 0) {
+    (true, true) => :passed
+    (false, false) => :failed("boom")
+    else => :invalid
+  })
+
+  expect finding.trials.any(trial => trial.outcome == :passed)
+  expect not finding.template.fits(row([-1, -1]))
+}
+
 test "a wildcard takes exactly the required number of replacements" {
   offered = each(4, 5)
   var next = 0
@@ -139,6 +164,34 @@ test "parts that are only valid when they're equal share a wildcard" {
 test "all the equal parts are tried as one, however many groups they could form" {
   finding = explain_row(List.filled(30, 0), numbers => fails_if(Set.of(numbers).size == 1))
   expect finding.template.wildcards.map(wildcard => wildcard.places.size) == [30]
+}
+
+// Only the last two parts can be tied, and theirs is the last pair that's tried.
+test "as many groups are tried as the caller allows, and no more" {
+  (size, pair_count) = each((4, 6), (24, 276))
+  max_groups = pair_count - each(0, 1)
+  finding = explain_row(
+    List.filled(size, 0),
+    n => fails_if(n[..size - 2].all(number => number == 0) and n[size - 2] == n[size - 1]),
+    Options { required: 5, max_groups },
+  )
+
+  tie = Wildcard { kind: "int", places: [[size - 2], [size - 1]] }
+  expect finding.template.wildcards == if max_groups == pair_count { [tie].list() } else { [] }
+}
+
+test "the options have the defaults that the README gives" {
+  expect Options {}
+    == Options { required: 50, draws_per_replacement: 40, max_groups: 256, predicates: [], seed: 0 }
+}
+
+test "each wildcard is printed with a name of its own" {
+  finding =
+    explain_row(List.filled_by(60, index => index), _ => :failed("boom"), Options { required: 1 })
+
+  names =
+    finding.template.shape().trim_chars(ascii_set("[]")).split_text(", ").map(name => "{name}")
+  expect finding.template.wildcards.size == 60 and Set.of(names).size == 60
 }
 
 // Returns the template for a single number, by a test that fails if `is_bad` says so.
@@ -242,6 +295,50 @@ test "each rule's limit is the nearest input that passes" {
   expect numbers_in(finding.limits[2].input).sorted() is [-6, -5, 7] | [-5, -4, 7]
 }
 
+// Gives the numbers from 1 to 20 and their opposites, over and over.
+fn counted_ints(edit calls: Int, kind: Str) -> Tree? {
+  if kind != "int" { return none }
+  calls += 1
+  int((calls / 2 % 20 + 1) * if calls % 2 == 0 { 1 } else { -1 })
+}
+
+// The near misses of each rule run in order, and all but one of them fail in another way.
+test "the search for a limit tries the required number of near misses, and no more" {
+  rule = each(Rule.exact([0]), :condition(0), :equal(0))
+  passing = each(6, 7)
+  original: List<Int> = match rule {
+    :exact(_) => [-21]
+    :condition(_) => [-1]
+    :equal(_) => [21, 21]
+  }
+
+  limit: List<Int> = match rule {
+    :exact(_) => [-21 + passing]
+    :condition(_) => [passing]
+    :equal(_) => [21, 21 - passing]
+  }
+
+  var calls = 0
+  finding = explain(
+    row(original),
+    (kind, edit _rng) => counted_ints(edit calls, kind),
+    input => {
+      n = numbers_in(input)
+      is_bad = match rule {
+        :exact(_) => n == original
+        :condition(_) => n[0] < 0
+        :equal(_) => n[0] == n[1]
+      }
+
+      if is_bad { :failed("boom") } else if n == limit { :passed } else { :failed("bang") }
+    },
+    Options { required: 6 },
+  )
+
+  expect finding.limits
+    == if passing == 6 { [Limit { rule, input: row(limit) }].list() } else { [] }
+}
+
 test "a part that only matters once another is replaced still has a limit" {
   finding = explain_row([7, 9], numbers => fails_if(numbers[0] == 7 or numbers[1] == 9))
   expect finding.limits.map(limit => limit.rule) == [:exact([1])]
@@ -318,6 +415,19 @@ test "a report has the template, its support, its limits and what's still open" 
     Not shown to matter:
       the root must be [_, _]
     """
+}
+
+test "a report shows the nearest input for each other reason, and not the first" {
+  finding = explain(int(0), small_ints, input => match number_in(input) {
+    0 => :failed("boom")
+    -3..=2 => :invalid
+    number => :failed(if number < 0 { "too low" } else { "too high" })
+  })
+
+  failures = finding.trials.filter(trial => trial.outcome != :invalid)
+  expect failures[..2].map(trial => trial.input) == [int(-20), int(20)]
+  expect finding.report()
+    == "0\nFails with: boom\nOther failures:\n  -4 fails with: too low\n  3 fails with: too high"
 }
 
 test "a report leaves out the sections that are empty" {

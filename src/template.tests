@@ -74,7 +74,10 @@ test "a template with no wildcards is written as the original is" {
 }
 
 test wildcard_name {
-  0  => "?a"
-  25 => "?z"
-  26 => "?a2"
+  0   => "?a"
+  25  => "?z"
+  26  => "?a2"
+  51  => "?z2"
+  52  => "?a3"
+  260 => "?a11"
 }
