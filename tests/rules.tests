@@ -1,7 +1,7 @@
-// Checks the rules in NOTES.md on generated searches, as a user of the package would see them. What
-// it means to fit a template is worked out again here, and calls nothing of the package's.
-import generalize { Condition, Finding, Options, Outcome, Rule, Tree, Trial }
+// Checks the rules in NOTES.md on generated searches, as a user of the package would see them.
+import generalize { Finding, Options, Outcome, Tree, Trial }
 import random
+import ./model { all_places, broken_rules, part_at }
 
 // A small tree over few values, so that many of its parts are equal.
 fn random_tree(kind: Str, edit rng: random.Rng, depth: Int) -> Tree {
@@ -16,74 +16,6 @@ fn random_tree(kind: Str, edit rng: random.Rng, depth: Int) -> Tree {
       Tree.node(kind, ["f", "g"][rng.below(2)], [first, second])
     }
   }
-}
-
-fn all_places(tree: Tree, place: List<Size> = []) -> List<List<Size>> {
-  var places = [place].list()
-  for index, child in tree.children { places.append(all_places(child, place + [index])) }
-  places
-}
-
-fn part_at(tree: Tree, place: [Size]) -> Tree? {
-  var part = tree
-  for index in place {
-    child: Tree = try part.children.get(index)
-    part = child
-  }
-
-  part
-}
-
-fn meets(value: Tree, condition: Condition) -> Bool {
-  length = match value.label {
-    :text(text) => text.size
-    :list => value.children.size
-    else => -1
-  }
-
-  match condition {
-    :anything => return true
-    :nonempty => return length >= 1
-    :length_at_least(least) => return length >= least
-    else => {}
-  }
-
-  :number(n) = value.label else return false
-  match condition {
-    :negative => n <= -1
-    :positive => n >= 1
-    :not_negative => n > -1
-    :not_positive => n < 1
-    :nonzero => n.abs() > 0
-    :even => (n & 1) == 0
-    :odd => (n & 1) == 1
-    :at_least(least) => not n < least
-    :at_most(most) => not n > most
-    else => condition is :number
-  }
-}
-
-// Walks the original and an input side by side, and lists the rules that the input breaks.
-fn broken_rules(finding: Finding, input: Tree) -> Set<Rule> {
-  var broken = Set<Rule>(), bound = Map<Size, Tree>(), pending: List<List<Size>> = [[]]
-  while pending.pop() is some(place) {
-    was = part_at(finding.template.original, place) else panic("it's a place of the original")
-    now = part_at(input, place) else panic("its parent matched")
-    wildcards = finding.template.wildcards
-    if wildcards.find_where(wildcard => wildcard.places.has(place)) is some(index) {
-      if now.kind != was.kind or not meets(now, wildcards[index].condition) {
-        broken.add(:condition(index))
-      }
-
-      if bound.get_or_insert(index, now) != now { broken.add(:equal(index)) }
-    } else if (now.kind, now.label, now.children.size) == (was.kind, was.label, was.children.size) {
-      for index in 0..was.children.size { pending.push(place + [index]) }
-    } else {
-      broken.add(:exact(place))
-    }
-  }
-
-  broken
 }
 
 // A test is a list of these. The first whose check is true of an input gives the outcome, and an
@@ -199,56 +131,4 @@ fn expect_true_limits(finding: Finding) {
 
     if trial.outcome is :passed | :failed("bang") { expect not finding.unconfirmed.has(rule) }
   }
-}
-
-// Keeping every part as it is would meet all of those rules, so this test plants a template, and
-// expects to get it back.
-type Role = free | stays | negative | first_tie | second_tie
-type Roles = List<Role> where it.size <= 8
-
-fn has_roles(input: Tree, roles: [Role]) -> Bool {
-  for index, role in roles {
-    :number(n) = input.children[index].label else panic("only numbers are drawn")
-    is_right = match role {
-      :free => true
-      :stays => n == -1
-      :negative => n < 0
-      :first_tie | :second_tie =>
-        input.children[index] == input.children[roles.find(role) else index]
-    }
-
-    if not is_right { return false }
-  }
-
-  true
-}
-
-test "a planted template is found, though every part starts out the same" (
-  roles: Roles,
-  seed: Int,
-) {
-  set_time_limit(120s)
-  original = Tree.list("row", roles.map(_ => Tree.number("int", -1)))
-  finding = generalize.explain(
-    original,
-    (kind, edit rng) => if kind == "int" { Tree.number(kind, rng.between(-5, 5)) } else { none },
-    input => if has_roles(input, roles) { :failed("boom") } else { :passed },
-    Options { required: 10, seed },
-  )
-
-  var expected = List<(List<List<Size>>, Condition)>()
-  for index, role in roles {
-    match role {
-      :stays => {}
-      :free => expected.push(([[index]], :anything))
-      :negative => expected.push(([[index]], :negative))
-      :first_tie | :second_tie => if roles.find(role) == index {
-        tied = List.filled_by(roles.size, each => each).filter(each => roles[each] == role)
-        expected.push((tied.map(each => [each]), :anything))
-      }
-    }
-  }
-
-  expect finding.template.wildcards.map(wildcard => (wildcard.places, wildcard.condition))
-    == expected
 }

@@ -1,0 +1,71 @@
+// A slow, plain account of what a template means. It only reads the package's data, and calls none
+// of its functions, so that one slip can't change both.
+import generalize { Condition, Finding, Rule, Tree }
+
+pub fn all_places(tree: Tree, place: List<Size> = []) -> List<List<Size>> {
+  var places = [place].list()
+  for index, child in tree.children { places.append(all_places(child, place + [index])) }
+  places
+}
+
+pub fn part_at(tree: Tree, place: [Size]) -> Tree? {
+  var part = tree
+  for index in place {
+    child: Tree = try part.children.get(index)
+    part = child
+  }
+
+  part
+}
+
+fn meets(value: Tree, condition: Condition) -> Bool {
+  length = match value.label {
+    :text(text) => text.size
+    :list => value.children.size
+    else => -1
+  }
+
+  match condition {
+    :anything => return true
+    :nonempty => return length >= 1
+    :length_at_least(least) => return length >= least
+    else => {}
+  }
+
+  :number(n) = value.label else return false
+  match condition {
+    :negative => n <= -1
+    :positive => n >= 1
+    :not_negative => n > -1
+    :not_positive => n < 1
+    :nonzero => n.abs() > 0
+    :even => (n & 1) == 0
+    :odd => (n & 1) == 1
+    :at_least(least) => not n < least
+    :at_most(most) => not n > most
+    else => condition is :number
+  }
+}
+
+// Walks the original and an input side by side, and lists the rules that the input breaks.
+pub fn broken_rules(finding: Finding, input: Tree) -> Set<Rule> {
+  var broken = Set<Rule>(), bound = Map<Size, Tree>(), pending: List<List<Size>> = [[]]
+  while pending.pop() is some(place) {
+    was = part_at(finding.template.original, place) else panic("it's a place of the original")
+    now = part_at(input, place) else panic("its parent matched")
+    wildcards = finding.template.wildcards
+    if wildcards.find_where(wildcard => wildcard.places.has(place)) is some(index) {
+      if now.kind != was.kind or not meets(now, wildcards[index].condition) {
+        broken.add(:condition(index))
+      }
+
+      if bound.get_or_insert(index, now) != now { broken.add(:equal(index)) }
+    } else if (now.kind, now.label, now.children.size) == (was.kind, was.label, was.children.size) {
+      for index in 0..was.children.size { pending.push(place + [index]) }
+    } else {
+      broken.add(:exact(place))
+    }
+  }
+
+  broken
+}
