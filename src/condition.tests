@@ -19,6 +19,15 @@ test numbers_meeting {
   :nonempty     => []
 }
 
+fn words_for(condition: Condition) -> Text { "{condition}" }
+
+test words_for {
+  :anything           => "anything"
+  :even               => "even"
+  :nonempty           => "nonempty"
+  :length_at_least(2) => "at least 2 long"
+}
+
 test "a length counts a list's items or a text's characters" {
   expect Condition.nonempty.holds(row([0])) and not Condition.nonempty.holds(row([]))
   expect not Condition.nonempty.holds(Tree.string("word", ""))

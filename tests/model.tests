@@ -1,6 +1,6 @@
 // A slow, plain account of what a template means. It only reads the package's data, and calls none
 // of its functions, so that one slip can't change both.
-import generalize { Condition, Finding, Rule, Tree }
+import generalize { Condition, Rule, Template, Tree, Wildcard }
 
 pub fn all_places(tree: Tree, place: List<Size> = []) -> List<List<Size>> {
   var places = [place].list()
@@ -27,6 +27,7 @@ fn meets(value: Tree, condition: Condition) -> Bool {
 
   match condition {
     :anything => return true
+    :custom(predicate) => return value.kind == predicate.kind and predicate.holds(value)
     :nonempty => return length >= 1
     :length_at_least(least) => return length >= least
     else => {}
@@ -47,13 +48,16 @@ fn meets(value: Tree, condition: Condition) -> Bool {
   }
 }
 
+pub fn broken_rules(template: Template, input: Tree) -> Set<Rule> {
+  broken_among(template.original, template.wildcards, input)
+}
+
 // Walks the original and an input side by side, and lists the rules that the input breaks.
-pub fn broken_rules(finding: Finding, input: Tree) -> Set<Rule> {
+pub fn broken_among(original: Tree, wildcards: [Wildcard], input: Tree) -> Set<Rule> {
   var broken = Set<Rule>(), bound = Map<Size, Tree>(), pending: List<List<Size>> = [[]]
   while pending.pop() is some(place) {
-    was = part_at(finding.template.original, place) else panic("it's a place of the original")
+    was = part_at(original, place) else panic("it's a place of the original")
     now = part_at(input, place) else panic("its parent matched")
-    wildcards = finding.template.wildcards
     if wildcards.find_where(wildcard => wildcard.places.has(place)) is some(index) {
       if now.kind != was.kind or not meets(now, wildcards[index].condition) {
         broken.add(:condition(index))
@@ -68,4 +72,36 @@ pub fn broken_rules(finding: Finding, input: Tree) -> Set<Rule> {
   }
 
   broken
+}
+
+// Returns every rule that a template has, in the order that a finding lists them.
+pub fn all_rules(template: Template) -> List<Rule> {
+  taken = template.wildcards.flat_map(wildcard => wildcard.places)
+  var rules = all_places(template.original)
+    .filter(place => not taken.any(outer => place.first_items(outer.size) == outer))
+    .map(place => Rule.exact(place))
+
+  for index, wildcard in template.wildcards {
+    rules.push(:condition(index))
+    if wildcard.places.size >= 2 { rules.push(:equal(index)) }
+  }
+
+  rules
+}
+
+// Counts the places where two trees have different nodes, and then adds up how far the numbers and
+// the lengths of texts have moved.
+pub fn how_far(a: Tree, b: Tree) -> (Int, Int) {
+  var changed = 0, moved = 0
+  for place in Set.of(all_places(a) + all_places(b)) {
+    (was, now) = (part_at(a, place), part_at(b, place))
+    if was?.kind != now?.kind or was?.label != now?.label { changed += 1 }
+    moved += match (was?.label, now?.label) {
+      (some(:number(from)), some(:number(to))) => max(from, to) - min(from, to)
+      (some(:text(from)), some(:text(to))) => max(from.size, to.size) - min(from.size, to.size)
+      else => 0
+    }
+  }
+
+  (changed, moved)
 }

@@ -1,9 +1,17 @@
 // Keeping every part as it is would meet most of the rules, so these tests plant a template, and
 // expect to get it back.
-import generalize { Condition, Options, Tree }
+import generalize { Condition, Options, Predicate, Tree }
 
-type Role = free | stays | negative | first_tie | second_tie
+type Role = free | stays | negative | one_short | first_tie | second_tie
 type Roles = List<Role> where it.size <= 8
+
+fn is_one_short(tree: Tree) -> Bool { tree.label is :number(n) and (n + 1) % 3 == 0 }
+
+const one_short = Predicate {
+  kind: "int",
+  name: "one short of a multiple of 3",
+  holds: is_one_short,
+}
 
 fn has_roles(input: Tree, roles: [Role]) -> Bool {
   for index, role in roles {
@@ -12,6 +20,7 @@ fn has_roles(input: Tree, roles: [Role]) -> Bool {
       :free => true
       :stays => n == -1
       :negative => n < 0
+      :one_short => n is -4 | -1 | 2 | 5
       :first_tie | :second_tie =>
         input.children[index] == input.children[roles.find(role) else index]
     }
@@ -32,7 +41,7 @@ test "a planted template is found, though every part starts out the same" (
     original,
     (kind, edit rng) => if kind == "int" { Tree.number(kind, rng.between(-5, 5)) } else { none },
     input => if has_roles(input, roles) { :failed("boom") } else { :passed },
-    Options { required: 10, seed },
+    Options { required: 10, predicates: [one_short], seed },
   )
 
   var expected = List<(List<List<Size>>, Condition)>()
@@ -41,6 +50,7 @@ test "a planted template is found, though every part starts out the same" (
       :stays => {}
       :free => expected.push(([[index]], :anything))
       :negative => expected.push(([[index]], :negative))
+      :one_short => expected.push(([[index]], :custom(one_short)))
       :first_tie | :second_tie => if roles.find(role) == index {
         tied = List.filled_by(roles.size, each => each).filter(each => roles[each] == role)
         expected.push((tied.map(each => [each]), :anything))

@@ -1,7 +1,7 @@
 // Checks the rules in NOTES.md on generated searches, as a user of the package would see them.
-import generalize { Finding, Options, Outcome, Tree, Trial }
+import generalize { Finding, Options, Outcome, Predicate, Template, Tree, Trial, Wildcard }
 import random
-import ./model { all_places, broken_rules, part_at }
+import ./model { all_places, all_rules, broken_rules, how_far, part_at }
 
 // A small tree over few values, so that many of its parts are equal.
 fn random_tree(kind: Str, edit rng: random.Rng, depth: Int) -> Tree {
@@ -18,6 +18,33 @@ fn random_tree(kind: Str, edit rng: random.Rng, depth: Int) -> Tree {
   }
 }
 
+fn starts_with_f(term: Tree) -> Bool {
+  require term.kind == "term"
+
+  term.label == :tag("f")
+}
+
+fn is_near_zero(term: Tree) -> Bool {
+  require term.kind == "term"
+
+  term.label is :number(-1..=1)
+}
+
+fn has_even_length(list: Tree) -> Bool {
+  require list.kind == "list"
+
+  list.children.size % 2 == 0
+}
+
+// Each of these panics if it's asked about another kind than its own.
+fn all_predicates() -> List<Predicate> {
+  [
+    Predicate { kind: "term", name: "a call of f", holds: starts_with_f },
+    Predicate { kind: "term", name: "near zero", holds: is_near_zero },
+    Predicate { kind: "list", name: "of even length", holds: has_even_length },
+  ]
+}
+
 // A test is a list of these. The first whose check is true of an input gives the outcome, and an
 // input that meets none of them fails as the original does.
 data Clause { check: Check, outcome: Answer }
@@ -27,6 +54,8 @@ type Check =
   | differ(u8, u8)
   | is_number(u8, Small)
   | below(u8, Small)
+  | splits_twins(u8)
+  | loses_a_predicate(u8)
   | at_random(Odds)
 
 type Small = Int where -2 <= it <= 2
@@ -43,6 +72,14 @@ fn judge(clauses: [Clause], original: Tree, input: Tree, edit rng: random.Rng) -
       :differ(a, b) => picked(input, places, a) != picked(input, places, b)
       :is_number(a, n) => picked(input, places, a)?.label == some(:number(n))
       :below(a, n) => picked(input, places, a)?.label is some(:number(found)) and found < n
+      :splits_twins(a) => places.any(twin => {
+        part_at(original, twin) == picked(original, places, a)
+          and (part_at(input, twin) is none or part_at(input, twin) != picked(input, places, a))
+      })
+      :loses_a_predicate(a) => all_predicates().any(predicate => {
+        meets(picked(original, places, a), predicate)
+          and not meets(picked(input, places, a), predicate)
+      })
       :at_random(odds) => rng.below(odds) == 0  // This makes the test flaky.
     }
 
@@ -61,14 +98,50 @@ fn picked(tree: Tree, places: [List<Size>], pick: u8) -> Tree? {
   part_at(tree, places[Int(pick) % places.size])
 }
 
+fn meets(part: Tree?, predicate: Predicate) -> Bool {
+  part is some(value) and value.kind == predicate.kind and predicate.holds(value)
+}
+
 test "the rules hold for any test, even a flaky one" (
   seed: Int,
   clauses: Clauses,
   required: Required,
+  has_predicates: Bool,
 ) {
   set_time_limit(120s)
+  _ = checked_search(seed, clauses, required, has_predicates)
+}
+
+// Generated searches are mostly simple, so this makes sure that the rules meet the rarer templates.
+test "the rules hold for templates with a caller's predicate, a tie and several wildcards" {
+  set_time_limit(120s)
+  var wildcards = List<List<Wildcard>>()
+  for seed in 0..100 {
+    (a, b) = (u8(seed % 5), u8(seed % 7))
+    check: Check = if seed % 3 == 0 { :loses_a_predicate(a) } else { :splits_twins(a) }
+    clauses = [
+      Clause { check, outcome: :passes },
+      Clause { check: :below(b, -1), outcome: :is_invalid },
+    ]
+    wildcards.push(
+      checked_search(seed, clauses, required: 3, has_predicates: true).template.wildcards
+    )
+  }
+
+  expect wildcards.any(found => found.size > 1 and found.any(each => each.condition is :custom(_)))
+  expect wildcards.any(found => found.size > 1 and found.any(each => each.places.size > 1))
+}
+
+// Explains a random tree, and checks each rule of what's found.
+fn checked_search(
+  seed: Int,
+  clauses: [Clause],
+  required: Required,
+  has_predicates: Bool,
+) -> Finding {
   var rng = random.new(seed), calls = List<Trial>()
   original = random_tree("term", edit rng, 3)
+  predicates = if has_predicates { all_predicates() } else { [] }
   finding = generalize.explain(
     original,
     // Pairs are never drawn for a term, half of the time, so that the search has to go inside.
@@ -83,17 +156,19 @@ test "the rules hold for any test, even a flaky one" (
       calls.push(Trial { input, outcome })
       outcome
     },
-    Options { required, draws_per_replacement: 10, max_groups: 10, seed },
+    Options { required, draws_per_replacement: 10, max_groups: 10, predicates, seed },
   )
 
   expect calls[0].input == original and finding.trials == calls[1..]
   expect finding.template.original == original
   expect finding.failure == "boom" and finding.required == required
 
-  expect broken_rules(finding, original).is_empty()
+  expect broken_rules(finding.template, original).is_empty()
   var support = List<Trial>()
   for call in finding.trials {
-    fits = broken_rules(finding, call.input).is_empty()
+    broken = broken_rules(finding.template, call.input)
+    expect Set.of(finding.template.broken_rules(call.input)) == broken
+    fits = broken.is_empty()
     expect finding.template.fits(call.input) == fits
     if fits and call.outcome != :invalid { support.push(call) }
   }
@@ -102,6 +177,10 @@ test "the rules hold for any test, even a flaky one" (
   expect finding.support() == support
   expect_enough_replacements(finding, support)
   expect_true_limits(finding)
+  expect_nearest_limits(finding)
+  expect_true_doubts(finding)
+  expect_true_text(finding.template, support.last()?.input else original)
+  finding
 }
 
 fn expect_enough_replacements(finding: Finding, support: [Trial]) {
@@ -120,15 +199,62 @@ fn expect_enough_replacements(finding: Finding, support: [Trial]) {
 fn expect_true_limits(finding: Finding) {
   for limit in finding.limits {
     expect finding.trials.has(Trial { input: limit.input, outcome: :passed })
-    expect broken_rules(finding, limit.input).keys() == [limit.rule]
+    expect broken_rules(finding.template, limit.input).keys() == [limit.rule]
   }
 
   for trial in finding.trials {
-    [rule] = broken_rules(finding, trial.input).keys() else continue
+    [rule] = broken_rules(finding.template, trial.input).keys() else continue
     if trial.outcome is :passed {
       expect finding.limits.count(limit => limit.rule == rule) == 1
     }
 
     if trial.outcome is :passed | :failed("bang") { expect not finding.unconfirmed.has(rule) }
   }
+}
+
+fn expect_nearest_limits(finding: Finding) {
+  original = finding.template.original
+  for trial in finding.trials {
+    if trial.outcome is not :passed { continue }
+    [rule] = broken_rules(finding.template, trial.input).keys() else continue
+    for limit in finding.limits.filter(limit => limit.rule == rule) {
+      expect how_far(limit.input, original) <= how_far(trial.input, original)
+    }
+  }
+}
+
+// Only a pass or another failure shows that a rule matters. An invalid input doesn't.
+fn expect_true_doubts(finding: Finding) {
+  template = finding.template
+  shown = finding.trials
+    .filter(trial => trial.outcome is :passed | :failed("bang"))
+    .map(trial => broken_rules(template, trial.input).keys())
+
+  doubted = all_rules(template).filter(rule => {
+    only_asks_for_kind =
+      rule is :condition(index) and template.wildcards[index].condition is :anything
+    not only_asks_for_kind and not shown.any(broken => broken == [rule])
+  })
+
+  expect finding.unconfirmed == doubted
+}
+
+// Filling in the printed template's names gives an input that fits it.
+fn expect_true_text(template: Template, input: Tree) {
+  (shape, meanings) = "{template}".cut_text(" where ")
+  named = meanings.map(text => text.split_text(", ").map(meaning => "{meaning}")) else []
+  expect named.size == template.wildcards.size
+
+  // Going backward replaces ?a2 before ?a.
+  var filled = "{shape}"
+  for index, wildcard in reverse template.wildcards {
+    (name, meaning) = named[index].cut_text(" is ")
+    narrowed = if wildcard.condition is :anything { "" } else { " that is {wildcard.condition}" }
+    expect meaning == "any {wildcard.kind}{narrowed}"
+    expect filled.count(name) == wildcard.places.size
+    value = part_at(input, wildcard.places[0]) else panic("the input fits")
+    filled = filled.replace(name, "{value}")
+  }
+
+  expect filled == "{input}"
 }
