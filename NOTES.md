@@ -21,9 +21,10 @@
   input, the pass decides.
 - A part's neighbors, the extremes that were drawn and the original's other parts of its kind are
   tried on top of the required number. They can rule a wildcard out, but don't replace fresh draws.
-- A part stays as it is if its draws run out before enough are valid.
+- A part stays as it is if its draws run out before enough are valid, and isn't then tried with a
+  condition. Together with other wildcards, it gets as many inputs as there are draws of one kind.
 - When a pass shows that an earlier wildcard was wrong, that one and those after it are withdrawn and
-  tried again.
+  tried again, and so is a part that had too few valid inputs alongside them.
 - If two conditions admit the same number of draws, the stricter is tried first, so a generator with
   few small numbers may give "at most -7" where "negative" holds too.
 - A list that isn't a wildcard keeps its length. There's no wildcard for a run of items.

@@ -286,6 +286,28 @@ test "a pass that turns up late is blamed on the part that caused it" {
   expect finding.template.wildcards.size == 8
 }
 
+// The first part is a wildcard until the test turns against it, while the third is being tried.
+test "a part that was only invalid beside a withdrawn wildcard gets another try" {
+  var has_turned = false
+  finding = explain_row([1, 2, 3], n => {
+    if n[2] != 3 { has_turned = true }
+    if n[0] != 1 and n[1] != 2 { :invalid } else { fails_if(n[0] == 1 or not has_turned) }
+  })
+
+  expect finding.template.shape() == "[1, ?a, ?b]"
+}
+
+test "a part that was invalid by itself isn't tried again after a withdrawal" {
+  var has_turned = false
+  finding = explain_row([1, 2, 3], n => {
+    if n[2] != 3 { has_turned = true }
+    if n[1] != 2 { :invalid } else { fails_if(n[0] == 1 or not has_turned) }
+  })
+
+  expect finding.template.shape() == "[1, 2, ?a]"
+  expect finding.trials.count(trial => trial.outcome == :invalid) == 40
+}
+
 test "each rule's limit is the nearest input that passes" {
   finding = explain_row([-5, -5, 7], n => fails_if(n[0] == n[1] and n[0] < 0 and 5 <= n[2] <= 7))
   expect finding.template.shape() == "[?a, ?a, 7]"

@@ -16,7 +16,10 @@ data Part { value: Tree, places: List<Place> }
 data Choices { all: List<Tree>, confirmed: List<Tree> }
 
 // A wildcard is undecided if its replacements ran out before enough of them were valid.
-type Verdict = holds | refuted | undecided
+type Verdict = holds | refuted | undecided(Stage)
+
+// A wildcard is tried alone, and then together with those found so far.
+type Stage = alone | together
 
 type Search {
   evidence: Evidence,
@@ -25,7 +28,7 @@ type Search {
   rng: random.Rng,
   choices: Map<List<Place>, Choices> = Map(),
   // These had too few valid replacements with no condition, and a condition would leave fewer.
-  hopeless: Set<List<Place>> = Set(),
+  hopeless: Map<List<Place>, Stage> = Map(),
   // Whether a wildcard has been withdrawn, so that larger parts are due another try.
   must_restart: Bool = false,
 }
@@ -111,8 +114,8 @@ fn Search.try_places<E>(
     if @must_restart { return }
     match @propose(Wildcard { kind, places: copy places, condition }, run_test) {
       :holds => return
-      :undecided if condition is :anything => _ = @hopeless.add(places)
-      :undecided | :refuted => {}
+      :undecided(stage) if condition is :anything => @hopeless[places] = stage
+      :undecided(_) | :refuted => {}
     }
   }
 }
@@ -141,7 +144,7 @@ fn Search.try_alone<E>(
   original = @evidence.original
   part = original.part(wildcard.places[0])
   all = @supply.replacements(part).filter(value => wildcard.admits(value))
-  if all.size < @options.required { return :undecided }
+  if all.size < @options.required { return :undecided(:alone) }
 
   // These are tried first, and on top of the required number, so they never crowd out a fresh draw.
   look_alikes = @supply.look_alikes(part, @options.required).filter(value => wildcard.admits(value))
@@ -167,7 +170,7 @@ fn Search.try_alone<E>(
     }
   }
 
-  :undecided
+  :undecided(:alone)
 }
 
 // Replaces all of a template's wildcards at once.
@@ -193,7 +196,7 @@ fn Search.try_together<E>(
     if support == @options.required { return :holds }
   }
 
-  :undecided
+  :undecided(:together)
 }
 
 // Undoes each replacement that a contradicting input doesn't need. If the newest wildcard wasn't to
@@ -212,6 +215,9 @@ fn Search.isolate_cause<E>(
   }
 
   @must_restart = @evidence.template().wildcards.size < standing
+
+  // A part may have been invalid only beside a wildcard that has now gone.
+  if @must_restart { @hopeless.retain((_, stage) => stage == :alone) }
 }
 
 fn Search.try_input<E>(edit self, input: Tree, run_test: fn(Tree) -> Outcome fails E) -> Bearing

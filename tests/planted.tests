@@ -1,6 +1,7 @@
 // Keeping every part as it is would meet most of the rules, so these tests plant a template, and
 // expect to get it back.
-import generalize { Condition, Options, Predicate, Tree }
+import generalize { Condition, Options, Outcome, Predicate, Tree, Wildcard }
+import random
 
 type Role = free | stays | negative | one_short | first_tie | second_tie
 type Roles = List<Role> where it.size <= 8
@@ -31,19 +32,7 @@ fn has_roles(input: Tree, roles: [Role]) -> Bool {
   true
 }
 
-test "a planted template is found, though every part starts out the same" (
-  roles: Roles,
-  seed: Int,
-) {
-  set_time_limit(120s)
-  original = Tree.list("row", roles.map(_ => Tree.number("int", -1)))
-  finding = generalize.explain(
-    original,
-    (kind, edit rng) => if kind == "int" { Tree.number(kind, rng.between(-5, 5)) } else { none },
-    input => if has_roles(input, roles) { :failed("boom") } else { :passed },
-    Options { required: 10, predicates: [one_short], seed },
-  )
-
+fn planted_wildcards(roles: [Role]) -> List<Wildcard> {
   var expected = List<(List<List<Size>>, Condition)>()
   for index, role in roles {
     match role {
@@ -58,6 +47,81 @@ test "a planted template is found, though every part starts out the same" (
     }
   }
 
-  expect finding.template.wildcards.map(wildcard => (wildcard.places, wildcard.condition))
-    == expected
+  expected.map(((places, condition)) => Wildcard { kind: "int", places, condition })
+}
+
+// Explains a row that has -1 for each role.
+fn found_wildcards(
+  roles: [Role],
+  seed: Int,
+  draw: fn(edit random.Rng) -> Int,
+  run_test: fn(Tree) -> Outcome,
+) -> List<Wildcard> {
+  finding = generalize.explain(
+    Tree.list("row", roles.map(_ => Tree.number("int", -1))),
+    (kind, edit rng) => if kind == "int" { Tree.number(kind, draw(edit rng)) } else { none },
+    run_test,
+    Options { required: 10, predicates: [one_short], seed },
+  )
+
+  finding.template.wildcards
+}
+
+fn outcome_for(input: Tree, roles: [Role]) -> Outcome {
+  if has_roles(input, roles) { :failed("boom") } else { :passed }
+}
+
+test "a planted template is found, though every part starts out the same" (
+  roles: Roles,
+  seed: Int,
+) {
+  set_time_limit(120s)
+  expect found_wildcards(
+    roles,
+    seed,
+    (edit rng) => rng.between(-5, 5),
+    input => outcome_for(input, roles),
+  ) == planted_wildcards(roles)
+}
+
+// Gives each number from -reach to reach before any comes again, so enough draws are always valid.
+fn deal(edit deck: List<Int>, reach: Int, edit rng: random.Rng) -> Int {
+  if deck.is_empty() {
+    deck = List.filled_by(2 * reach + 1, index => index - reach)
+    rng.shuffle(edit deck)
+  }
+
+  deck.pop() else panic("the deck has just been filled")
+}
+
+// Of the 400 inputs that may be tried together, 200 are made of values that were valid alone, and
+// 10 of those have to be valid.
+type Rarity = Int where 1 <= it <= 20
+type Reach = Int where 5 <= it <= 30
+
+test "the same template is found when most inputs are invalid" (
+  roles: Roles,
+  seed: Int,
+  reach: Reach,
+  rarity: Rarity,
+) {
+  set_time_limit(120s)
+  var combinations = 0, deck = List<Int>()
+  found = found_wildcards(
+    roles,
+    seed,
+    (edit rng) => deal(edit deck, reach, edit rng),
+    input => {
+      numbers = input.children.filter_map(child => child.as_number())
+      if numbers.any(number => number.abs() > 5) { return :invalid }
+      if Set.of(numbers.filter(number => number != -1)).size > 1 {
+        combinations += 1
+        if combinations % rarity != 0 { return :invalid }
+      }
+
+      outcome_for(input, roles)
+    },
+  )
+
+  expect found == planted_wildcards(roles)
 }

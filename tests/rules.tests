@@ -1,7 +1,7 @@
 // Checks the rules in NOTES.md on generated searches, as a user of the package would see them.
 import generalize { Finding, Options, Outcome, Predicate, Template, Tree, Trial, Wildcard }
 import random
-import ./model { all_places, all_rules, broken_rules, how_far, part_at }
+import ./model { all_places, all_rules, broken_among, broken_rules, how_far, part_at }
 
 // A small tree over few values, so that many of its parts are equal.
 fn random_tree(kind: Str, edit rng: random.Rng, depth: Int) -> Tree {
@@ -132,6 +132,8 @@ test "the rules hold for templates with a caller's predicate, a tie and several 
   expect wildcards.any(found => found.size > 1 and found.any(each => each.places.size > 1))
 }
 
+const draws_per_replacement = 10
+
 // Explains a random tree, and checks each rule of what's found.
 fn checked_search(
   seed: Int,
@@ -139,13 +141,17 @@ fn checked_search(
   required: Required,
   has_predicates: Bool,
 ) -> Finding {
-  var rng = random.new(seed), calls = List<Trial>()
+  var rng = random.new(seed), calls = List<Trial>(), drawn = List<Tree>()
   original = random_tree("term", edit rng, 3)
   predicates = if has_predicates { all_predicates() } else { [] }
   finding = generalize.explain(
     original,
     // Pairs are never drawn for a term, half of the time, so that the search has to go inside.
-    (kind, edit draws) => random_tree(kind, edit draws, seed & 1),
+    (kind, edit draws) => {
+      value = random_tree(kind, edit draws, seed & 1)
+      drawn.push(value)
+      value
+    },
     input => {
       outcome = if calls.is_empty() {
         Outcome.failed("boom")
@@ -156,7 +162,7 @@ fn checked_search(
       calls.push(Trial { input, outcome })
       outcome
     },
-    Options { required, draws_per_replacement: 10, max_groups: 10, predicates, seed },
+    Options { required, draws_per_replacement, max_groups: 10, predicates, seed },
   )
 
   expect calls[0].input == original and finding.trials == calls[1..]
@@ -176,6 +182,7 @@ fn checked_search(
   expect support.all(call => call.outcome == :failed("boom"))
   expect finding.support() == support
   expect_enough_replacements(finding, support)
+  expect_a_reason_for_each_fixed_part(finding, drawn)
   expect_true_limits(finding)
   expect_nearest_limits(finding)
   expect_true_doubts(finding)
@@ -193,6 +200,35 @@ fn expect_enough_replacements(finding: Finding, support: [Trial]) {
     alone = changes.count(changed => changed[index] and changed.count(each => each) == 1)
     together = changes.count(changed => not changed.has(false))
     expect alone >= finding.required and together >= finding.required
+  }
+}
+
+// Invalid inputs never rule a wildcard out. So a part that has no wildcard in or above it has a
+// pass or another failure against it, or else it used up all of its draws, alone or together.
+fn expect_a_reason_for_each_fixed_part(finding: Finding, drawn: [Tree]) {
+  template = finding.template
+  taken = template.wildcards.flat_map(wildcard => wildcard.places)
+  for rule in all_rules(template) {
+    :exact(place) = rule else continue
+    if taken.any(inner => inner.first_items(place.size) == place) { continue }
+    part = part_at(template.original, place) else panic("it's a place of the original")
+    wildcard = Wildcard { kind: part.kind, places: [place] }
+    wider = template.wildcards + [wildcard]
+    trials = finding.trials.filter(trial => {
+      part_at(trial.input, place) != part
+        and broken_among(template.original, wider, trial.input).is_empty()
+    })
+
+    if trials.any(trial => trial.outcome is :passed | :failed("bang")) { continue }
+    alone =
+      trials.filter(trial => broken_among(template.original, [wildcard], trial.input).is_empty())
+    invalid = alone
+      .filter(trial => trial.outcome is :invalid)
+      .filter_map(trial => part_at(trial.input, place))
+    usable =
+      drawn.count(value => value.kind == part.kind and value != part and not invalid.has(value))
+    expect usable < finding.required
+      or trials.size - alone.size >= finding.required * draws_per_replacement
   }
 }
 
