@@ -1,5 +1,6 @@
 // The simple conditions that can narrow a wildcard.
 
+import ./meaning { meets }
 import ./tree { Tree }
 
 // A caller's own condition on one kind of node. The name follows "that is", as "sorted" would.
@@ -23,6 +24,8 @@ pub type Condition =
 
 // A condition on numbers is false of anything else, and so is one on the length of a text or list.
 pub fn Condition.holds(self, value: Tree) -> Bool {
+  claim result == meets(value, self)
+
   match self {
     :anything => true
     :number => value.label is :number(_)

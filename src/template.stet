@@ -1,6 +1,7 @@
 // A template is the original failure with wildcards in place of some of its parts.
 
 import ./condition { Condition }
+import ./meaning { fills, replaces, suits }
 import ./tree { Label, Place, Tree, format_node, is_within, overlap }
 
 // Stands for any value of a kind that meets a condition. If it has several places, they all hold
@@ -9,6 +10,8 @@ pub data Wildcard { kind: Text, places: List<Place>, condition: Condition = :any
   where places.size > 0
 
 internal fn Wildcard.admits(self, value: Tree) -> Bool {
+  claim result == suits(value, self)
+
   value.kind == @kind and @condition.holds(value)
 }
 
@@ -21,12 +24,16 @@ Wildcard is Shown {
 
 // Whether an input has one and the same suitable value in all of this wildcard's places.
 internal fn Wildcard.accepts(self, input: Tree) -> Bool {
+  claim result == fills(input, self)
+
   value = input.at(@places[0]) else return false
   @admits(value) and @places.all(place => input.at(place) == value)
 }
 
 // Whether an input has something other than the original's part in each of this wildcard's places.
 internal fn Wildcard.is_replaced(self, input: Tree, original: Tree) -> Bool {
+  claim result == replaces(input, original, self)
+
   @places.all(place => input.at(place) != original.at(place))
 }
 

@@ -1,5 +1,7 @@
 // The form in which a caller gives us a value, and the paths that lead to its parts.
 
+import ./meaning { part_at }
+
 // What a node holds, apart from its children.
 pub type Label = tag(Text) | number(Int) | text(Text) | list
 
@@ -29,6 +31,8 @@ pub fn Tree.as_number(self) -> Int? {
 
 // Returns the part at a place, or none if this tree has no such place.
 pub fn Tree.at(self, place: [Size]) -> read Tree? {
+  claim result == part_at(self, place)
+
   [index, ..] = place else return self
   (try @children.get(index)).at(place[1..])
 }

@@ -1,0 +1,49 @@
+// What a template means, for the claims to use. None of this is built, and it calls none of the
+// code that it's used to judge, so that one slip can't change both.
+
+import ./condition { Condition }
+import ./template { Wildcard }
+import ./tree { Tree }
+
+internal spec fn part_at(tree: Tree, place: [Size]) -> Tree? {
+  if place.is_empty() { return tree }
+  if place[0] < tree.children.size { part_at(tree.children[place[0]], place[1..]) } else { none }
+}
+
+internal spec fn meets(value: Tree, condition: Condition) -> Bool {
+  match (condition, value.label) {
+    (:anything, _) | (:number, :number(_)) => true
+    (:custom(predicate), _) => value.kind == predicate.kind and predicate.holds(value)
+    (:negative, :number(n)) => n <= -1
+    (:positive, :number(n)) => n >= 1
+    (:not_negative, :number(n)) => not n <= -1
+    (:not_positive, :number(n)) => not n >= 1
+    (:nonzero, :number(n)) => n <= -1 or n >= 1
+    (:even, :number(n)) => n.floor_mod(2) == 0
+    (:odd, :number(n)) => n.floor_mod(2) == 1
+    (:at_least(least), :number(n)) => least <= n
+    (:at_most(most), :number(n)) => n <= most
+    (:nonempty, :list) => value.children.size >= 1
+    (:nonempty, :text(text)) => text.char_count() >= 1
+    (:length_at_least(least), :list) => value.children.size >= least
+    (:length_at_least(least), :text(text)) => text.char_count() >= least
+    else => false
+  }
+}
+
+// Whether a value has a wildcard's kind, and meets its condition.
+internal spec fn suits(value: Tree, wildcard: Wildcard) -> Bool {
+  value.kind == wildcard.kind and meets(value, wildcard.condition)
+}
+
+// Whether an input has one suitable value in all of a wildcard's places.
+internal spec fn fills(input: Tree, wildcard: Wildcard) -> Bool {
+  part_at(input, wildcard.places[0]) is some(value)
+    and suits(value, wildcard)
+    and every place in wildcard.places { part_at(input, place) == value }
+}
+
+// Whether an input differs from the original in each of a wildcard's places.
+internal spec fn replaces(input: Tree, original: Tree, wildcard: Wildcard) -> Bool {
+  every place in wildcard.places { part_at(input, place) != part_at(original, place) }
+}
