@@ -1,6 +1,7 @@
 // The record of every trial, and the templates that it bears out. The search can propose whatever
 // it likes, since only this module runs the test or accepts a template.
 
+import ./meaning { is_instance, replaces }
 import ./template { Template, Wildcard }
 import ./tree { Tree }
 
@@ -32,6 +33,8 @@ internal fn Outcome.bearing(self, failure: Str) -> Bearing {
 
 // Whether a trial fits a template, had every wildcard replaced, and failed as the original did.
 internal fn Trial.supports(self, template: Template, failure: Str) -> Bool {
+  claim result == is_support(self, template.original, template.wildcards, failure)
+
   @outcome.bearing(failure) == :supports
     and template.wildcards.all(wildcard => wildcard.is_replaced(@input, template.original))
     and template.fits(@input)
@@ -41,25 +44,28 @@ fn Trial.contradicts(self, template: Template, failure: Str) -> Bool {
   @outcome.bearing(failure) == :contradicts and template.fits(@input)
 }
 
-// The claims are written in terms of these two definitions, which don't rely on `bearing`.
+// The claims are written in terms of these definitions, which don't rely on `bearing`.
 
 // Whether each trial that fits a template was invalid, or else failed for this reason.
 internal spec fn is_uncontradicted(template: Template, trials: [Trial], failure: Str) -> Bool {
   every trial in trials {
-    if template.fits(trial.input) {
+    if is_instance(trial.input, template.original, template.wildcards) {
       trial.outcome is :invalid or (trial.outcome is :failed(reason) and reason == failure)
     }
   }
 }
 
+// Whether a trial replaced these wildcards and nothing else, and failed for this reason.
+spec fn is_support(trial: Trial, original: Tree, wildcards: [Wildcard], failure: Str) -> Bool {
+  trial.outcome is :failed(reason)
+    and reason == failure
+    and is_instance(trial.input, original, wildcards)
+    and every wildcard in wildcards { replaces(trial.input, original, wildcard) }
+}
+
 // How many trials fit a template and failed for this reason, with every wildcard replaced.
 internal spec fn support_count(template: Template, trials: [Trial], failure: Str) -> Int {
-  trials.count(
-    trial => trial.outcome is :failed(reason)
-      and reason == failure
-      and template.fits(trial.input)
-      and template.wildcards.all(wildcard => wildcard.is_replaced(trial.input, template.original))
-  )
+  trials.count(trial => is_support(trial, template.original, template.wildcards, failure))
 }
 
 internal type Evidence {
@@ -120,14 +126,23 @@ internal fn Evidence.rules_out(self, template: Template) -> Bool {
 // Adds a wildcard to the template, if the trials bear the result out, and says whether they did.
 internal fn Evidence.accept(edit self, wildcard: Wildcard) -> Bool {
   wider = @template().widened(wildcard)
-  if @rules_out(wider) { return false }
-
-  // Most trials left the new wildcard's places alone, and that's much the quickest thing to test.
-  support = @trials.count(trial => {
-    wildcard.is_replaced(trial.input, @original) and trial.supports(wider, @failure)
-  })
-
-  if support < @required { return false }
+  if @rules_out(wider) or not @bears_out(wider) { return false }
   @accepted.push(wider)
   true
+}
+
+// Whether the required number of trials support a template.
+fn Evidence.bears_out(self, template: Template) -> Bool {
+  claim result == (support_count(template, @trials, @failure) >= @required)
+
+  // A new template's support is among the latest trials, so the rest are seldom looked at.
+  var support = 0
+  for at, trial in reverse @trials {
+    invariant support == support_count(template, @trials[at..], @failure)
+
+    if support >= @required { return true }
+    if trial.supports(template, @failure) { support += 1 }
+  }
+
+  support >= @required
 }

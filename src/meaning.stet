@@ -47,3 +47,25 @@ internal spec fn fills(input: Tree, wildcard: Wildcard) -> Bool {
 internal spec fn replaces(input: Tree, original: Tree, wildcard: Wildcard) -> Bool {
   every place in wildcard.places { part_at(input, place) != part_at(original, place) }
 }
+
+// Whether one of these wildcards stands at just this place.
+internal spec fn stands_at(wildcards: [Wildcard], place: [Size]) -> Bool {
+  any wildcard in wildcards { wildcard.places.has(place) }
+}
+
+internal spec fn is_same_node(a: Tree, b: Tree) -> Bool {
+  a.kind == b.kind and a.label == b.label and a.children.size == b.children.size
+}
+
+// Whether a value is the same as the original's part at a place, except where a wildcard stands.
+internal spec fn keeps(value: Tree, part: Tree, place: [Size], wildcards: [Wildcard]) -> Bool {
+  if stands_at(wildcards, place) { return true }
+  is_same_node(value, part) and every index in 0..part.children.size {
+    keeps(value.children[index], part.children[index], place + [index], wildcards)
+  }
+}
+
+// Whether an input is the original with a suitable value for each wildcard, and no other change.
+internal spec fn is_instance(input: Tree, original: Tree, wildcards: [Wildcard]) -> Bool {
+  keeps(input, original, [], wildcards) and every wildcard in wildcards { fills(input, wildcard) }
+}

@@ -1,7 +1,9 @@
 // A template is the original failure with wildcards in place of some of its parts.
 
+part proofs/template
+
 import ./condition { Condition }
-import ./meaning { fills, replaces, suits }
+import ./meaning { fills, is_instance, is_same_node, keeps, replaces, stands_at, suits }
 import ./tree { Label, Place, Tree, format_node, is_within, overlap }
 
 // Stands for any value of a kind that meets a condition. If it has several places, they all hold
@@ -58,6 +60,7 @@ spec fn follows(input: Tree, outline: Outline) -> Bool {
 
 fn outline_of(tree: Tree) -> Outline {
   claim every input: Tree { follows(input, result) == (input == tree) }
+  claim is_closed(result, tree)
 
   :fixed(tree.kind, tree.label, tree.children.map(child => Frozen.of(outline_of(child))))
 }
@@ -94,6 +97,8 @@ fn Outline.opened(self, place: [Size]) -> Outline {
     if follows(input, self) { follows(input, result) }
   }
 
+  claim is_opened(result, self, place)
+
   [index, ..] = place else return :open
   :fixed(kind, label, children) = self else return :open
   var opened = copy children
@@ -108,30 +113,47 @@ pub type Template {
   outline: Outline,
 }
   claim follows(@original, @outline)
-  claim every wildcard in @wildcards { wildcard.accepts(@original) }
+  claim outlines(@outline, @original, [], places_of(@wildcards))
+  claim every wildcard in @wildcards { fills(@original, wildcard) }
 
 // Returns the template that only the original fits.
 internal fn Template.exact(original: Tree) -> Template {
   claim every input: Tree { result.fits(input) == (input == original) }
 
-  Template { original, wildcards: [], outline: outline_of(original) }
+  outline = outline_of(original)
+  proof closed_outlines(outline, original, [])
+  Template { original, wildcards: [], outline }
 }
 
 // Returns this template with one more wildcard.
 internal fn Template.widened(self, wildcard: Wildcard) -> Template {
   require wildcard.accepts(@original)
+  claim result.original == @original and is_permutation(result.wildcards, @wildcards + [wildcard])
 
   var outline = @outline
-  for place in wildcard.places { outline = outline.opened(place) }
+  spec open = places_of(@wildcards)
+  for done, place in wildcard.places {
+    invariant outlines(outline, @original, [], open + wildcard.places[..done])
+
+    spec before = outline
+    outline = outline.opened(place)
+    proof opening_adds_a_place(outline, before, @original, place, 0, open + wildcard.places[..done])
+    prove open + wildcard.places[..done] + [place] == open + wildcard.places[..done + 1]
+  }
+
   var wildcards = @wildcards + [wildcard]
   wildcards.sort_by(each => each.places[0][..])
+  proof adding_adds_its_places(@wildcards, wildcard, wildcards)
+  proof same_places_inside(outline, @original, [], open + wildcard.places, places_of(wildcards))
   Template { original: @original, wildcards, outline }
 }
 
 // Whether an input is the original with a suitable value in place of each wildcard.
 pub fn Template.fits(self, input: Tree) -> Bool {
+  claim result == is_instance(input, @original, @wildcards)
   claim if input == @original { result }
 
+  proof following_is_keeping(input, @outline, @original, [], @wildcards)
   @outline.matches(input) and @wildcards.all(wildcard => wildcard.accepts(input))
 }
 
