@@ -68,6 +68,16 @@ internal spec fn support_count(template: Template, trials: [Trial], failure: Str
   trials.count(trial => is_support(trial, template.original, template.wildcards, failure))
 }
 
+// How many trials failed for this reason with just one wildcard replaced, and no other change.
+internal spec fn lone_support_count(
+  original: Tree,
+  wildcard: Wildcard,
+  trials: [Trial],
+  failure: Str,
+) -> Int {
+  trials.count(trial => is_support(trial, original, [wildcard], failure))
+}
+
 internal type Evidence {
   pub readonly original: Tree,
   pub readonly failure: Text,
@@ -82,6 +92,11 @@ internal type Evidence {
       and is_uncontradicted(template, @trials, @failure)
       and support_count(template, @trials, @failure) >= @required
   }
+  claim every template in @accepted {
+    every wildcard in template.wildcards {
+      lone_support_count(@original, wildcard, @trials, @failure) >= @required
+    }
+  }
 
 internal fn Evidence.new(original: Tree, failure: Str, required: Size) -> Evidence {
   Evidence { original, failure, required }
@@ -92,6 +107,9 @@ internal fn Evidence.template(self) -> Template {
   claim result.original == @original
   claim is_uncontradicted(result, @trials, @failure)
   claim result.wildcards.is_empty() or support_count(result, @trials, @failure) >= @required
+  claim every wildcard in result.wildcards {
+    lone_support_count(@original, wildcard, @trials, @failure) >= @required
+  }
 
   @accepted.last() else Template.exact(@original)
 }
@@ -126,7 +144,8 @@ internal fn Evidence.rules_out(self, template: Template) -> Bool {
 // Adds a wildcard to the template, if the trials bear the result out, and says whether they did.
 internal fn Evidence.accept(edit self, wildcard: Wildcard) -> Bool {
   wider = @template().widened(wildcard)
-  if @rules_out(wider) or not @bears_out(wider) { return false }
+  alone = Template.exact(@original).widened(wildcard)
+  if @rules_out(wider) or not @bears_out(wider) or not @bears_out(alone) { return false }
   @accepted.push(wider)
   true
 }

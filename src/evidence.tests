@@ -36,9 +36,18 @@ test "a second wildcard needs trials that replace both" {
   expect evidence.accept(second)
 }
 
+test "a second wildcard needs trials that replace it alone, too" {
+  var evidence = new_evidence()
+  for numbers in [[1, 0], [2, 0], [1, 1], [2, 1], [0, 1]] { evidence.see(numbers) }
+  evidence.see([0, 2], :invalid)
+  expect evidence.accept(first) and not evidence.accept(second)
+  evidence.see([0, 3])
+  expect evidence.accept(second)
+}
+
 test "a late pass withdraws just the templates that it fits" {
   var evidence = new_evidence()
-  for numbers in [[1, 0], [2, 0], [1, 1], [2, 1]] { evidence.see(numbers) }
+  for numbers in [[1, 0], [2, 0], [0, 1], [0, 2], [1, 1], [2, 1]] { evidence.see(numbers) }
   expect evidence.accept(first) and evidence.accept(second)
   evidence.see([5, 5], :passed)
   expect evidence.template().shape() == "[?a, 0]"

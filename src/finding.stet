@@ -1,6 +1,6 @@
 // What a search hands back to its caller.
 
-import ./evidence { Evidence, Trial, is_uncontradicted, support_count }
+import ./evidence { Evidence, Trial, is_uncontradicted, lone_support_count, support_count }
 import ./limits { Limit, nearest_limits, unconfirmed_rules }
 import ./report
 import ./template { Rule, Template }
@@ -23,6 +23,9 @@ pub type Finding {
   }
   claim is_uncontradicted(@template, @trials, @failure)
   claim @template.wildcards.is_empty() or support_count(@template, @trials, @failure) >= @required
+  claim every wildcard in @template.wildcards {
+    lone_support_count(@template.original, wildcard, @trials, @failure) >= @required
+  }
   claim every limit in @limits { @trials.has(Trial { input: limit.input, outcome: :passed }) }
 
 internal fn Finding.new(evidence: Evidence) -> Finding {

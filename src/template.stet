@@ -129,6 +129,7 @@ internal fn Template.exact(original: Tree) -> Template {
 internal fn Template.widened(self, wildcard: Wildcard) -> Template {
   require wildcard.accepts(@original)
   claim result.original == @original and is_permutation(result.wildcards, @wildcards + [wildcard])
+  claim if @wildcards.is_empty() { identical(result.wildcards, [wildcard]) }
 
   var outline = @outline
   spec open = places_of(@wildcards)
