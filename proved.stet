@@ -9,6 +9,12 @@ pub port Subject {
 
 pub fn explain_anything(original: Tree, options: Options) -> Finding {
   claim if succeeds { result.template.original == original }
+  claim if succeeds {
+    Subject.judge.calls.first() is some(call)
+      and call.args.input == original
+      and call.result is some(:failed(reason))
+      and reason == result.failure
+  }
 
   generalize.explain(
     original,

@@ -30,6 +30,7 @@ pub type Finding {
 
 internal fn Finding.new(evidence: Evidence) -> Finding {
   claim result.template.original == evidence.original and result.required == evidence.required
+  claim result.failure == evidence.failure and result.trials == evidence.trials
 
   template = evidence.template()
   Finding {

@@ -18,6 +18,7 @@ internal fn explore<E>(
   run_test: fn(Tree) -> Outcome fails E,
 ) fails E {
   claim evidence.original == old evidence.original and evidence.required == old evidence.required
+  claim evidence.failure == old evidence.failure
 
   template = evidence.template()
   known = Map.of(evidence.trials, trial => (trial.input, trial.outcome))

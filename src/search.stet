@@ -42,7 +42,9 @@ internal fn widen<E>(
   run_test: fn(Tree) -> Outcome fails E,
 ) -> Evidence fails E {
   claim if succeeds {
-    result.original == old evidence.original and result.required == old evidence.required
+    result.original == old evidence.original
+      and result.required == old evidence.required
+      and result.failure == old evidence.failure
   }
 
   parts = parts_of(evidence.original)
