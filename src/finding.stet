@@ -1,7 +1,7 @@
 // What a search hands back to its caller.
 
 import ./evidence { Evidence, Trial, is_uncontradicted, lone_support_count, support_count }
-import ./limits { Limit, nearest_limits, unconfirmed_rules }
+import ./limits { Limit, breaks_only_its_rule, nearest_limits, unconfirmed_rules }
 import ./report
 import ./template { Rule, Template }
 
@@ -27,6 +27,7 @@ pub type Finding {
     lone_support_count(@template.original, wildcard, @trials, @failure) >= @required
   }
   claim every limit in @limits { @trials.has(Trial { input: limit.input, outcome: :passed }) }
+  claim every limit in @limits { breaks_only_its_rule(limit, @template) }
 
 internal fn Finding.new(evidence: Evidence) -> Finding {
   claim result.template.original == evidence.original and result.required == evidence.required

@@ -2,6 +2,7 @@
 // original that breaks only that rule.
 
 import ./evidence { Evidence, Outcome, Trial }
+import ./meaning { breaks }
 import ./nearness { distance, nearest }
 import ./supply { Supply }
 import ./template { Rule, Template }
@@ -9,6 +10,13 @@ import ./tree { Tree }
 
 // An input that passed, and the one rule of the template that it breaks.
 pub data Limit { rule: Rule, input: Tree }
+
+// Whether a limit's input breaks its rule, and no other.
+internal spec fn breaks_only_its_rule(limit: Limit, template: Template) -> Bool {
+  every rule: Rule {
+    breaks(limit.input, template.original, template.wildcards, rule) == (rule == limit.rule)
+  }
+}
 
 // Tests inputs just outside each rule, nearest first, until one passes. None of them fits the
 // template, so they can't change it.
@@ -60,6 +68,11 @@ fn near_misses(template: Template, rule: Rule, supply: Supply, count: Size) -> L
 
 // Returns the nearest passing trial for each rule that has one.
 internal fn nearest_limits(template: Template, trials: [Trial]) -> List<Limit> {
+  claim every limit in result {
+    trials.has(Trial { input: limit.input, outcome: :passed })
+      and breaks_only_its_rule(limit, template)
+  }
+
   limits = trials.filter_map(trial => limit_marked_by(trial, template))
   template.rules().filter_map(rule => {
     limits
@@ -69,6 +82,12 @@ internal fn nearest_limits(template: Template, trials: [Trial]) -> List<Limit> {
 }
 
 fn limit_marked_by(trial: Trial, template: Template) -> Limit? {
+  claim if result is some(limit) {
+    limit.input == trial.input
+      and trial.outcome is :passed
+      and breaks_only_its_rule(limit, template)
+  }
+
   if trial.outcome is not :passed { return none }
   [rule] = template.broken_rules(trial.input) else return none
   Limit { rule, input: trial.input }

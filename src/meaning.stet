@@ -2,7 +2,7 @@
 // code that it's used to judge, so that one slip can't change both.
 
 import ./condition { Condition }
-import ./template { Wildcard }
+import ./template { Rule, Wildcard }
 import ./tree { Tree }
 
 internal spec fn part_at(tree: Tree, place: [Size]) -> Tree? {
@@ -68,4 +68,71 @@ internal spec fn keeps(value: Tree, part: Tree, place: [Size], wildcards: [Wildc
 // Whether an input is the original with a suitable value for each wildcard, and no other change.
 internal spec fn is_instance(input: Tree, original: Tree, wildcards: [Wildcard]) -> Bool {
   keeps(input, original, [], wildcards) and every wildcard in wildcards { fills(input, wildcard) }
+}
+
+// Whether `target` is one of the outermost places where a value has another node than the
+// original's part at `place`, and has no wildcard at it or above it.
+internal spec fn differs_at(
+  value: Tree,
+  part: Tree,
+  place: [Size],
+  target: [Size],
+  wildcards: [Wildcard],
+) -> Bool {
+  if stands_at(wildcards, place) { return false }
+  if not is_same_node(value, part) { return target == place }
+  any index in 0..part.children.size {
+    differs_at(value.children[index], part.children[index], place + [index], target, wildcards)
+  }
+}
+
+// Whether an input has kept the nodes on the way to a place.
+internal spec fn reaches(
+  input: Tree,
+  original: Tree,
+  wildcards: [Wildcard],
+  place: [Size],
+) -> Bool {
+  every depth in 0..=place.size {
+    not differs_at(input, original, [], place[..depth], wildcards)
+  }
+}
+
+// Whether an input breaks a rule. Where a node is wrong, no rule about what's inside it applies.
+internal spec fn breaks(input: Tree, original: Tree, wildcards: [Wildcard], rule: Rule) -> Bool {
+  match rule {
+    :exact(place) => differs_at(input, original, [], place, wildcards)
+    :condition(index) =>
+      index < wildcards.size and is_unsuited(input, original, wildcards, wildcards[index])
+    :equal(index) =>
+      index < wildcards.size and is_uneven(input, original, wildcards, wildcards[index])
+  }
+}
+
+internal spec fn is_unsuited(
+  input: Tree,
+  original: Tree,
+  wildcards: [Wildcard],
+  wildcard: Wildcard,
+) -> Bool {
+  any place in wildcard.places {
+    reaches(input, original, wildcards, place)
+      and part_at(input, place) is some(value)
+      and not suits(value, wildcard)
+  }
+}
+
+internal spec fn is_uneven(
+  input: Tree,
+  original: Tree,
+  wildcards: [Wildcard],
+  wildcard: Wildcard,
+) -> Bool {
+  any a in wildcard.places {
+    any b in wildcard.places {
+      reaches(input, original, wildcards, a)
+        and reaches(input, original, wildcards, b)
+        and part_at(input, a) != part_at(input, b)
+    }
+  }
 }

@@ -3,7 +3,10 @@
 part proofs/template
 
 import ./condition { Condition }
-import ./meaning { fills, is_instance, is_same_node, keeps, replaces, stands_at, suits }
+import ./meaning {
+  breaks, differs_at, fills, is_instance, is_same_node, is_uneven, is_unsuited, keeps, part_at,
+  reaches, replaces, stands_at, suits,
+}
 import ./tree { Label, Place, Tree, format_node, is_within, overlap }
 
 // Stands for any value of a kind that meets a condition. If it has several places, they all hold
@@ -80,14 +83,31 @@ fn Outline.matches(self, input: Tree) -> Bool {
 
 // Adds each place where the input has another node than the outline, but none inside those.
 fn Outline.find_mismatches(self, input: Tree, place: Place, edit found: List<Place>) {
+  claim every target: Place {
+    found.has(target) == ((old found).has(target) or strays_at(input, self, place, target))
+  }
+
   :fixed(kind, label, children) = self else return
   if input.label != label or input.kind != kind or input.children.size != children.size {
     return found.push(place)
   }
 
   for index, child in children {
+    invariant every target: Place {
+      found.has(target)
+        == ((old found).has(target) or any done in 0..index {
+          strays_at(input.children[done], children[done], place + [done], target)
+        })
+    }
+
     if not child.matches(input.children[index]) {
       child.find_mismatches(input.children[index], copy place + [index], edit found)
+    } else {
+      prove every target: Place {
+        not strays_at(input.children[index], child, place + [index], target)
+      } by {
+        follower_never_strays(input.children[index], child, place + [index], target)
+      }
     }
   }
 }
@@ -187,19 +207,61 @@ internal fn Template.rules(self) -> List<Rule> {
 
 // Says why an input doesn't fit. Where a node is wrong, nothing inside it is looked at.
 pub fn Template.broken_rules(self, input: Tree) -> List<Rule> {
-  var mismatches = List<Place>()
-  @outline.find_mismatches(input, [], edit mismatches)
+  claim every rule: Rule {
+    result.has(rule) == breaks(input, @original, @wildcards, rule)
+  }
+
+  mismatches = @mismatches(input)
   var broken = mismatches.map(place => Rule.exact(place))
   for index, wildcard in @wildcards {
+    invariant every rule: Rule {
+      broken.has(rule)
+        == (breaks(input, @original, @wildcards, rule) and match rule {
+          :exact(_) => true
+          :condition(at) | :equal(at) => at < index
+        })
+    }
+
     values = wildcard.places
-      .filter(place => not mismatches.any(mismatch => is_within(place, mismatch)))
+      .filter(place => not lies_in_any(place, mismatches))
       .map(place => copy input.part(place))
 
+    prove every place in wildcard.places {
+      reaches(input, @original, @wildcards, place) == not lies_in_any(place, mismatches)
+    }
+
+    prove (not values.all(value => suits(value, wildcard)))
+      == is_unsuited(input, @original, @wildcards, wildcard)
+    prove (not values.all(value => value == values[0]))
+      == is_uneven(input, @original, @wildcards, wildcard)
     if not values.all(value => wildcard.admits(value)) { broken.push(:condition(index)) }
     if not values.all(value => value == values[0]) { broken.push(:equal(index)) }
   }
 
   broken
+}
+
+fn lies_in_any(place: Place, outers: [Place]) -> Bool {
+  claim result == any depth in 0..=place.size { outers.has(place[..depth]) }
+
+  outers.any(outer => is_within(place, outer))
+}
+
+// Returns the outermost places where an input has changed a node that has to stay.
+fn Template.mismatches(self, input: Tree) -> List<Place> {
+  claim every place: Place {
+    result.has(place) == differs_at(input, @original, [], place, @wildcards)
+  }
+
+  prove every place: Place {
+    strays_at(input, @outline, [], place) == differs_at(input, @original, [], place, @wildcards)
+  } by {
+    straying_is_differing(input, @outline, @original, [], place, @wildcards)
+  }
+
+  var found = List<Place>()
+  @outline.find_mismatches(input, [], edit found)
+  found
 }
 
 // Puts one of this template's rules in words, as in "?a must be negative".

@@ -151,3 +151,65 @@ proof fn adding_adds_its_places(before: [Wildcard], wildcard: Wildcard, after: [
   claim every place in places_of(after) { (places_of(before) + wildcard.places).has(place) }
   claim every place in places_of(before) + wildcard.places { places_of(after).has(place) }
 }
+
+// Whether `target` is one of the outermost places where a value doesn't follow the outline at
+// `place`.
+spec fn strays_at(value: Tree, outline: Outline, place: [Size], target: [Size]) -> Bool {
+  :fixed(kind, label, children) = outline else return false
+  if value.kind != kind or value.label != label or value.children.size != children.size {
+    return target == place
+  }
+
+  any index in 0..children.size {
+    strays_at(value.children[index], children[index], place + [index], target)
+  }
+}
+
+proof fn follower_never_strays(value: Tree, outline: Outline, place: [Size], target: [Size]) {
+  require follows(value, outline)
+  claim not strays_at(value, outline, place, target)
+
+  if outline is :fixed(_, _, children) {
+    prove every index in 0..children.size {
+      not strays_at(value.children[index], children[index], place + [index], target)
+    } by {
+      follower_never_strays(value.children[index], children[index], place + [index], target)
+    }
+  }
+}
+
+proof fn straying_is_differing(
+  value: Tree,
+  outline: Outline,
+  part: Tree,
+  place: [Size],
+  target: [Size],
+  wildcards: [Wildcard],
+) {
+  require outlines(outline, part, place, places_of(wildcards))
+  claim strays_at(value, outline, place, target)
+    == differs_at(value, part, place, target, wildcards)
+
+  prove places_of(wildcards).has(place) == stands_at(wildcards, place)
+
+  if outline is :fixed(_, _, children) and is_same_node(value, part) {
+    prove every index in 0..children.size {
+      strays_at(value.children[index], children[index], place + [index], target) == differs_at(
+        value.children[index],
+        part.children[index],
+        place + [index],
+        target,
+        wildcards,
+      )
+    } by {
+      straying_is_differing(
+        value.children[index],
+        children[index],
+        part.children[index],
+        place + [index],
+        target,
+        wildcards,
+      )
+    }
+  }
+}
