@@ -78,6 +78,21 @@ internal spec fn lone_support_count(
   trials.count(trial => is_support(trial, original, [wildcard], failure))
 }
 
+// The trials say the same of any template when the invalid ones are left out.
+pub proof fn invalid_trials_are_ignored(
+  template: Template,
+  wildcard: Wildcard,
+  trials: [Trial],
+  failure: Str,
+) {
+  spec valid = trials.filter(trial => trial.outcome is not :invalid)
+
+  claim is_uncontradicted(template, trials, failure) == is_uncontradicted(template, valid, failure)
+  claim support_count(template, trials, failure) == support_count(template, valid, failure)
+  claim lone_support_count(template.original, wildcard, trials, failure)
+    == lone_support_count(template.original, wildcard, valid, failure)
+}
+
 internal type Evidence {
   pub readonly original: Tree,
   pub readonly failure: Text,
@@ -120,6 +135,9 @@ internal fn Evidence.run<E>(
   input: Tree,
   run_test: fn(Tree) -> Outcome fails E,
 ) -> Outcome fails E {
+  // An invalid input never withdraws a template.
+  claim if succeeds and result is :invalid { identical(@accepted, old @accepted) }
+
   // If a flaky test passed the original on a second run, no template at all could stand.
   if input == @original { return :failed(@failure) }
 
@@ -130,6 +148,7 @@ internal fn Evidence.run<E>(
 
 fn Evidence.record(edit self, trial: Trial) {
   proved require trial.input != @original
+  claim if trial.outcome is :invalid { identical(@accepted, old @accepted) }
 
   failure = @failure
   @accepted.retain(template => not trial.contradicts(template, failure))
@@ -138,11 +157,21 @@ fn Evidence.record(edit self, trial: Trial) {
 
 // Whether an input that fits this template was seen to pass, or to fail in another way.
 internal fn Evidence.rules_out(self, template: Template) -> Bool {
+  claim result == not is_uncontradicted(template, @trials, @failure)
+
   @trials.any(trial => trial.contradicts(template, @failure))
 }
 
 // Adds a wildcard to the template, if the trials bear the result out, and says whether they did.
 internal fn Evidence.accept(edit self, wildcard: Wildcard) -> Bool {
+  // Nothing else can refuse a wildcard, and none of these three counts an invalid trial.
+  claim if (old self).template().widened(wildcard) returns proposed {
+    result
+      == (is_uncontradicted(proposed, @trials, @failure)
+        and support_count(proposed, @trials, @failure) >= @required
+        and lone_support_count(@original, wildcard, @trials, @failure) >= @required)
+  }
+
   wider = @template().widened(wildcard)
   alone = Template.exact(@original).widened(wildcard)
   if @rules_out(wider) or not @bears_out(wider) or not @bears_out(alone) { return false }

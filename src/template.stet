@@ -310,6 +310,12 @@ fn wildcard_name(index: Size) -> Text {
   if index < 26 { "?{letter}" } else { "?{letter}{index / 26 + 1}" }
 }
 
+// Two wildcards with one name would read as equal.
+pub proof fn wildcard_names_differ(a: Size, b: Size) {
+  require a != b
+  claim wildcard_name(a) != wildcard_name(b)
+}
+
 Template is Shown {
   fn text(self) -> Text {
     var meanings = List<Text>()
