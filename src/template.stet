@@ -154,12 +154,12 @@ internal fn Template.widened(self, wildcard: Wildcard) -> Template {
   var outline = @outline
   spec open = places_of(@wildcards)
   for done, place in wildcard.places {
+    // The outline is open at the earlier wildcards' places, and at those of this one so far.
     invariant outlines(outline, @original, [], open + wildcard.places[..done])
 
     spec before = outline
     outline = outline.opened(place)
     proof opening_adds_a_place(outline, before, @original, place, 0, open + wildcard.places[..done])
-    prove open + wildcard.places[..done] + [place] == open + wildcard.places[..done + 1]
   }
 
   var wildcards = @wildcards + [wildcard]

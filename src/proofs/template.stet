@@ -94,8 +94,6 @@ proof fn opening_adds_a_place(
       outlines(opened[index], part.children[index], target[..depth] + [index], open + [target])
     } by {
       if index == target[depth] {
-        prove target[..depth] + [index] == target[..depth + 1]
-        prove target[depth..][1..] == target[depth + 1..]
         opening_adds_a_place(
           opened[index],
           children[index],
@@ -105,7 +103,6 @@ proof fn opening_adds_a_place(
           open,
         )
       } else {
-        prove not (target[..depth] + [index]).is_prefix_of(target)
         same_places_inside(
           children[index],
           part.children[index],
@@ -127,8 +124,6 @@ proof fn following_is_keeping(
 ) {
   require outlines(outline, part, place, places_of(wildcards))
   claim follows(value, outline) == keeps(value, part, place, wildcards)
-
-  prove places_of(wildcards).has(place) == stands_at(wildcards, place)
 
   if outline is :fixed(_, _, children) and is_same_node(value, part) {
     prove every index in 0..children.size {
@@ -189,8 +184,6 @@ proof fn straying_is_differing(
   require outlines(outline, part, place, places_of(wildcards))
   claim strays_at(value, outline, place, target)
     == differs_at(value, part, place, target, wildcards)
-
-  prove places_of(wildcards).has(place) == stands_at(wildcards, place)
 
   if outline is :fixed(_, _, children) and is_same_node(value, part) {
     prove every index in 0..children.size {
