@@ -25,6 +25,11 @@ test "a whole subtree is replaced before anything inside it" {
   expect finding.template.shape() == "pair(?a, 7)"
 }
 
+test "a part is tried before one inside it that has more children" {
+  original = Tree.node("int", "negate", [Tree.node("int", "add", [int(1), int(2)])])
+  expect explain(original, small_ints, _ => :failed("boom")).template.shape() == "?a"
+}
+
 test "two parts that can each go alone don't both become wildcards" {
   finding = explain_row([7, 9], numbers => fails_if(numbers[0] == 7 or numbers[1] == 9))
   expect finding.template.shape() == "[?a, 9]"
@@ -35,11 +40,44 @@ test "another failure doesn't count as the same one" {
   expect finding.template.shape() == "[7]"
 }
 
+test "two reasons have to be the same letter for letter" {
+  other = each("boom!", "boo", "Boom", " boom", "")
+  finding = explain_row([7], numbers => :failed(if numbers[0] == 7 { "boom" } else { other }))
+  expect finding.template.shape() == "[7]"
+}
+
 test "invalid replacements don't stop a wildcard" {
   finding =
     explain_row([0], numbers => if numbers[0] % 4 == 0 { :failed("boom") } else { :invalid })
   expect finding.template.shape() == "[?a]"
   expect finding.support().size == 52  // The two extremes were tried on top of the 50.
+}
+
+// The defaults draw 2,000 values, and 50 of them have to be valid.
+test "invalid replacements don't stop a wildcard, while any draws are left" {
+  last_invalid = each(1950, 1951)
+  var next = 0
+  finding = explain(
+    int(0),
+    (_, edit _rng) => {
+      next += 1
+      int(next)
+    },
+    input => if 1 <= number_in(input) <= last_invalid { :invalid } else { :failed("boom") },
+  )
+
+  expect finding.template.shape() == if last_invalid == 1950 { "?a" } else { "0" }
+}
+
+test "a long search keeps every call of the test, invalid or not" {
+  var calls = List<Trial>()
+  finding = explain(row(List.filled(8, 0)), small_ints, input => {
+    outcome: Outcome = if calls.is_empty() { :failed("boom") } else { :invalid }
+    calls.push(Trial { input, outcome })
+    outcome
+  })
+
+  expect calls.size > 10_000 and finding.trials == calls[1..]
 }
 
 test "invalid replacements don't make a wildcard" {
@@ -162,7 +200,8 @@ test "parts that are only valid when they're equal share a wildcard" {
 }
 
 test "all the equal parts are tried as one, however many groups they could form" {
-  finding = explain_row(List.filled(30, 0), numbers => fails_if(Set.of(numbers).size == 1))
+  options = Options { max_groups: each(0, 256) }
+  finding = explain_row(List.filled(30, 0), numbers => fails_if(Set.of(numbers).size == 1), options)
   expect finding.template.wildcards.map(wildcard => wildcard.places.size) == [30]
 }
 
@@ -204,6 +243,7 @@ test "a number gets the widest condition that holds" {
   expect template_for(-5, n => n <= 0) == "?a where ?a is any int that is not positive"
   expect template_for(-5, n => n != 0) == "?a where ?a is any int that is nonzero"
   expect template_for(1, n => n % 2 != 0) == "?a where ?a is any int that is odd"
+  expect template_for(2, n => n % 2 == 0) == "?a where ?a is any int that is even"
   expect template_for(10, n => n >= 10) == "?a where ?a is any int that is at least 10"
   expect template_for(3, n => n == 3) == "3"
 }
@@ -228,6 +268,8 @@ test "a list can be any that's long enough" {
   expect "{nonempty.template}" == "?a where ?a is any row that is nonempty"
   long = explain(row([0, 0, 0]), rows_and_ints, input => fails_if(input.children.size > 2))
   expect "{long.template}" == "?a where ?a is any row that is at least 3 long"
+  two = explain(row([0, 0]), rows_and_ints, input => fails_if(input.children.size > 1))
+  expect "{two.template}" == "?a where ?a is any row that is at least 2 long"
 }
 
 fn is_unsorted(tree: Tree) -> Bool { not numbers_in(tree).is_sorted() }
@@ -274,6 +316,18 @@ test "a failure that needs two parts to differ doesn't let them be equal" {
   expect not finding.template.fits(row([77, 77])) and not finding.template.fits(row([333, 333]))
 }
 
+test "two parts that have to differ aren't let be equal, though a third is nearer to each" {
+  var calls = 0
+  finding = explain(
+    row([77, 200, 333]),
+    (kind, edit _rng) => scattered_ints(edit calls, kind),
+    input => fails_if(input.children[0] != input.children[2]),
+  )
+
+  expect not finding.template.fits(row([77, 200, 77]))
+    and not finding.template.fits(row([333, 200, 333]))
+}
+
 // With so few trials, the first part often becomes a wildcard before 13 has been tried there.
 test "a pass that turns up late is blamed on the part that caused it" {
   options = Options { required: 8, seed: each(0..20) }
@@ -295,6 +349,20 @@ test "a part that was only invalid beside a withdrawn wildcard gets another try"
   })
 
   expect finding.template.shape() == "[1, ?a, ?b]"
+}
+
+test "an invalid input doesn't take the blame for a late pass" {
+  var has_turned = false
+  finding = explain_row([1, 2, 3], n => {
+    if n[0] != 1 and n[1] != 2 and n[2] != 3 { has_turned = true }
+    if n[0] == 1 and n[1] != 2 and n[2] != 3 {
+      :invalid
+    } else {
+      fails_if(n[0] == 1 or not has_turned)
+    }
+  })
+
+  expect finding.template.shape() == "[1, ?a, 3]"
 }
 
 test "a part that was invalid by itself isn't tried again after a withdrawal" {
@@ -359,6 +427,11 @@ test "the search for a limit tries the required number of near misses, and no mo
 
   expect finding.limits
     == if passing == 6 { [Limit { rule, input: row(limit) }].list() } else { [] }
+}
+
+test "the search for a limit stops at the first pass" {
+  finding = explain(int(0), small_ints, input => fails_if(input == int(0)))
+  expect finding.limits.size == 1 and finding.trials.all(trial => number_in(trial.input).abs() <= 2)
 }
 
 test "a part that only matters once another is replaced still has a limit" {
@@ -450,6 +523,14 @@ test "a report shows the nearest input for each other reason, and not the first"
   expect failures[..2].map(trial => trial.input) == [int(-20), int(20)]
   expect finding.report()
     == "0\nFails with: boom\nOther failures:\n  -4 fails with: too low\n  3 fails with: too high"
+}
+
+test "a report's examples are the last three inputs, which replaced every wildcard" {
+  finding = explain_row([100, 200], _ => :failed("boom"))
+  last_three =
+    Set.of(finding.trials.map(trial => trial.input)).keys().last_items(3).map(input => "{input}")
+  expect finding.report().contains("such as:\n  {last_three.join("\n  ")}\nNot shown")
+  expect not last_three.any(text => text.contains("00"))
 }
 
 test "a report leaves out the sections that are empty" {

@@ -48,6 +48,16 @@ test "each rule can be put in words" {
   ]
 }
 
+test "a rule names its own wildcard" {
+  template = Template.exact(row([1, 2, 3, 3]))
+    .widened(any_int([[0]]))
+    .widened(any_int([[1]]))
+    .widened(Wildcard { kind: "int", places: [[2], [3]], condition: :odd })
+
+  expect [Rule.condition(1), :condition(2), :equal(2)].map(rule => template.describe(rule))
+    == ["?b must be of the kind int", "?c must be odd", "each ?c must be the same"]
+}
+
 fn broken_by(first: Int, rest: List<Int>) -> List<Rule> {
   negative_twins().broken_rules(pair(int(first), row(rest)))
 }

@@ -1,0 +1,39 @@
+import random
+import ./samples { int, pair, row }
+import ./template { Wildcard }
+
+// Returns a supply that has just these values.
+fn supply_of(original: Tree, values: [Tree]) -> Supply {
+  var rng = random.new(0), left = copy values
+  Supply.draw(original, values.size, edit rng, (kind, edit _rng) => {
+    left.remove(try left.find_where(value => value.kind == kind))
+  })
+}
+
+// The template is [?a, ?a, 5], where ?a is negative.
+fn misses_of(rule: Rule) -> List<Text> {
+  original = row([-1, -1, 5])
+  template = Template.exact(original)
+    .widened(Wildcard { kind: "int", places: [[0], [1]], condition: :negative })
+  supply = supply_of(
+    original,
+    [9, -3, 0, 5, -1, -9, 4].map(int) + [row([7, 7, 7]), row([]), row([-1, -1])],
+  )
+  misses = near_misses(template, rule, supply, 2)
+  expect misses.all(input => template.broken_rules(input) == [rule])
+  misses.map(input => "{input}")
+}
+
+test misses_of {
+  :exact([])    => ["[-1, -1]", "[]"]
+  :exact([2])   => ["[-1, -1, 4]", "[-1, -1, 9]"]
+  :condition(0) => ["[0, 0, 5]", "[4, 4, 5]"]
+  :equal(0)     => ["[-1, -3, 5]", "[-1, -9, 5]"]
+}
+
+test "an operator only gets the original's operands if it takes their kinds" {
+  original = Tree.node("call", "negate", [int(1)])
+  drawn = [Tree.node("call", "double", [int(2)]), Tree.node("call", "length", [row([])])]
+  misses = near_misses(Template.exact(original), :exact([]), supply_of(original, drawn), 9)
+  expect misses.map(input => "{input}") == ["double(1)", "length([])", "double(2)"]
+}
