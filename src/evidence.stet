@@ -135,6 +135,11 @@ internal fn Evidence.run<E>(
   input: Tree,
   run_test: fn(Tree) -> Outcome fails E,
 ) -> Outcome fails E {
+  // Whatever is answered is recorded, and no earlier trial is lost.
+  claim if succeeds and input != @original {
+    @trials == old @trials + [Trial { input, outcome: result }]
+  }
+
   // An invalid input never withdraws a template.
   claim if succeeds and result is :invalid { identical(@accepted, old @accepted) }
 

@@ -148,6 +148,9 @@ internal fn Template.exact(original: Tree) -> Template {
 // Returns this template with one more wildcard.
 internal fn Template.widened(self, wildcard: Wildcard) -> Template {
   require wildcard.accepts(@original)
+
+  // Otherwise one wildcard's name would hide another's in the printed template.
+  require not wildcard.places.any(place => @overlaps(place))
   claim result.original == @original and is_permutation(result.wildcards, @wildcards + [wildcard])
   claim if @wildcards.is_empty() { identical(result.wildcards, [wildcard]) }
 
