@@ -6,6 +6,8 @@
   which has just one other value, could never be a wildcard. A value that equals the original part
   never counts.
 - **When are two failures the same?** Here, when the test gives the same reason, letter for letter.
+- **Do invalid inputs use up a part's draws?** Here they do, or a search might never end. So they
+  never rule a wildcard out, but enough of them leave it unsupported, and the part stays as it is.
 
 ## Rules that must always hold
 1. My original failure fits the template.

@@ -100,21 +100,50 @@ each different value that was drawn, and every trial is kept. With a test that t
 | A list of numbers that | Calls | Time | Memory |
 |-|-:|-:|-:|
 | has 100, and all can be anything | 15,000 | 0.5 s | 90 MB |
-| has 400, and all can be anything | 62,000 | 9 s | 1.3 GB |
+| has 400, and all can be anything | 62,000 | 7 s | 1.3 GB |
 | has 20 equal ones, and every change is invalid | 350,000 | 2 s | 300 MB |
 
 ## What's proved
-These hold of every finding, whatever the generator and the test answer, even if the test is flaky.
+These hold of every finding that `explain` returns, whatever the generator and the test answer, even
+if the test is flaky.
+- An input fits the template just when it's the original with nothing changed outside the wildcards,
+  and each wildcard has one value in all of its places, of its kind and meeting its condition.
 - The original fits the template.
+- The first call of your test is for the original, and the finding's reason is the one that it gave.
 - No trial that passed fits the template, and nor does one that failed for another reason.
-- If the template has wildcards, then at least the required number of trials fit it, had every
-  wildcard replaced, and failed for the finding's reason. Invalid trials aren't among them.
-- Each limit is a trial that passed.
+- For each wildcard, at least the required number of trials replaced it, changed nothing else, and
+  failed for the finding's reason. If there are any wildcards, at least as many fit the template,
+  had every wildcard replaced, and failed for that reason. A repeated input counts again.
+- Invalid trials aren't among those. An invalid trial never withdraws a wildcard, and the check that
+  accepts one gives the same answer without them.
+- Each limit is a trial that passed, and it breaks its own rule and no other. `broken_rules` lists
+  just the rules that an input breaks, where a changed node hides the rules about what's inside it.
+- No two of a template's wildcards get the same name.
 
-The rest is only tested, mostly on generated searches against a separate model:
-- that the trials are the calls that your test got, and that the finding's reason is the original's
-- that `fits` means what the printed template says, and that a part that's counted as replaced was
-- that each wildcard was also replaced alone, the required number of times
-- that invalid inputs don't count against a template
-- that each limit breaks just its own rule, and is the nearest
-- that the search finds the wildcards, ties and conditions that are there to find
+[src/meaning.stet](src/meaning.stet) defines fitting and breaking a rule for these proofs, without
+using the code that they're about.
+
+### Where the proofs stop
+- They're about calls that return. They don't show that a search ends or never panics.
+- The search isn't proved. Each wildcard that it proposes is checked against the trials on every
+  call, and dropped if they don't bear it out. It's that check that's proved, so a search that found
+  no wildcards and no limits would meet every claim.
+- They're about the recorded trials. The function that runs a trial is proved to add the input and
+  its answer to the record, but that the search calls your test in no other way is only tested.
+- They're about the template's `original` and `wildcards`, and not about the text that's printed.
+
+### Checked at run time
+A wildcard that would overlap another is a bug in the search, and panics.
+
+### Only tested
+Most of these are tested on generated searches, against a separate model or a planted template.
+- that the trials are exactly the calls that your test got
+- that the printed template says what fits
+- that the search finds the wildcards, ties and conditions that are there to find, including your
+  own predicates, and finds the same ones when most inputs are invalid
+- that invalid inputs never make the search give up on a part while it has draws left
+- that a rule has a limit if a trial passed while breaking only that rule, and that it's the nearest
+- `support()` and `unconfirmed`
+
+The report's wording, the options' budgets, the refusals and the order in which values are tried are
+tested by examples.
