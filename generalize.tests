@@ -152,6 +152,16 @@ test "a flag can be a wildcard, though it has just one other value" {
   expect finding.template.shape() == "?a"
 }
 
+test "three flags aren't all wildcards if turning on just the last two passes" {
+  finding = explain(
+    row([0, 0, 0]),
+    (kind, edit rng) => if kind == "int" { int(rng.below(2)) } else { none },
+    input => fails_if(input != row([0, 1, 1])),
+  )
+
+  expect finding.template.shape() == "[?a, ?b, 0]"
+}
+
 test "a rare value is tried before a common one counts twice" {
   finding = explain(
     int(0),
