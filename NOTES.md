@@ -23,6 +23,8 @@
   input, the pass decides.
 - A part's neighbors, the extremes that were drawn and the original's other parts of its kind are
   tried on top of the required number. They can rule a wildcard out, but don't replace fresh draws.
+- From the third on, a wildcard also gets up to `required` different valid inputs that replace it and
+  only some of the earlier ones. These too can only rule it out.
 - A part stays as it is if its draws run out before enough are valid, and isn't then tried with a
   condition. Together with other wildcards, it gets as many inputs as there are draws of one kind.
 - When a pass shows that an earlier wildcard was wrong, that one and those after it are withdrawn and

@@ -87,8 +87,10 @@ A template rests on samples, so an input that wasn't tried may fit it and still 
 about invalid inputs, and it may not be the only template that holds, or the widest.
 
 ## How it searches
-It takes the largest parts first. Each is replaced alone, and then together with every wildcard found
-so far. Equal parts that can't go by themselves are tried in groups that share one value, smallest
+It takes the largest parts first. Each is replaced alone, then with some of the wildcards found so
+far, and then with all of them.
+
+Equal parts that can't go by themselves are tried in groups that share one value, smallest
 group first. What's left is tried with a condition, widest first: negative, positive, not negative,
 not positive, nonzero, even, odd, any number, nonempty, at least or at most the original's value, or
 at least its length. A wildcard has at most one condition.

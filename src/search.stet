@@ -132,6 +132,7 @@ fn Search.propose<E>(
   if @evidence.rules_out(wider) { return :refuted }
 
   var verdict = @try_alone(wildcard, run_test)
+  if verdict == :holds and @is_refuted_by_a_mix(wildcard, wider, run_test) { return :refuted }
   if verdict == :holds and wider.wildcards.size > 1 { verdict = @try_together(wider, run_test) }
   if verdict == :holds and not @evidence.accept(wildcard) { return :refuted }
   verdict
@@ -175,6 +176,33 @@ fn Search.try_alone<E>(
   :undecided(:alone)
 }
 
+// Replaces the newest wildcard and only some of the others. A replacement is never the original's
+// value, so replacing all of them would try just one setting of several flags, over and over.
+fn Search.is_refuted_by_a_mix<E>(
+  edit self,
+  newest: Wildcard,
+  template: Template,
+  run_test: fn(Tree) -> Outcome fails E,
+) -> Bool fails E {
+  earlier = @evidence.template().wildcards
+  var tried = Set<Tree>(), support = 0
+  for _ in 0..@options.draws() {
+    picked = earlier.filter(_ => @rng.chance(0.5))
+    if not 0 < picked.size < earlier.size { continue }
+    input = @random_input(picked + [newest], only_confirmed: true)
+    if not tried.add(input) { continue }
+    match @try_combination(template, input, run_test) {
+      :supports => support += 1
+      :neither => {}
+      :contradicts => return true
+    }
+
+    if support == @options.required { break }
+  }
+
+  false
+}
+
 // Replaces all of a template's wildcards at once.
 fn Search.try_together<E>(
   edit self,
@@ -185,20 +213,29 @@ fn Search.try_together<E>(
   for attempt in 0..@options.draws() {
     // Many random values at once are seldom all valid, so every other input is made of values that
     // were valid alone. The rest reach the values that are only valid in combination.
-    input = @random_input(template, only_confirmed: attempt % 2 == 1)
-    match @try_input(input, run_test) {
+    input = @random_input(template.wildcards, only_confirmed: attempt % 2 == 1)
+    match @try_combination(template, input, run_test) {
       :supports => support += 1
       :neither => {}
-      :contradicts => {
-        @isolate_cause(template, input, run_test)
-        return :refuted
-      }
+      :contradicts => return :refuted
     }
 
     if support == @options.required { return :holds }
   }
 
   :undecided(:together)
+}
+
+// Tries an input that replaces several of a template's wildcards, any of which could be to blame.
+fn Search.try_combination<E>(
+  edit self,
+  template: Template,
+  input: Tree,
+  run_test: fn(Tree) -> Outcome fails E,
+) -> Bearing fails E {
+  bearing = @try_input(input, run_test)
+  if bearing == :contradicts { @isolate_cause(template, input, run_test) }
+  bearing
 }
 
 // Undoes each replacement that a contradicting input doesn't need. If the newest wildcard wasn't to
@@ -213,6 +250,7 @@ fn Search.isolate_cause<E>(
   var simplest = input
   for wildcard in template.wildcards {
     simpler = wildcard.filled(simplest, template.original.part(wildcard.places[0]))
+    if simpler == simplest { continue }
     if @try_input(simpler, run_test) == :contradicts { simplest = simpler }
   }
 
@@ -228,9 +266,9 @@ fn Search.try_input<E>(edit self, input: Tree, run_test: fn(Tree) -> Outcome fai
   outcome.bearing(@evidence.failure)
 }
 
-fn Search.random_input(edit self, template: Template, only_confirmed: Bool) -> Tree {
-  var input = template.original
-  for wildcard in template.wildcards {
+fn Search.random_input(edit self, wildcards: [Wildcard], only_confirmed: Bool) -> Tree {
+  var input = @evidence.original
+  for wildcard in wildcards {
     choices = @choices[wildcard.places]
     values = if only_confirmed { choices.confirmed[..] } else { choices.all[..] }
     input = wildcard.filled(input, values[@rng.below(values.size)])
