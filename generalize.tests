@@ -338,6 +338,17 @@ test "two parts that have to differ aren't let be equal, though a third is neare
     and not finding.template.fits(row([333, 200, 333]))
 }
 
+test "two parts that have to differ don't get conditions that let them be equal" {
+  var calls = 0
+  finding = explain(
+    row([-5, 8]),
+    (kind, edit _rng) => scattered_ints(edit calls, kind),
+    input => fails_if(input.children[0] != input.children[1]),
+  )
+
+  expect not finding.template.fits(row(List.filled(2, each(-2..=2))))
+}
+
 // With so few trials, the first part often becomes a wildcard before 13 has been tried there.
 test "a pass that turns up late is blamed on the part that caused it" {
   options = Options { required: 8, seed: each(0..20) }
