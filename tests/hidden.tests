@@ -2,7 +2,7 @@
 // where a user would expect it to look, and expect the template to leave them out.
 import generalize { Options, Tree }
 import random
-import /src/samples { fails_if, int, row }
+import /src/samples { fails_if, int, number_in, row }
 
 fn ints_between(low: Int, high: Int, kind: Str, edit rng: random.Rng) -> Tree? {
   if kind == "int" { int(rng.between(low, high)) } else { none }
@@ -22,4 +22,31 @@ test "any one setting of up to six flags that passes is left out" (flags: Flags,
 
   expect finding.template.fits(row(flags)) == (row(flags) == original)
   expect finding.template.wildcards.size >= flags.size - 1
+}
+
+type Number = Int where -500 <= it <= 500
+type Numbers = List<Number> where it.size <= 3
+type Gap = Int where 1 <= it <= 500
+
+test "two numbers that have to differ are never let be the same drawn value" (
+  first: Number,
+  between: Numbers,
+  gap: Gap,
+  seed: Int,
+) {
+  set_time_limit(120s)
+  middle: List<Int> = between.map(number => Int(number))
+  var drawn = Set<Int>()
+  finding = generalize.explain(
+    row([Int(first)] + middle + [first + gap]),
+    (kind, edit rng) => {
+      value = try ints_between(-1000, 1000, kind, edit rng)
+      drawn.add(number_in(value))
+      value
+    },
+    input => fails_if(input.children.first() != input.children.last()),
+    Options { required: 10, seed },
+  )
+
+  expect not drawn.any(number => finding.template.fits(row([number] + middle + [number])))
 }
