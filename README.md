@@ -87,8 +87,8 @@ A template rests on samples, so an input that wasn't tried may fit it and still 
 about invalid inputs, and it may not be the only template that holds, or the widest.
 
 ## How it searches
-It takes the largest parts first. Each is replaced alone, then with some of the wildcards found so
-far, and then with all of them.
+It takes the largest parts first. Each is replaced alone, and then beside the wildcards found so far:
+with the same value as one of them, with some of them replaced, and with all of them replaced.
 
 Equal parts that can't go by themselves are tried in groups that share one value, smallest
 group first. What's left is tried with a condition, widest first: negative, positive, not negative,

@@ -14,7 +14,9 @@ test "the parts that don't matter become wildcards" {
   expect "{finding.template}" == "[?a, 7, ?b] where ?a is any int, ?b is any int"
   expect finding.failure == "boom"
   support = finding.support().map(trial => numbers_in(trial.input))
-  expect support.count(numbers => numbers[0] != 1 and numbers[2] != 3) == 50
+
+  // One input with the two equal was tried on top of the 50.
+  expect support.count(numbers => numbers[0] != 1 and numbers[2] != 3) == 51
   expect support.count(numbers => numbers[0] == 1) >= 50
   expect support.count(numbers => numbers[2] == 3) >= 50
 }
@@ -347,6 +349,18 @@ test "two parts that have to differ don't get conditions that let them be equal"
   )
 
   expect not finding.template.fits(row(List.filled(2, each(-2..=2))))
+}
+
+test "two wildcards are tried as equals at most the required number of times" {
+  finding = explain_row(
+    [100, 200],
+    n => if n[0] == n[1] { :invalid } else { :failed("boom") },
+    Options { required: 6 },
+  )
+
+  expect finding.template.shape() == "[?a, ?b]"
+  both_replaced = finding.trials.filter(trial => numbers_in(trial.input).all(n => n < 100))
+  expect both_replaced.find_where(trial => trial.outcome != :invalid) == 6
 }
 
 // With so few trials, the first part often becomes a wildcard before 13 has been tried there.

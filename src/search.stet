@@ -131,11 +131,17 @@ fn Search.propose<E>(
   wider = @evidence.template().widened(wildcard)
   if @evidence.rules_out(wider) { return :refuted }
 
-  var verdict = @try_alone(wildcard, run_test)
-  if verdict == :holds and @is_refuted_by_a_mix(wildcard, wider, run_test) { return :refuted }
-  if verdict == :holds and wider.wildcards.size > 1 { verdict = @try_together(wider, run_test) }
-  if verdict == :holds and not @evidence.accept(wildcard) { return :refuted }
-  verdict
+  alone = @try_alone(wildcard, run_test)
+  if alone != :holds { return alone }
+
+  if wider.wildcards.size > 1 {
+    if @is_refuted_when_equal(wildcard, wider, run_test) { return :refuted }
+    if @is_refuted_by_a_mix(wildcard, wider, run_test) { return :refuted }
+    together = @try_together(wider, run_test)
+    if together != :holds { return together }
+  }
+
+  if @evidence.accept(wildcard) { :holds } else { :refuted }
 }
 
 // Replaces one wildcard, and leaves the rest of the original as it is.
@@ -174,6 +180,35 @@ fn Search.try_alone<E>(
   }
 
   :undecided(:alone)
+}
+
+// Gives the newest wildcard the same value as each earlier one in turn. A failure may need two
+// parts to differ, and their conditions may shut out each other's originals and still overlap.
+fn Search.is_refuted_when_equal<E>(
+  edit self,
+  newest: Wildcard,
+  template: Template,
+  run_test: fn(Tree) -> Outcome fails E,
+) -> Bool fails E {
+  choices = @choices[newest.places]
+  values = Set.of(choices.confirmed + choices.all)
+  var untried = copy @evidence.template().wildcards, calls = 0
+  for value in values {
+    for other in untried.filter(wildcard => wildcard.admits(value)) {
+      input = other.filled(newest.filled(template.original, value), value)
+      match @try_combination(template, input, run_test) {
+        :supports => untried.retain(wildcard => wildcard.places != other.places)
+        :neither => {}
+        :contradicts => return true
+      }
+
+      // There can be many pairs, and if they're the keys of a map, every one will be invalid.
+      calls += 1
+      if calls == @options.required { return false }
+    }
+  }
+
+  false
 }
 
 // Replaces the newest wildcard and only some of the others. A replacement is never the original's
