@@ -317,6 +317,17 @@ test "one passing value is found if it's zero, an extreme or a neighbor" {
   expect not finding.template.fits(int(exception))
 }
 
+test "a divisor of 1 that passes is found, though 0 was drawn too and is invalid" {
+  var calls = 0
+  finding = explain(
+    int(77),
+    (kind, edit _rng) => scattered_ints(edit calls, kind),
+    input => if input == int(0) { :invalid } else { fails_if(number_in(input).abs() != 1) },
+  )
+
+  expect not finding.template.fits(int(1))
+}
+
 test "a failure that needs two parts to differ doesn't let them be equal" {
   var calls = 0
   finding = explain(
