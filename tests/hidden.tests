@@ -50,3 +50,38 @@ test "two numbers that have to differ are never let be the same drawn value" (
 
   expect not drawn.any(number => finding.template.fits(row([number] + middle + [number])))
 }
+
+type Edge = least | greatest | nearest_zero | just_below | just_above
+type Step = Int where 2 <= it <= 5
+type Margin = Int where 0 <= it <= 50
+
+// Only every few numbers are valid, and none in the margins. Every number is drawn.
+test "a pass at an edge of the valid values is left out, whatever invalid ones were drawn" (
+  edge: Edge,
+  step: Step,
+  margin: Margin,
+  seed: Int,
+) {
+  original = 20 * step
+  valid =
+    List.filled_by(81, index => (index - 40) * step).filter(number => not -step <= number <= 0)
+  passing = step * match edge {
+    :least => -40
+    :greatest => 40
+    :nearest_zero => 1
+    :just_below => 19
+    :just_above => 21
+  }
+
+  reach = 40 * step + margin
+  var deck = List.filled_by(2 * reach + 1, index => index - reach), rng = random.new(seed)
+  rng.shuffle(edit deck)
+  finding = generalize.explain(
+    int(original),
+    (_, edit _rng) => int(try deck.pop()),
+    input => if valid.has(number_in(input)) { fails_if(input != int(passing)) } else { :invalid },
+    Options { required: 5, draws_per_replacement: 101 },
+  )
+
+  expect not finding.template.fits(int(passing))
+}
