@@ -23,6 +23,7 @@
   input, the pass decides.
 - A part's neighbors, the extremes that were drawn and the original's other parts of its kind are
   tried on top of the required number. They can rule a wildcard out, but don't replace fresh draws.
+  If a neighbor or an extreme is invalid, the next one takes its place, until one is valid.
 - A wildcard is tried with the same value as each earlier one that can share one, in at most
   `required` calls. No condition says that two parts differ, so they may get ones like even and odd.
 - From the third on, a wildcard also gets up to `required` different valid inputs that replace it and

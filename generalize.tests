@@ -52,7 +52,9 @@ test "invalid replacements don't stop a wildcard" {
   finding =
     explain_row([0], numbers => if numbers[0] % 4 == 0 { :failed("boom") } else { :invalid })
   expect finding.template.shape() == "[?a]"
-  expect finding.support().size == 52  // The two extremes were tried on top of the 50.
+
+  // The two valid neighbors and the two extremes were tried on top of the 50.
+  expect finding.support().size == 54
 }
 
 // The defaults draw 2,000 values, and 50 of them have to be valid.
@@ -560,12 +562,12 @@ test "a report has the template, its support, its limits and what's still open" 
 
 test "a report shows the nearest input for each other reason, and not the first" {
   finding = explain(int(0), small_ints, input => match number_in(input) {
-    0 => :failed("boom")
-    -3..=2 => :invalid
+    -2..=2 => :failed("boom")
+    -3 => :invalid
     number => :failed(if number < 0 { "too low" } else { "too high" })
   })
 
-  failures = finding.trials.filter(trial => trial.outcome != :invalid)
+  failures = finding.trials.filter(trial => trial.outcome is :failed("too low" | "too high"))
   expect failures[..2].map(trial => trial.input) == [int(-20), int(20)]
   expect finding.report()
     == "0\nFails with: boom\nOther failures:\n  -4 fails with: too low\n  3 fails with: too high"

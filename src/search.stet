@@ -5,7 +5,7 @@ import ./condition { Condition, conditions_for }
 import ./evidence { Bearing, Evidence, Outcome }
 import ./groups { smaller_groups }
 import ./options { Options }
-import ./supply { Supply, edge_cases }
+import ./supply { Probe, Supply, edge_cases }
 import ./template { Template, Wildcard }
 import ./tree { Place, Tree }
 
@@ -14,6 +14,9 @@ data Part { value: Tree, places: List<Place> }
 
 // The replacements for a wildcard, and those of them that failed the same way when tried alone.
 data Choices { all: List<Tree>, confirmed: List<Tree> }
+
+// The values that have been tried alone for a wildcard, and haven't ruled it out.
+data Answers { confirmed: List<Tree> = [], invalid: Set<Tree> = Set() }
 
 // A wildcard is undecided if its replacements ran out before enough of them were valid.
 type Verdict = holds | refuted | undecided(Stage)
@@ -150,36 +153,57 @@ fn Search.try_alone<E>(
   wildcard: Wildcard,
   run_test: fn(Tree) -> Outcome fails E,
 ) -> Verdict fails E {
-  original = @evidence.original
-  part = original.part(wildcard.places[0])
+  part = @evidence.original.part(wildcard.places[0])
   all = @supply.replacements(part).filter(value => wildcard.admits(value))
   if all.size < @options.required { return :undecided(:alone) }
 
   // These are tried first, and on top of the required number, so they never crowd out a fresh draw.
   look_alikes = @supply.look_alikes(part, @options.required).filter(value => wildcard.admits(value))
-  probes = edge_cases(all, part) + look_alikes
+  probes = edge_cases(all, part) + [Probe { values: look_alikes, count: @options.required }]
 
-  var confirmed = List<Tree>(), invalid = Set<Tree>(), support = 0
-  for index in 0..probes.size + all.size {
-    is_probe = index < probes.size
-    value = if is_probe { probes[index] } else { all[index - probes.size] }
-    if invalid.has(value) { continue }
-    match @try_input(wildcard.filled(copy original, value), run_test) {
-      :contradicts => return :refuted
-      :neither => _ = invalid.add(value)
-      :supports => {
-        confirmed.push(value)
-        if not is_probe { support += 1 }
+  var answers = Answers {}
+  for probe in probes {
+    var valid = 0
+    for value in probe.values {
+      if not answers.confirmed.has(value) {
+        if @try_value(wildcard, value, edit answers, run_test) == :contradicts { return :refuted }
       }
+
+      if not answers.invalid.has(value) { valid += 1 }
+      if valid == probe.count { break }
+    }
+  }
+
+  var support = 0
+  for value in all {
+    match @try_value(wildcard, value, edit answers, run_test) {
+      :supports => support += 1
+      :neither => {}
+      :contradicts => return :refuted
     }
 
     if support == @options.required {
-      @choices[wildcard.places] = Choices { all, confirmed }
+      @choices[wildcard.places] = Choices { all, confirmed: answers.confirmed }
       return :holds
     }
   }
 
   :undecided(:alone)
+}
+
+// Tries one value for a wildcard alone, unless it has already been seen to be invalid there.
+fn Search.try_value<E>(
+  edit self,
+  wildcard: Wildcard,
+  value: Tree,
+  edit answers: Answers,
+  run_test: fn(Tree) -> Outcome fails E,
+) -> Bearing fails E {
+  if answers.invalid.has(value) { return :neither }
+  bearing = @try_input(wildcard.filled(copy @evidence.original, value), run_test)
+  if bearing == :supports { answers.confirmed.push(value) }
+  if bearing == :neither { answers.invalid.add(value) }
+  bearing
 }
 
 // Gives the newest wildcard the same value as each earlier one in turn. A failure may need two

@@ -75,26 +75,31 @@ internal fn Supply.relabelings(self, part: Tree) -> List<Tree> {
 
 fn child_kinds(tree: Tree) -> List<Text> { tree.children.map(child => child.kind) }
 
-// Returns the replacements that a random sample would likely miss, and that are the likeliest to
-// pass: a part's neighbors, the number nearest to zero, and the least and greatest by each measure.
-internal fn edge_cases(replacements: [Tree], part: Tree) -> List<Tree> {
-  var cases = Set.of(nearest(replacements, part, 2))
-  cases.extend(extremes(replacements, value => value.as_number().map(number => i128(number))))
-  cases.extend(extremes(replacements, value => value.as_number().map(number => i128(number).abs())))
-  cases.extend(extremes(replacements, value => value.length().map(length => i128(length))))
-  cases.extend(extremes(replacements, value => i128(value.node_count())))
-  cases.keys()
+// Values to try in order, until `count` of them have been valid.
+internal data Probe { values: List<Tree>, count: Size = 1 }
+
+// Returns probes for the valid replacements that a random sample would likely miss, and that are
+// the likeliest to pass: a part's neighbors, the number nearest to zero, and the least and greatest
+// by each measure.
+internal fn edge_cases(replacements: [Tree], part: Tree) -> List<Probe> {
+  values = Set.of(replacements).keys()
+  var probes = [Probe { values: nearest(values, part, values.size), count: 2 }].list()
+  probes.append(extremes(values, value => value.as_number().map(number => i128(number))))
+  probes.append(extremes(values, value => value.as_number().map(number => i128(number).abs())))
+  probes.append(extremes(values, value => value.length().map(length => i128(length))))
+  probes.append(extremes(values, value => i128(value.node_count())))
+  probes
 }
 
-// Returns the least and the greatest of the values that a measure applies to, if it tells any
-// apart.
-fn extremes(values: [Tree], measure: fn(Tree) -> i128?) -> List<Tree> {
+// Returns probes for the least and the greatest of the values that a measure applies to, if it
+// tells any apart.
+fn extremes(values: [Tree], measure: fn(Tree) -> i128?) -> List<Probe> {
   var measured = List<(i128, Size)>()
   for index, value in values {
     if measure(value) is some(amount) { measured.push((amount, index)) }
   }
 
-  (least, least_at) = measured.min() else return []
-  (greatest, greatest_at) = measured.max() else return []
-  if least == greatest { [] } else { [values[least_at], values[greatest_at]] }
+  if measured.all(((amount, _)) => amount == measured[0].0) { return [] }
+  rising = measured.sorted().map(((_, index)) => values[index])
+  [Probe { values: rising }, Probe { values: rising.reversed() }]
 }

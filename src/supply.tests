@@ -2,8 +2,14 @@ import ./samples { int, pair, row }
 
 fn word(size: Size) -> Tree { Tree.string("word", "a".repeat(size)) }
 
+// Returns the edge cases that are tried if every value is valid.
+fn first_edge_cases(values: [Tree], part: Tree) -> List<Tree> {
+  Set.of(edge_cases(values, part).flat_map(probe => copy probe.values.first_items(probe.count)))
+    .keys()
+}
+
 test "the edge cases of a text are its neighbors, the shortest and the longest" {
-  expect edge_cases([3, 0, 4, 9, 6, 7].map(word), word(5)) == [4, 6, 0, 9].map(word)
+  expect first_edge_cases([3, 0, 4, 9, 6, 7].map(word), word(5)) == [4, 6, 0, 9].map(word)
 }
 
 fn chain(links: Size) -> Tree {
@@ -13,7 +19,7 @@ fn chain(links: Size) -> Tree {
 }
 
 test "the edge cases of a tree are its neighbors, the smallest and the largest" {
-  expect Set.of(edge_cases([3, 1, 4, 9, 6, 7].map(chain), chain(5)))
+  expect Set.of(first_edge_cases([3, 1, 4, 9, 6, 7].map(chain), chain(5)))
     == Set.of([4, 6, 1, 9].map(chain))
 }
 
