@@ -502,6 +502,15 @@ test "an operator's limit keeps its operands" {
   expect finding.unconfirmed.is_empty()
 }
 
+test "an operator isn't blamed for a pass that lost the operand that matters" {
+  finding = explain(Tree.node("operation", "div", [int(1)]), operations, input => {
+    fails_if(numbers_in(input) == [1])
+  })
+
+  expect finding.limits.map(limit => limit.rule) == [:exact([0])]
+  expect finding.unconfirmed == [:exact([])]
+}
+
 test "a part with no generator or no valid replacement stays, but isn't said to matter" {
   finding = explain_row([1, 2], n => if n[0] != 1 { :invalid } else { fails_if(n[1] == 2) })
   expect finding.unconfirmed == [:exact([]), :exact([0])]
