@@ -70,19 +70,23 @@ internal spec fn is_instance(input: Tree, original: Tree, wildcards: [Wildcard])
   keeps(input, original, [], wildcards) and every wildcard in wildcards { fills(input, wildcard) }
 }
 
-// Whether `target` is one of the outermost places where a value has another node than the
-// original's part at `place`, and has no wildcard at it or above it.
+internal spec fn child_at(value: Tree?, index: Size) -> Tree? {
+  if value is some(tree) and index < tree.children.size { tree.children[index] } else { none }
+}
+
+// Whether a value has another node at `target` than the original's part at `place` does, or has
+// none there, with no wildcard at it or above it.
 internal spec fn differs_at(
-  value: Tree,
+  value: Tree?,
   part: Tree,
   place: [Size],
   target: [Size],
   wildcards: [Wildcard],
 ) -> Bool {
   if stands_at(wildcards, place) { return false }
-  if not is_same_node(value, part) { return target == place }
+  if target == place and not (value is some(tree) and is_same_node(tree, part)) { return true }
   any index in 0..part.children.size {
-    differs_at(value.children[index], part.children[index], place + [index], target, wildcards)
+    differs_at(child_at(value, index), part.children[index], place + [index], target, wildcards)
   }
 }
 
@@ -98,17 +102,19 @@ internal spec fn reaches(
   }
 }
 
-// Whether an input breaks a rule. Where a node is wrong, no rule about what's inside it applies.
+// Whether an input breaks a rule. A changed node doesn't excuse what's lost from inside it, or it
+// would get the blame for that.
 internal spec fn breaks(input: Tree, original: Tree, wildcards: [Wildcard], rule: Rule) -> Bool {
   match rule {
     :exact(place) => differs_at(input, original, [], place, wildcards)
     :condition(index) =>
       index < wildcards.size and is_unsuited(input, original, wildcards, wildcards[index])
-    :equal(index) =>
-      index < wildcards.size and is_uneven(input, original, wildcards, wildcards[index])
+    :equal(index) => index < wildcards.size and is_uneven(input, wildcards[index])
   }
 }
 
+// A wildcard with no condition only asks for the kind that the nodes above it take, so it asks for
+// nothing once they've changed.
 internal spec fn is_unsuited(
   input: Tree,
   original: Tree,
@@ -116,23 +122,13 @@ internal spec fn is_unsuited(
   wildcard: Wildcard,
 ) -> Bool {
   any place in wildcard.places {
-    reaches(input, original, wildcards, place)
-      and part_at(input, place) is some(value)
-      and not suits(value, wildcard)
+    (wildcard.condition is not :anything or reaches(input, original, wildcards, place))
+      and not (part_at(input, place) is some(value) and suits(value, wildcard))
   }
 }
 
-internal spec fn is_uneven(
-  input: Tree,
-  original: Tree,
-  wildcards: [Wildcard],
-  wildcard: Wildcard,
-) -> Bool {
-  any a in wildcard.places {
-    any b in wildcard.places {
-      reaches(input, original, wildcards, a)
-        and reaches(input, original, wildcards, b)
-        and part_at(input, a) != part_at(input, b)
-    }
+internal spec fn is_uneven(input: Tree, wildcard: Wildcard) -> Bool {
+  wildcard.places.size > 1 and any a in wildcard.places {
+    part_at(input, a) is none or any b in wildcard.places { part_at(input, a) != part_at(input, b) }
   }
 }

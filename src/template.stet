@@ -235,8 +235,7 @@ pub fn Template.broken_rules(self, input: Tree) -> List<Rule> {
 
     prove (not values.all(value => suits(value, wildcard)))
       == is_unsuited(input, @original, @wildcards, wildcard)
-    prove (not values.all(value => value == values[0]))
-      == is_uneven(input, @original, @wildcards, wildcard)
+    prove (not values.all(value => value == values[0])) == is_uneven(input, wildcard)
     if not values.all(value => wildcard.admits(value)) { broken.push(:condition(index)) }
     if not values.all(value => value == values[0]) { broken.push(:equal(index)) }
   }

@@ -54,20 +54,26 @@ pub fn broken_rules(template: Template, input: Tree) -> Set<Rule> {
 
 // Walks the original and an input side by side, and lists the rules that the input breaks.
 pub fn broken_among(original: Tree, wildcards: [Wildcard], input: Tree) -> Set<Rule> {
-  var broken = Set<Rule>(), bound = Map<Size, Tree>(), pending: List<List<Size>> = [[]]
-  while pending.pop() is some(place) {
+  var broken = Set<Rule>(), bound = Map<Size, Tree>()
+  var pending: List<(List<Size>, Bool)> = [([], false)]
+  while pending.pop() is some((place, is_under_a_change)) {
     was = part_at(original, place) else panic("it's a place of the original")
-    now = part_at(input, place) else panic("its parent matched")
+    found = part_at(input, place)
     if wildcards.find_where(wildcard => wildcard.places.has(place)) is some(index) {
-      if now.kind != was.kind or not meets(now, wildcards[index].condition) {
-        broken.add(:condition(index))
-      }
+      wildcard = wildcards[index]
+      suits = found is some(now) and now.kind == was.kind and meets(now, wildcard.condition)
+      is_excused = is_under_a_change and wildcard.condition is :anything
+      if not suits and not is_excused { broken.add(:condition(index)) }
 
-      if bound.get_or_insert(index, now) != now { broken.add(:equal(index)) }
-    } else if (now.kind, now.label, now.children.size) == (was.kind, was.label, was.children.size) {
-      for index in 0..was.children.size { pending.push(place + [index]) }
+      is_tied = found is some(now) and bound.get_or_insert(index, now) == now
+      if wildcard.places.size >= 2 and not is_tied { broken.add(:equal(index)) }
     } else {
-      broken.add(:exact(place))
+      is_kept = found is some(now)
+        and (now.kind, now.label, now.children.size) == (was.kind, was.label, was.children.size)
+      if not is_kept { broken.add(:exact(place)) }
+      for index in 0..was.children.size {
+        pending.push((place + [index], is_under_a_change or not is_kept))
+      }
     }
   }
 

@@ -2,6 +2,7 @@
 // expect to get it back.
 import generalize { Condition, Options, Outcome, Predicate, Tree, Wildcard }
 import random
+import /src/samples { int, row }
 
 type Role = free | stays | negative | one_short | first_tie | second_tie
 type Roles = List<Role> where it.size <= 8
@@ -82,6 +83,32 @@ test "a planted template is found, though every part starts out the same" (
     (edit rng) => rng.between(-5, 5),
     input => outcome_for(input, roles),
   ) == planted_wildcards(roles)
+}
+
+// The last number has to stay, so nearly every row that's drawn passes, whatever its length.
+test "a row's length has a limit just when the test looks at it" (
+  first_roles: Roles,
+  length_matters: Bool,
+  seed: Int,
+) {
+  set_time_limit(120s)
+  roles = first_roles + [Role.stays]
+  finding = generalize.explain(
+    row(roles.map(_ => -1)),
+    (kind, edit rng) => {
+      if kind == "int" { return int(rng.between(-5, 5)) }
+      row(List.filled_by(rng.below(12), _ => rng.between(-5, 5)))
+    },
+    input => {
+      extra = input.children.size - roles.size
+      if extra < 0 or (length_matters and extra > 0) { :passed } else { outcome_for(input, roles) }
+    },
+    Options { required: 10, predicates: [one_short], seed },
+  )
+
+  expect finding.template.wildcards == planted_wildcards(roles)
+  expect finding.limits.any(limit => limit.rule == :exact([])) == length_matters
+  expect finding.unconfirmed.has(:exact([])) != length_matters
 }
 
 // Gives each number from -reach to reach before any comes again, so enough draws are always valid.
