@@ -80,7 +80,7 @@ these:
 | `template` | It prints as the report's first line, and has `fits(input)`, `broken_rules(input)`, `describe(rule)` and `wildcards`, each with its `kind`, `places` and `condition` |
 | `support()` | The trials that fit the template and failed as the original did |
 | `limits` | For each rule of the template, the nearest input that was seen to pass while breaking only that rule, if there was one |
-| `unconfirmed` | The rules that no trial showed to matter, as when a part has no generator or no valid replacement |
+| `unconfirmed` | The rules that no trial showed to matter, as when a part has no generator or no valid replacement, or a node only holds the parts that matter |
 | `trials` | Each input that was tested after the original, with its outcome |
 
 A template rests on samples, so an input that wasn't tried may fit it and still pass. It says nothing
@@ -119,7 +119,8 @@ if the test is flaky.
 - Invalid trials aren't among those. An invalid trial never withdraws a wildcard, and the check that
   accepts one gives the same answer without them.
 - Each limit is a trial that passed, and it breaks its own rule and no other. `broken_rules` lists
-  just the rules that an input breaks, where a changed node hides the rules about what's inside it.
+  just the rules that an input breaks. So the limit for a node still has each fixed part, condition
+  and tie that the template has inside that node.
 - No two of a template's wildcards get the same name.
 
 [src/meaning.stet](src/meaning.stet) defines fitting and breaking a rule for these proofs, without

@@ -44,9 +44,12 @@ fn near_misses(template: Template, rule: Rule, supply: Supply, count: Size) -> L
   match rule {
     :exact(place) => {
       part = original.part(place)
-      others = (supply.relabelings(part) + supply.replacements(part)).filter(
-        value => value.label != part.label or value.children.size != part.children.size
-      )
+      needed = List
+        .filled_by(part.children.size, index => index)
+        .filter(index => not template.is_free(copy place + [index]))
+      others = (supply.grafts(part) + supply.replacements(part))
+        .filter(value => value.label != part.label or value.children.size != part.children.size)
+        .filter(value => needed.all(index => value.children.get(index) == part.children[index]))
 
       nearest(others, part, count).map(value => original.replaced(place, value))
     }

@@ -17,7 +17,8 @@ fn misses_of(rule: Rule) -> List<Text> {
     .widened(Wildcard { kind: "int", places: [[0], [1]], condition: :negative })
   supply = supply_of(
     original,
-    [9, -3, 0, 5, -1, -9, 4].map(int) + [row([7, 7, 7]), row([]), row([-1, -1])],
+    [9, -3, 0, 5, -1, -9, 4].map(int)
+      + [row([7, 7, 7]), row([]), row([-1, -1]), row([7, 7, 7, 8, 9]), row([7, 7, 7, 6])],
   )
   misses = near_misses(template, rule, supply, 2)
   expect misses.all(input => template.broken_rules(input) == [rule])
@@ -25,7 +26,7 @@ fn misses_of(rule: Rule) -> List<Text> {
 }
 
 test misses_of {
-  :exact([])    => ["[-1, -1]", "[]"]
+  :exact([])    => ["[-1, -1, 5, 6]", "[-1, -1, 5, 8, 9]"]
   :exact([2])   => ["[-1, -1, 4]", "[-1, -1, 9]"]
   :condition(0) => ["[0, 0, 5]", "[4, 4, 5]"]
   :equal(0)     => ["[-1, -3, 5]", "[-1, -9, 5]"]
@@ -34,6 +35,11 @@ test misses_of {
 test "an operator only gets the original's operands if it takes their kinds" {
   original = Tree.node("call", "negate", [int(1)])
   drawn = [Tree.node("call", "double", [int(2)]), Tree.node("call", "length", [row([])])]
-  misses = near_misses(Template.exact(original), :exact([]), supply_of(original, drawn), 9)
+  supply = supply_of(original, drawn)
+  any_operand = Template.exact(original).widened(Wildcard { kind: "int", places: [[0]] })
+  misses = near_misses(any_operand, :exact([]), supply, 9)
   expect misses.map(input => "{input}") == ["double(1)", "length([])", "double(2)"]
+
+  // If the operand has to stay, the other two would break its rule as well.
+  expect near_misses(Template.exact(original), :exact([]), supply, 9) == misses[..1]
 }

@@ -219,7 +219,7 @@ fn Search.is_refuted_when_equal<E>(
   var untried = copy @evidence.template().wildcards, calls = 0
   for value in values {
     for other in untried.filter(wildcard => wildcard.admits(value)) {
-      input = other.filled(newest.filled(template.original, value), value)
+      input = other.filled(newest.filled(copy template.original, value), value)
       match @try_combination(template, input, run_test) {
         :supports => untried.retain(wildcard => wildcard.places != other.places)
         :neither => {}
@@ -248,7 +248,7 @@ fn Search.is_refuted_by_a_mix<E>(
   for _ in 0..@options.draws() {
     picked = earlier.filter(_ => @rng.chance(0.5))
     if not 0 < picked.size < earlier.size { continue }
-    input = @random_input(picked + [newest], only_confirmed: true)
+    input = @random_input(picked + [copy newest], only_confirmed: true)
     if not tried.add(input) { continue }
     match @try_combination(template, input, run_test) {
       :supports => support += 1

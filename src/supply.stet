@@ -65,15 +65,20 @@ internal fn Supply.look_alikes(self, part: Tree, count: Size) -> List<Tree> {
   nearest(@parts_by_kind[part.kind].filter(value => value != part), part, count)
 }
 
-// Returns each drawn node that takes the same kinds of children as a part, with the part's own
-// children, as `add(1, 2)` is for `div(1, 2)`.
-internal fn Supply.relabelings(self, part: Tree) -> List<Tree> {
-  @draws_by_kind[part.kind]
-    .filter(value => child_kinds(value) == child_kinds(part))
-    .map(value => Tree { ..part, label: value.label })
+// Returns each drawn node with a part's own children wherever it takes their kind, as `add(1, 2)`
+// is for `div(1, 2)`, and `[1, 2, 7]` for `[1, 2]`.
+internal fn Supply.grafts(self, part: Tree) -> List<Tree> {
+  @draws_by_kind[part.kind].map(value => with_children_of(part, value))
 }
 
-fn child_kinds(tree: Tree) -> List<Text> { tree.children.map(child => child.kind) }
+fn with_children_of(part: Tree, take value: Tree) -> Tree {
+  var graft = value
+  for index, edit child in graft.children {
+    if part.children.get(index) is some(own) and own.kind == child.kind { child = own }
+  }
+
+  graft
+}
 
 // Values to try in order, until `count` of them have been valid.
 internal data Probe { values: List<Tree>, count: Size = 1 }

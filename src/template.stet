@@ -4,8 +4,8 @@ part proofs/template
 
 import ./condition { Condition }
 import ./meaning {
-  breaks, differs_at, fills, is_instance, is_same_node, is_uneven, is_unsuited, keeps, part_at,
-  reaches, replaces, stands_at, suits,
+  breaks, child_at, differs_at, fills, is_instance, is_same_node, is_uneven, is_unsuited, keeps,
+  part_at, reaches, replaces, stands_at, suits,
 }
 import ./tree { Label, Place, Tree, format_node, is_within, overlap }
 
@@ -33,6 +33,15 @@ internal fn Wildcard.accepts(self, input: Tree) -> Bool {
 
   value = input.at(@places[0]) else return false
   @admits(value) and @places.all(place => input.at(place) == value)
+}
+
+// Whether this wildcard ties several places together, and an input lacks one value in all of them.
+fn Wildcard.is_untied(self, input: Tree) -> Bool {
+  claim result == is_uneven(input, self)
+
+  if @places.size == 1 { return false }
+  value = input.at(@places[0]) else return true
+  @places.any(place => input.at(place) != value)
 }
 
 // Whether an input has something other than the original's part in each of this wildcard's places.
@@ -81,35 +90,35 @@ fn Outline.matches(self, input: Tree) -> Bool {
   true
 }
 
-// Adds each place where the input has another node than the outline, but none inside those.
-fn Outline.find_mismatches(self, input: Tree, place: Place, edit found: List<Place>) {
+// Adds each place where the input has another node than the outline, or has none.
+fn Outline.find_mismatches(self, input: read Tree?, place: Place, edit found: List<Place>) {
   claim every target: Place {
     found.has(target) == ((old found).has(target) or strays_at(input, self, place, target))
   }
 
   :fixed(kind, label, children) = self else return
-  if input.label != label or input.kind != kind or input.children.size != children.size {
-    return found.push(place)
-  }
+  is_kept = input is some(node)
+    and node.kind == kind
+    and node.label == label
+    and node.children.size == children.size
+  if not is_kept { found.push(place) }
 
   for index, child in children {
     invariant every target: Place {
       found.has(target)
-        == ((old found).has(target) or any done in 0..index {
-          strays_at(input.children[done], children[done], place + [done], target)
+        == ((old found).has(target) or (target == place and not is_kept) or any done in 0..index {
+          strays_at(child_at(input, done), children[done], place + [done], target)
         })
     }
 
-    if not child.matches(input.children[index]) {
-      child.find_mismatches(input.children[index], copy place + [index], edit found)
-    } else {
-      prove every target: Place {
-        not strays_at(input.children[index], child, place + [index], target)
-      } by {
-        follower_never_strays(input.children[index], child, place + [index], target)
-      }
-    }
+    child.find_mismatches(child_of(input, index), copy place + [index], edit found)
   }
+}
+
+fn child_of(parent: read Tree?, index: Size) -> read Tree? {
+  claim result == child_at(parent, index)
+
+  (try (try parent).children.get(index)).value
 }
 
 fn Outline.opened(self, place: [Size]) -> Outline {
@@ -186,6 +195,13 @@ internal fn Template.overlaps(self, place: [Size]) -> Bool {
   @wildcards.any(wildcard => wildcard.places.any(taken => overlap(taken, place)))
 }
 
+// Whether a place has a wildcard with no condition and no tie.
+internal fn Template.is_free(self, place: Place) -> Bool {
+  @wildcards.any(
+    wildcard => wildcard.condition is :anything and wildcard.places is [only] and only == place
+  )
+}
+
 // One thing that a template asks of an input. A wildcard is given by its index in the template.
 pub type Rule =
   | exact(Place)     // The node here keeps its kind, its label and its number of children.
@@ -208,7 +224,7 @@ internal fn Template.rules(self) -> List<Rule> {
   rules
 }
 
-// Says why an input doesn't fit. Where a node is wrong, nothing inside it is looked at.
+// Says why an input doesn't fit. A rule about a part is also broken if that part has gone.
 pub fn Template.broken_rules(self, input: Tree) -> List<Rule> {
   claim every rule: Rule {
     result.has(rule) == breaks(input, @original, @wildcards, rule)
@@ -225,19 +241,19 @@ pub fn Template.broken_rules(self, input: Tree) -> List<Rule> {
         })
     }
 
-    values = wildcard.places
-      .filter(place => not lies_in_any(place, mismatches))
-      .map(place => copy input.part(place))
+    is_suited = wildcard.places.all(place => {
+      // With no condition, a wildcard only asks for the kind that the nodes above it take.
+      (wildcard.condition is :anything and lies_in_any(place, mismatches))
+        or (input.at(place) is some(value) and wildcard.admits(value))
+    })
 
     prove every place in wildcard.places {
       reaches(input, @original, @wildcards, place) == not lies_in_any(place, mismatches)
     }
 
-    prove (not values.all(value => suits(value, wildcard)))
-      == is_unsuited(input, @original, @wildcards, wildcard)
-    prove (not values.all(value => value == values[0])) == is_uneven(input, wildcard)
-    if not values.all(value => wildcard.admits(value)) { broken.push(:condition(index)) }
-    if not values.all(value => value == values[0]) { broken.push(:equal(index)) }
+    prove is_suited != is_unsuited(input, @original, @wildcards, wildcard)
+    if not is_suited { broken.push(:condition(index)) }
+    if wildcard.is_untied(input) { broken.push(:equal(index)) }
   }
 
   broken

@@ -63,12 +63,15 @@ fn broken_by(first: Int, rest: List<Int>) -> List<Rule> {
 }
 
 test broken_by {
-  -3, [-3, 5] => []
-  -3, [-3, 6] => [:exact([1, 1])]
-  -3, [-4, 5] => [:equal(0)]
-  0, [0, 5]   => [:condition(0)]
-  -3, [0, 6]  => [:exact([1, 1]), :condition(0), :equal(0)]
-  -3, [0]     => [:exact([1])]
+  -3, [-3, 5]    => []
+  -3, [-3, 6]    => [:exact([1, 1])]
+  -3, [-4, 5]    => [:equal(0)]
+  0, [0, 5]      => [:condition(0)]
+  -3, [0, 6]     => [:exact([1, 1]), :condition(0), :equal(0)]
+  -3, [0]        => [:exact([1]), :exact([1, 1]), :condition(0), :equal(0)]
+  -3, []         => [:exact([1]), :exact([1, 1]), :condition(0), :equal(0)]
+  -3, [-3]       => [:exact([1]), :exact([1, 1])]
+  -3, [-3, 5, 9] => [:exact([1])]
 }
 
 test "an input fits exactly when it breaks no rule" (part: Tree) {

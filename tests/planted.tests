@@ -103,7 +103,8 @@ test "a row's length has a limit just when the test looks at it" (
       extra = input.children.size - roles.size
       if extra < 0 or (length_matters and extra > 0) { :passed } else { outcome_for(input, roles) }
     },
-    Options { required: 10, predicates: [one_short], seed },
+    // The default covers every group of 8 places, and here there can be 9.
+    Options { required: 10, max_groups: 512, predicates: [one_short], seed },
   )
 
   expect finding.template.wildcards == planted_wildcards(roles)

@@ -147,34 +147,23 @@ proof fn adding_adds_its_places(before: [Wildcard], wildcard: Wildcard, after: [
   claim every place in places_of(before) + wildcard.places { places_of(after).has(place) }
 }
 
-// Whether `target` is one of the outermost places where a value doesn't follow the outline at
-// `place`.
-spec fn strays_at(value: Tree, outline: Outline, place: [Size], target: [Size]) -> Bool {
+// Whether a value has another node at `target` than the outline at `place` fixes, or has none
+// there.
+spec fn strays_at(value: Tree?, outline: Outline, place: [Size], target: [Size]) -> Bool {
   :fixed(kind, label, children) = outline else return false
-  if value.kind != kind or value.label != label or value.children.size != children.size {
-    return target == place
-  }
+  is_kept = value is some(node)
+    and node.kind == kind
+    and node.label == label
+    and node.children.size == children.size
+  if target == place and not is_kept { return true }
 
   any index in 0..children.size {
-    strays_at(value.children[index], children[index], place + [index], target)
-  }
-}
-
-proof fn follower_never_strays(value: Tree, outline: Outline, place: [Size], target: [Size]) {
-  require follows(value, outline)
-  claim not strays_at(value, outline, place, target)
-
-  if outline is :fixed(_, _, children) {
-    prove every index in 0..children.size {
-      not strays_at(value.children[index], children[index], place + [index], target)
-    } by {
-      follower_never_strays(value.children[index], children[index], place + [index], target)
-    }
+    strays_at(child_at(value, index), children[index], place + [index], target)
   }
 }
 
 proof fn straying_is_differing(
-  value: Tree,
+  value: Tree?,
   outline: Outline,
   part: Tree,
   place: [Size],
@@ -185,10 +174,10 @@ proof fn straying_is_differing(
   claim strays_at(value, outline, place, target)
     == differs_at(value, part, place, target, wildcards)
 
-  if outline is :fixed(_, _, children) and is_same_node(value, part) {
+  if outline is :fixed(_, _, children) {
     prove every index in 0..children.size {
-      strays_at(value.children[index], children[index], place + [index], target) == differs_at(
-        value.children[index],
+      strays_at(child_at(value, index), children[index], place + [index], target) == differs_at(
+        child_at(value, index),
         part.children[index],
         place + [index],
         target,
@@ -196,7 +185,7 @@ proof fn straying_is_differing(
       )
     } by {
       straying_is_differing(
-        value.children[index],
+        child_at(value, index),
         children[index],
         part.children[index],
         place + [index],
