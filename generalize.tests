@@ -247,6 +247,11 @@ test "each wildcard is printed with a name of its own" {
   expect finding.template.wildcards.size == 60 and Set.of(names).size == 60
 }
 
+test "a query's own variable isn't printed as a wildcard" {
+  finding = explain(pair(Tree.node("variable", "?a"), int(1)), small_ints, _ => :failed("boom"))
+  expect "{finding.template}" == "pair('?a', ?a) where ?a is any int"
+}
+
 // Returns the template for a single number, by a test that fails if `is_bad` says so.
 fn template_for(number: Int, is_bad: fn(Int) -> Bool) -> Text {
   "{explain(int(number), small_ints, input => fails_if(is_bad(number_in(input)))).template}"
