@@ -86,6 +86,16 @@ test "a template with no wildcards is written as the original is" {
   expect "{Template.exact(row([1, 2]))}" == "[1, 2]"
 }
 
+test "a tag is never written as some other tree or template is" (tree: Tree) {
+  is_bare_tag = tree.label is :tag(_) and tree.children.is_empty()
+  expect is_bare_tag or "{Tree.node(tree.kind, "{tree}")}" != "{tree}"
+  for place in tree.places() {
+    wildcard = Wildcard { kind: tree.part(place).kind, places: [place] }
+    template = Template.exact(tree).widened(wildcard)
+    for text in [template.shape(), "{template}"] { expect "{Tree.node(tree.kind, text)}" != text }
+  }
+}
+
 test wildcard_name {
   0   => "?a"
   25  => "?z"

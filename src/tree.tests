@@ -31,3 +31,7 @@ test "a tree is written like a call, and its text can't break the line" {
   text = Tree.string("word", "é\"\\\n\u{1b}")
   expect "{text}" == `"é\"\\\n\u{1b}"`
 }
+
+test "no tree can break the line" (tree: Tree) {
+  expect not "{tree}".char_list().any(char => char == '\n' or char.is_unsafe_to_print())
+}
