@@ -36,3 +36,4 @@
   few small numbers may give "at most -7" where "negative" holds too.
 - A list that isn't a wildcard keeps its length. There's no wildcard for a run of items.
 - The search for a limit tries the `required` nearest inputs that break the rule, and then gives up.
+- A tag that could be misread, such as `?a`, `7` or `,`, is printed in single quotes.

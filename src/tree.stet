@@ -95,24 +95,35 @@ internal fn format_node(label: Label, children: [Text]) -> Text {
   inner = children.join(", ")
   head = match label {
     :list => return "[{inner}]"
-    :tag(tag) => tag
+    :tag("") if not children.is_empty() => ""  // This is how a tuple is written.
+    :tag(tag) => if could_be_misread(tag) { quoted(tag, '\'') } else { tag }
     :number(number) => "{number}"
-    :text(text) => quoted(text)
+    :text(text) => quoted(text, '"')
   }
 
   if children.is_empty() { head } else { "{head}({inner})" }
 }
 
-fn quoted(text: Str) -> Text {
-  var output = "\""
+// Whether a bare tag could be taken for a wildcard, a number, a text, other nodes or nothing.
+fn could_be_misread(tag: Str) -> Bool {
+  tag.bytes.first() is none | some('"' | '\'')
+    or tag.to_int() is not none
+    or tag.words().any(word => word.starts_with("?"))
+    or tag.char_list().any(char => {
+      char is '(' | ')' | '[' | ']' | ',' | '\n' or char.is_unsafe_to_print()
+    })
+}
+
+fn quoted(text: Str, quote: Char) -> Text {
+  var output = ""
   for char in text.chars {
     match char {
-      '"' | '\\' => output.add("\\{char}")
+      _ if char == quote or char == '\\' => output.add("\\{char}")
       '\n' => output.add("\\n")
       _ if char.is_unsafe_to_print() => output.add("\\u\{{Int(char).hex(1)}}")
       else => output.push_char(char)
     }
   }
 
-  output + "\""
+  "{quote}{output}{quote}"
 }

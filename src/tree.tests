@@ -32,6 +32,24 @@ test "a tree is written like a call, and its text can't break the line" {
   expect "{text}" == `"é\"\\\n\u{1b}"`
 }
 
+fn written_tag(tag: Str) -> Text { "{Tree.node("token", tag)}" }
+
+test written_tag {
+  "<="    => "<="
+  "null?" => "null?"
+  "x'"    => "x'"
+  "1.5"   => "1.5"
+  "-1"    => "'-1'"
+  ""      => "''"
+  ","     => "','"
+  "'a'"   => `'\'a\''`
+  "a\nb"  => `'a\nb'`
+}
+
+test "a node with an empty tag is written as a tuple" {
+  expect "{Tree.node("tuple", "", [int(1), int(2)])}" == "(1, 2)"
+}
+
 test "no tree can break the line" (tree: Tree) {
   expect not "{tree}".char_list().any(char => char == '\n' or char.is_unsafe_to_print())
 }
