@@ -182,6 +182,12 @@ test "the same seed gives the same trials, and another gives others" {
   expect explain_row([1, 2], _ => :failed("boom"), Options { seed: 6 }).trials != first.trials
 }
 
+test "every bit of the seed counts" {
+  seed: Int = 1 <<% each(0..64)
+  expect explain_row([1], _ => :failed("boom"), Options { required: 10, seed }).trials
+    != explain_row([1], _ => :failed("boom"), Options { required: 10 }).trials
+}
+
 test "parts that only fail when they're equal share a wildcard" {
   finding = explain_row([0, 0], numbers => fails_if(numbers[0] == numbers[1]))
   expect "{finding.template}" == "[?a, ?a] where ?a is any int"
@@ -305,6 +311,14 @@ test "a caller can add a condition, which only sees its own kind" {
   expect "{finding.template}" == "pair(?a, 3) where ?a is any row that is unsorted"
 }
 
+fn is_overdrawn(tree: Tree) -> Bool { number_in(tree) < 0 }
+
+test "a caller's condition comes before a built-in one that admits as many draws" {
+  predicate = Predicate { kind: "int", name: "overdrawn", holds: is_overdrawn }
+  finding = explain_row([-5], n => fails_if(n[0] < 0), Options { predicates: [predicate] })
+  expect "{finding.template}" == "[?a] where ?a is any int that is overdrawn"
+}
+
 // Counts from -500 to 500 in a scattered order, which doesn't reach 0 or either end early.
 fn scattered_ints(edit calls: Int, kind: Str) -> Tree? {
   if kind != "int" { return none }
@@ -369,6 +383,23 @@ test "two parts that have to differ don't get conditions that let them be equal"
   expect not finding.template.fits(row(List.filled(2, each(-2..=2))))
 }
 
+fn is_even_or_333(tree: Tree) -> Bool { number_in(tree) % 2 == 0 or number_in(tree) == 333 }
+
+test "two wildcards are tried as equals, though they can only share one value" {
+  var calls = 0
+  finding = explain(
+    row([8, -5]),
+    (kind, edit _rng) => scattered_ints(edit calls, kind),
+    input => {
+      n = numbers_in(input)
+      fails_if(is_even_or_333(input.children[0]) and n[1] % 2 != 0 and n[0] != n[1])
+    },
+    Options { predicates: [Predicate { kind: "int", name: "even or 333", holds: is_even_or_333 }] },
+  )
+
+  expect finding.trials.has(Trial { input: row([333, 333]), outcome: :passed })
+}
+
 test "two wildcards are tried as equals at most the required number of times" {
   finding = explain_row(
     [100, 200],
@@ -402,6 +433,17 @@ test "a part that was only invalid beside a withdrawn wildcard gets another try"
   })
 
   expect finding.template.shape() == "[1, ?a, ?b]"
+}
+
+// For the second part, "at most 2" has no valid replacement, and is tried before "even".
+test "a part gets another try after a withdrawal, though one of its conditions ran out of draws" {
+  var has_turned = false
+  finding = explain_row([1, 2, 3], n => {
+    if n[2] != 3 { has_turned = true }
+    if n[1] < 2 { :invalid } else { fails_if(n[1] % 2 == 0 and (n[0] == 1 or not has_turned)) }
+  })
+
+  expect "{finding.template}" == "[1, ?a, ?b] where ?a is any int that is even, ?b is any int"
 }
 
 test "an invalid input doesn't take the blame for a late pass" {

@@ -32,6 +32,19 @@ test misses_of {
   :equal(0)     => ["[-1, -3, 5]", "[-1, -9, 5]"]
 }
 
+test "a list's near misses keep the items that have a condition or a tie" {
+  original = row([-1, -1])
+  template = Template.exact(original).widened(
+    each(
+      Wildcard { kind: "int", places: [[1]], condition: :negative },
+      Wildcard { kind: "int", places: [[0], [1]] },
+    )
+  )
+
+  supply = supply_of(original, [row([]), row([7]), row([7, 8, 9])])
+  expect near_misses(template, :exact([]), supply, 9) == [row([-1, -1, 9])]
+}
+
 test "an operator only gets the original's operands if it takes their kinds" {
   original = Tree.node("call", "negate", [int(1)])
   drawn = [Tree.node("call", "double", [int(2)]), Tree.node("call", "length", [row([])])]
