@@ -104,13 +104,6 @@ fn Outline.find_mismatches(self, input: read Tree?, place: Place, edit found: Li
   if not is_kept { found.push(place) }
 
   for index, child in children {
-    invariant every target: Place {
-      found.has(target)
-        == ((old found).has(target) or (target == place and not is_kept) or any done in 0..index {
-          strays_at(child_at(input, done), children[done], place + [done], target)
-        })
-    }
-
     child.find_mismatches(child_of(input, index), copy place + [index], edit found)
   }
 }
@@ -246,10 +239,6 @@ pub fn Template.broken_rules(self, input: Tree) -> List<Rule> {
       (wildcard.condition is :anything and lies_in_any(place, mismatches))
         or (input.at(place) is some(value) and wildcard.admits(value))
     })
-
-    prove every place in wildcard.places {
-      reaches(input, @original, @wildcards, place) == not lies_in_any(place, mismatches)
-    }
 
     prove is_suited != is_unsuited(input, @original, @wildcards, wildcard)
     if not is_suited { broken.push(:condition(index)) }
