@@ -8,6 +8,12 @@
 - **When are two failures the same?** Here, when the test gives the same reason, letter for letter.
 - **Do invalid inputs use up a part's draws?** Here they do, or a search might never end. So they
   never rule a wildcard out, but enough of them leave it unsupported, and the part stays as it is.
+  In a list of 40 that's only valid when sorted, 14 numbers stayed, though no input passed.
+- **Is a pass a node's limit if it also lost what's needed inside that node?** Here it isn't, since
+  either could be the cause. So for `some(7)`, `none` passing doesn't show that `some` matters.
+- **Should the search look for a threshold?** Here it only tries the original's value. If everything
+  from 10 up fails and the original is 90, the report says "must be at least 90", though it saw 89
+  fail too. Moving the threshold out would take more calls.
 
 ## Rules that must always hold
 1. My original failure fits the template.
@@ -26,14 +32,16 @@
   If a neighbor or an extreme is invalid, the next one takes its place, until one is valid.
 - A wildcard is tried with the same value as each earlier one that can share one, in at most
   `required` calls. No condition says that two parts differ, so they may get ones like even and odd.
-- From the third on, a wildcard also gets up to `required` different valid inputs that replace it and
-  only some of the earlier ones. These too can only rule it out.
+- From the third on, a wildcard also gets up to `required` different valid inputs that replace it
+  and only some of the earlier ones. These too can only rule it out.
 - A part stays as it is if its draws run out before enough are valid, and isn't then tried with a
   condition. Together with other wildcards, it gets as many inputs as there are draws of one kind.
-- When a pass shows that an earlier wildcard was wrong, that one and those after it are withdrawn and
-  tried again, and so is a part that had too few valid inputs alongside them.
+- When a pass shows that an earlier wildcard was wrong, that one and those after it are withdrawn
+  and tried again, and so is a part that had too few valid inputs alongside them.
 - If two conditions admit the same number of draws, the stricter is tried first, so a generator with
-  few small numbers may give "at most -7" where "negative" holds too.
+  few small numbers may give "at most -7" where "negative" holds too. A caller's own condition comes
+  first in a tie, whichever is stricter.
 - A list that isn't a wildcard keeps its length. There's no wildcard for a run of items.
 - The search for a limit tries the `required` nearest inputs that break the rule, and then gives up.
+  The nearest has the fewest changed nodes, and then the least change in numbers and texts' lengths.
 - A tag that could be misread, such as `?a`, `7` or `,`, is printed in single quotes.

@@ -83,26 +83,30 @@ these:
 | `unconfirmed` | The rules that no trial showed to matter, as when a part has no generator or no valid replacement, or a node only holds the parts that matter |
 | `trials` | Each input that was tested after the original, with its outcome |
 
-A template rests on samples, so an input that wasn't tried may fit it and still pass. It says nothing
-about invalid inputs, and it may not be the only template that holds, or the widest.
+A template rests on samples, so an input that wasn't tried may fit it and still pass. It says
+nothing about invalid inputs, and it may not be the only template that holds, or the widest. A limit
+shows that a rule can't just be dropped, and not that every input that breaks it passes.
 
 ## How it searches
-It takes the largest parts first. Each is replaced alone, and then beside the wildcards found so far:
-with the same value as one of them, with some of them replaced, and with all of them replaced.
+It takes the largest parts first. Each is replaced alone, and then beside the wildcards found so
+far: with the same value as one of them, with some of them replaced, and with all of them replaced.
 
-Equal parts that can't go by themselves are tried in groups that share one value, smallest
-group first. What's left is tried with a condition, widest first: negative, positive, not negative,
-not positive, nonzero, even, odd, any number, nonempty, at least or at most the original's value, or
-at least its length. A wildcard has at most one condition.
+Equal parts that can't go by themselves are tried in groups that share one value, smallest group
+first. What's left is tried with a condition, widest first: negative, positive, not negative, not
+positive, nonzero, even, odd, any number, nonempty, at least or at most the original's value, or at
+least its length. A wildcard has at most one condition.
 
-Shrink a counterexample first. With the defaults, a wildcard costs 100 to 150 calls of your test, and
-a part that matters costs a few. A part or group whose replacements are invalid can cost one call for
-each different value that was drawn, and every trial is kept. With a test that takes no time:
+Shrink a counterexample first. With the defaults, a wildcard costs up to about 250 valid calls of
+your test. A part that matters costs a few, and a node that only holds such parts about 50. Invalid
+inputs come on top, and can cost a part or group a few thousand calls. Every trial is kept, so
+memory grows with the square of the original's size, and time faster still. With a test that takes
+no time:
 
 | A list of numbers that | Calls | Time | Memory |
 |-|-:|-:|-:|
-| has 100, and all can be anything | 15,000 | 0.5 s | 90 MB |
-| has 400, and all can be anything | 62,000 | 7 s | 1.3 GB |
+| has 100, and all can be anything | 24,000 | 0.6 s | 140 MB |
+| is the same, but half of the draws are invalid | 94,000 | 1.2 s | 260 MB |
+| has 400, and all can be anything | 100,000 | 11 s | 2 GB |
 | has 20 equal ones, and every change is invalid | 350,000 | 2 s | 300 MB |
 
 ## What's proved
@@ -141,10 +145,12 @@ A wildcard that would overlap another is a bug in the search, and panics.
 ### Only tested
 Most of these are tested on generated searches, against a separate model or a planted template.
 - that the trials are exactly the calls that your test got
-- that the printed template says what fits
+- that the printed template says what fits, and that no tag is printed as something else would be
 - that the search finds the wildcards, ties and conditions that are there to find, including your
   own predicates, and finds the same ones when most inputs are invalid
 - that invalid inputs never make the search give up on a part while it has draws left
+- that it finds a pass that's hidden in one setting of up to six flags, in two parts being equal, or
+  at an edge of the valid values
 - that a rule has a limit if a trial passed while breaking only that rule, and that it's the nearest
 - `support()` and `unconfirmed`
 
