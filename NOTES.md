@@ -1,16 +1,6 @@
 # Notes
 
 ## Open questions about the spec
-- **Does a replacement count again when the generator repeats it?** Here it does, and the test is
-  run again, but only once every different value that was drawn has been tried. Otherwise a flag,
-  which has just one other value, could never be a wildcard. A value that equals the original part
-  never counts.
-- **When are two failures the same?** Here, when the test gives the same reason, letter for letter.
-- **Do invalid inputs use up a part's draws?** Here they do, or a search might never end. So they
-  never rule a wildcard out, but enough of them leave it unsupported, and the part stays as it is.
-  In a list of 40 that's only valid when sorted, 14 numbers stayed, though no input passed.
-- **Is a pass a node's limit if it also lost what's needed inside that node?** Here it isn't, since
-  either could be the cause. So for `some(7)`, `none` passing doesn't show that `some` matters.
 - **Should the search look for a threshold?** Here it only tries the original's value. If everything
   from 10 up fails and the original is 90, the report says "must be at least 90", though it saw 89
   fail too. Moving the threshold out would take more calls.
@@ -25,6 +15,14 @@
 6. Each example of a limit really passed, and breaks just the one rule that it's shown for.
 
 ## Other rules that a user would notice
+- A replacement that the generator repeats counts again, and the test is run again, but only once
+  every different value that was drawn has been tried. A value that equals the original part never
+  counts.
+- Invalid inputs use up a part's draws. So they never rule a wildcard out, but enough of them leave
+  it unsupported, and the part stays as it is.
+- A pass that also lost what's needed inside a node isn't that node's limit. So for `some(7)`,
+  `none` passing doesn't show that `some` matters.
+- Two failures are the same when the test gives the same reason, letter for letter.
 - The original is tested just once, at the start. If a flaky test both passes and fails some other
   input, the pass decides.
 - A part's neighbors, the extremes that were drawn and the original's other parts of its kind are
