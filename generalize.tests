@@ -166,6 +166,23 @@ test "three flags aren't all wildcards if turning on just the last two passes" {
   expect finding.template.shape() == "[?a, ?b, 0]"
 }
 
+// Nearly every mix of these flags is invalid, so counting those would end the mixes too soon.
+test "invalid inputs don't use up the mixes that a wildcard is tried in" {
+  passing = row([0, 1, 0, 1, 0, 1])
+  finding = explain(
+    row(List.filled(6, 0)),
+    (kind, edit rng) => if kind == "int" { int(rng.below(2)) } else { none },
+    input => {
+      if input == passing { return :passed }
+      flags = numbers_in(input)
+      if flags.sum() <= 1 or flags.reversed().is_sorted() { :failed("boom") } else { :invalid }
+    },
+    Options { required: 5, draws_per_replacement: 200, seed: each(0..100) },
+  )
+
+  expect not finding.template.fits(passing)
+}
+
 test "a rare value is tried before a common one counts twice" {
   finding = explain(
     int(0),
