@@ -51,6 +51,7 @@ data Clause { check: Check, outcome: Answer }
 
 type Check =
   | changed(u8)
+  | changes_several(Several)
   | differ(u8, u8)
   | is_number(u8, Small)
   | below(u8, Small)
@@ -59,6 +60,7 @@ type Check =
   | at_random(Odds)
 
 type Small = Int where -2 <= it <= 2
+type Several = Int where 2 <= it <= 4
 type Odds = Int where 2 <= it <= 200
 type Answer = passes | is_invalid | fails_otherwise
 type Clauses = List<Clause> where it.size <= 5
@@ -69,6 +71,7 @@ fn judge(clauses: [Clause], original: Tree, input: Tree, edit rng: random.Rng) -
   for clause in clauses {
     is_met = match clause.check {
       :changed(a) => picked(input, places, a) != picked(original, places, a)
+      :changes_several(count) => how_far(input, original).0 >= count
       :differ(a, b) => picked(input, places, a) != picked(input, places, b)
       :is_number(a, n) => picked(input, places, a)?.label == some(:number(n))
       :below(a, n) => picked(input, places, a)?.label is some(:number(found)) and found < n
@@ -130,6 +133,12 @@ test "the rules hold for templates with a caller's predicate, a tie and several 
 
   expect wildcards.any(found => found.size > 1 and found.any(each => each.condition is :custom(_)))
   expect wildcards.any(found => found.size > 1 and found.any(each => each.places.size > 1))
+}
+
+test "the rules hold for parts that run out of draws beside one wildcard, or several" {
+  set_time_limit(120s)
+  clause = Clause { check: :changes_several(each(2, 3, 4)), outcome: :is_invalid }
+  _ = checked_search(each(0..20), [clause], required: 3, has_predicates: false)
 }
 
 const draws_per_replacement = 10
@@ -228,8 +237,47 @@ fn expect_a_reason_for_each_fixed_part(finding: Finding, drawn: [Tree]) {
     usable =
       drawn.count(value => value.kind == part.kind and value != part and not invalid.has(value))
     expect usable < finding.required
-      or trials.size - alone.size >= finding.required * draws_per_replacement
+      or draws_together(finding, place, trials) >= finding.required * draws_per_replacement
   }
+}
+
+// Counts the draws that a part got with all of the earlier wildcards. Those come in a row and
+// replace the same places, which the mixes and the trials of equal values don't keep doing.
+fn draws_together(finding: Finding, place: [Size], trials: [Trial]) -> Int {
+  template = finding.template
+  var most = 0, previous = template.original
+  for run in trials.chunks_by(trial => replaced_places(template, trial.input)) {
+    most = max(most, match replaced_places(template, run[0].input) {
+      [] => 0
+      // Trying the other's own value only replaces the part, and may have ended the equal values.
+      [other] if part_at(previous, place) != part_at(previous, other) =>
+        run.size - leading_equals(run, place, other, finding.required)
+      else => run.size
+    })
+
+    previous = run[run.size - 1].input
+  }
+
+  most
+}
+
+// Returns the first place of each wildcard that an input replaces.
+fn replaced_places(template: Template, input: Tree) -> List<List<Size>> {
+  template.wildcards
+    .map(wildcard => wildcard.places[0])
+    .filter(place => part_at(input, place) != part_at(template.original, place))
+}
+
+// Beside just one wildcard, the equal values replace the same places as the draws that follow. Each
+// is tried once, until one is valid or there have been `required`.
+fn leading_equals(run: [Trial], a: [Size], b: [Size], required: Size) -> Int {
+  var seen = Set<Tree>()
+  for trial in run.first_items(required) {
+    if part_at(trial.input, a) != part_at(trial.input, b) or not seen.add(trial.input) { break }
+    if trial.outcome is not :invalid { break }
+  }
+
+  seen.size
 }
 
 fn expect_true_limits(finding: Finding) {
