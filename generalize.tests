@@ -1,4 +1,4 @@
-import ./src/samples { fails_if, int, number_in, numbers_in, pair, row, small_ints }
+import ./src/samples { fails_if, hundreds, int, number_in, numbers_in, pair, row, small_ints }
 
 // Explains a row of numbers, by a test that looks at the numbers alone.
 fn explain_row(
@@ -657,6 +657,24 @@ test "a report's examples are the last three inputs, which replaced every wildca
 test "a report leaves out the sections that are empty" {
   finding = explain(int(3), small_ints, input => fails_if(input == int(3)))
   expect finding.report() == "3\nFails with: boom\nLimits:\n  4 passes: the root must be 3"
+}
+
+test "a reason of several lines is reported on one" {
+  finding = explain(int(3), hundreds, input => match number_in(input) {
+    3 => :failed("expected:\n  1\ngot:\n  2")
+    4 => :failed("panic\nat line 7")
+    else => :passed
+  })
+
+  expect finding.failure == "expected:\n  1\ngot:\n  2"
+  expect finding.report().lines().map(line => "{line}") == [
+    "3",
+    `Fails with: "expected:\n  1\ngot:\n  2"`,
+    "Limits:",
+    "  2 passes: the root must be 3",
+    "Other failures:",
+    `  4 fails with: "panic\nat line 7"`,
+  ]
 }
 
 test "an original that doesn't fail is refused" {

@@ -18,6 +18,10 @@ pub fn small_ints(kind: Str, edit rng: random.Rng) -> Tree? {
   if kind == "int" { int(rng.between(-20, 20)) } else { none }
 }
 
+pub fn hundreds(kind: Str, edit rng: random.Rng) -> Tree? {
+  if kind == "int" { int(rng.between(-100, 100)) } else { none }
+}
+
 pub fn fails_if(is_bad: Bool) -> Outcome {
   if is_bad { :failed("boom") } else { :passed }
 }
