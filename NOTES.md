@@ -43,3 +43,5 @@
 - The search for a limit tries the `required` nearest inputs that break the rule, and then gives up.
   The nearest has the fewest changed nodes, and then the least change in numbers and texts' lengths.
 - A tag that could be misread, such as `?a`, `7` or `,`, is printed in single quotes.
+- A reason, a kind or a predicate's name that holds a control character, such as a line break, a tab
+  or a mark that turns the text's direction, is printed quoted and escaped, as a text in a tree is.

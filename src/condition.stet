@@ -1,7 +1,7 @@
 // The simple conditions that can narrow a wildcard.
 
 import ./meaning { meets }
-import ./tree { Tree }
+import ./tree { Tree, on_one_line }
 
 // A caller's own condition on one kind of node. The name follows "that is", as "sorted" would.
 pub data Predicate { kind: Text, name: Text, holds: fn(Tree) -> Bool }
@@ -60,7 +60,7 @@ Condition is Shown {
       :at_most(most) => "at most {most}"
       :nonempty => "nonempty"
       :length_at_least(least) => "at least {least} long"
-      :custom(predicate) => predicate.name
+      :custom(predicate) => on_one_line(predicate.name)
     }
   }
 }

@@ -2,7 +2,7 @@
 
 import ./finding { Finding }
 import ./nearness { nearest }
-import ./tree { Tree }
+import ./tree { Tree, on_one_line }
 
 const examples_shown = 3
 
@@ -10,7 +10,7 @@ internal fn write(finding: Finding) -> Text {
   template = finding.template
   limits = finding.limits.map(limit => "{limit.input} passes: {template.describe(limit.rule)}")
   unconfirmed = finding.unconfirmed.map(rule => template.describe(rule))
-  "{template}\nFails with: {finding.failure}"
+  "{template}\nFails with: {on_one_line(finding.failure)}"
     + support_section(finding)
     + section("Limits:", limits)
     + section("Other failures:", other_failures(finding))
@@ -42,6 +42,6 @@ fn other_failures(finding: Finding) -> List<Text> {
   }
 
   inputs_by_reason.map((reason, inputs) => {
-    "{nearest(inputs, finding.template.original, 1)[0]} fails with: {reason}"
+    "{nearest(inputs, finding.template.original, 1)[0]} fails with: {on_one_line(reason)}"
   })
 }

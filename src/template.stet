@@ -7,7 +7,7 @@ import ./meaning {
   breaks, child_at, differs_at, fills, is_instance, is_same_node, is_uneven, is_unsuited, keeps,
   part_at, reaches, replaces, stands_at, suits,
 }
-import ./tree { Label, Place, Tree, format_node, is_within, overlap }
+import ./tree { Label, Place, Tree, format_node, is_within, on_one_line, overlap }
 
 // Stands for any value of a kind that meets a condition. If it has several places, they all hold
 // the same value.
@@ -23,7 +23,8 @@ internal fn Wildcard.admits(self, value: Tree) -> Bool {
 // Says what the wildcard stands for, as in "any int that is negative".
 Wildcard is Shown {
   fn text(self) -> Text {
-    if @condition is :anything { "any {@kind}" } else { "any {@kind} that is {@condition}" }
+    kind = on_one_line(@kind)
+    if @condition is :anything { "any {kind}" } else { "any {kind} that is {@condition}" }
   }
 }
 
@@ -275,7 +276,8 @@ fn Template.mismatches(self, input: Tree) -> List<Place> {
 pub fn Template.describe(self, rule: Rule) -> Text {
   match rule {
     :condition(index) => match @wildcards[index].condition {
-      :anything => "{wildcard_name(index)} must be of the kind {@wildcards[index].kind}"
+      :anything =>
+        "{wildcard_name(index)} must be of the kind {on_one_line(@wildcards[index].kind)}"
       condition => "{wildcard_name(index)} must be {condition}"
     }
     :equal(index) => "each {wildcard_name(index)} must be the same"

@@ -114,6 +114,11 @@ fn could_be_misread(tag: Str) -> Bool {
     })
 }
 
+// Returns a caller's words as they are, or quoted if they could break a line or garble it.
+internal fn on_one_line(words: Str) -> Text {
+  if words.char_list().any(char => char.is_unsafe_to_print()) { quoted(words, '"') } else { words }
+}
+
 fn quoted(text: Str, quote: Char) -> Text {
   var output = ""
   for char in text.chars {
