@@ -256,6 +256,36 @@ test "as many groups are tried as the caller allows, and no more" {
   expect finding.template.wildcards == if max_groups == pair_count { [tie].list() } else { [] }
 }
 
+// Explains ten zeros, of which the first nine need only be equal.
+fn nine_tied(options: Options) -> Finding {
+  explain(row(List.filled(10, 0)), hundreds, input => {
+    n = numbers_in(input)
+    fails_if(Set.of(n[..9]).size == 1 and n[9] == 0)
+  }, options)
+}
+
+test "a report says when a tie may have been missed for want of groups" {
+  finding = nine_tied(Options {})
+  expect "{finding.template}" == "[0, 0, 0, 0, 0, 0, 0, 0, 0, 0]"
+  expect finding.report().ends_with(
+    "\nNot fully searched:\n  the parts equal to 0 have more groups than max_groups (256)"
+  )
+}
+
+test "with room for every group, the tie is found and the report has no warning" {
+  finding = nine_tied(Options { max_groups: 1012 })
+  expect "{finding.template}" == "[?a, ?a, ?a, ?a, ?a, ?a, ?a, ?a, ?a, 0] where ?a is any int"
+  expect not finding.report().contains("Not fully searched")
+}
+
+test "three equal parts have three groups" {
+  max_groups = each(2, 3)
+  original = row([0, 0, 0])
+  finding =
+    explain(original, hundreds, input => fails_if(input == original), Options { max_groups })
+  expect finding.report().contains("Not fully searched") == (max_groups == 2)
+}
+
 test "the options have the defaults that the README gives" {
   expect Options {}
     == Options { required: 50, draws_per_replacement: 40, max_groups: 256, predicates: [], seed: 0 }
