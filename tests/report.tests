@@ -1,6 +1,6 @@
-// Checks what a report says, whatever words the caller chose.
+// Checks what a report says on generated searches.
 import generalize { Options, Predicate, Tree }
-import /src/samples { number_in }
+import /src/samples { number_in, numbers_in, row, small_ints }
 
 fn is_overdrawn(tree: Tree) -> Bool { number_in(tree) < 0 }
 
@@ -55,4 +55,53 @@ test "none of the caller's words can break a report's lines" (words: Text) {
     "Not shown to matter:",
     "  the root must be [_, _]",
   ]
+}
+
+type Role = free | stays | negative
+type Value = Int where -3 <= it <= -1
+type Parts = List<(Value, Role)> where it.size <= 9
+type MaxGroups = Int where 0 <= it <= 30
+
+// Counts the ways to pick at least two of some parts, but not all of them.
+fn group_count(parts: Int) -> Int {
+  List
+    .filled_by(2.pow(parts), picks => picks.to_radix(2, 1).count("1"))
+    .count(picked => 2 <= picked < parts)
+}
+
+// The parts that can't be anything by themselves are left to tie, whatever they end up as.
+test "a report lists just the values that had too many groups, once each" (
+  parts: Parts,
+  max_groups: MaxGroups,
+  seed: Int,
+) {
+  set_time_limit(120s)
+  numbers: List<Int> = parts.map(((value, _)) => Int(value))
+  finding = generalize.explain(
+    row(numbers),
+    small_ints,
+    input => {
+      for index, number in numbers_in(input) {
+        (value, role) = parts[index]
+        if (role == :stays and number != value) or (role == :negative and number >= 0) {
+          return :passed
+        }
+      }
+
+      :failed("boom")
+    },
+    Options { required: 10, max_groups, seed },
+  )
+
+  lines = Set.of(numbers)
+    .keys()
+    .filter(number => {
+      group_count(parts.count(((value, role)) => value == number and role != :free)) > max_groups
+    })
+    .map(
+      number => "\n  the parts equal to {number} have more groups than max_groups ({max_groups})"
+    )
+
+  (_, section) = finding.report().cut_text("\nNot fully searched:")
+  expect section.map(text => "{text}") == if lines.is_empty() { none } else { some(lines.join("")) }
 }
