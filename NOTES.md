@@ -45,3 +45,6 @@
 - A tag that could be misread, such as `?a`, `7` or `,`, is printed in single quotes.
 - A reason, a kind or a predicate's name that holds a control character, such as a line break, a tab
   or a mark that turns the text's direction, is printed quoted and escaped, as a text in a tree is.
+- The parts that are left to tie are those that can't be anything by themselves. Their value is
+  listed as not fully searched even if they go on to get a tie or conditions, since a group that
+  wasn't tried might have done better. After a withdrawal that undoes those, they're counted afresh.

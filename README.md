@@ -81,6 +81,7 @@ these:
 | `support()` | The trials that fit the template and failed as the original did |
 | `limits` | For each rule of the template, the nearest input that was seen to pass while breaking only that rule, if there was one |
 | `unconfirmed` | The rules that no trial showed to matter, as when a part has no generator or no valid replacement, or a node only holds the parts that matter |
+| `not_fully_searched` | Each value whose places were left to tie in more groups than `max_groups`, so a tie may have been missed. The report ends with these. Raise `max_groups` to try the rest: n places have 2ⁿ − n − 2 groups |
 | `trials` | Each input that was tested after the original, with its outcome |
 
 A template rests on samples, so an input that wasn't tried may fit it and still pass. It says
@@ -145,14 +146,15 @@ A wildcard that would overlap another is a bug in the search, and panics.
 ### Only tested
 Most of these are tested on generated searches, against a separate model or a planted template.
 - that the trials are exactly the calls that your test got
-- that the printed template says what fits, and that no tag is printed as something else would be
+- that the printed template says what fits, that no tag is printed as something else would be, and
+  that no reason, kind or predicate's name breaks up the report's lines
 - that the search finds the wildcards, ties and conditions that are there to find, including your
   own predicates, and finds the same ones when most inputs are invalid
 - that invalid inputs never make the search give up on a part while it has draws left
 - that it finds a pass that's hidden in one setting of up to six flags, in two parts being equal, or
   at an edge of the valid values
 - that a rule has a limit if a trial passed while breaking only that rule, and that it's the nearest
-- `support()` and `unconfirmed`
+- `support()`, `unconfirmed` and `not_fully_searched`
 
 The report's wording, the options' budgets, the refusals and the order in which values are tried are
 tested by examples.

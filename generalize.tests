@@ -267,6 +267,7 @@ fn nine_tied(options: Options) -> Finding {
 test "a report says when a tie may have been missed for want of groups" {
   finding = nine_tied(Options {})
   expect "{finding.template}" == "[0, 0, 0, 0, 0, 0, 0, 0, 0, 0]"
+  expect finding.not_fully_searched == [int(0)]
   expect finding.report().ends_with(
     "\nNot fully searched:\n  the parts equal to 0 have more groups than max_groups (256)"
   )
@@ -516,6 +517,36 @@ test "a part that was invalid by itself isn't tried again after a withdrawal" {
 
   expect finding.template.shape() == "[1, 2, ?a]"
   expect finding.trials.count(trial => trial.outcome == :invalid) == 40
+}
+
+// The zeros only have to stay beside the first wildcard, which goes while the last part is tried.
+test "parts that a withdrawal sets free aren't said to have run out of groups" {
+  var has_turned = false
+  finding = explain_row(
+    [1, 0, 0, 0, 3],
+    n => {
+      if n[4] != 3 { has_turned = true }
+      fails_if(n[0] == 1 or (n[1..4] == [0, 0, 0] and not has_turned))
+    },
+    Options { max_groups: 2 },
+  )
+
+  expect finding.template.shape() == "[1, ?a, ?b, ?c, ?d]" and finding.not_fully_searched.is_empty()
+}
+
+test "a tie that outlasts a withdrawal is still said to have run out of groups" {
+  var has_turned = false
+  finding = explain_row(
+    [0, 0, 0, 1, 3],
+    n => {
+      if n[4] != 3 { has_turned = true }
+      fails_if(n[0] == n[1] == n[2] and (n[3] == 1 or not has_turned))
+    },
+    Options { max_groups: 2 },
+  )
+
+  expect finding.template.shape() == "[?a, ?a, ?a, 1, ?b]"
+    and finding.not_fully_searched == [int(0)]
 }
 
 test "each rule's limit is the nearest input that passes" {

@@ -40,7 +40,7 @@ pub fn explain<E>(
   var rng = random.new(options.seed)
   supply = Supply.draw(original, options.draws(), edit rng, generate)
   start = Evidence.new(original, failure, options.required)
-  var evidence = search.widen(start, supply, options, rng, run_test)
-  limits.explore(edit evidence, supply, run_test)
-  Finding.new(evidence)
+  var widened = search.widen(start, supply, options, rng, run_test)
+  limits.explore(edit widened.evidence, supply, run_test)
+  Finding.new(widened.evidence, widened.not_fully_searched, options.max_groups)
 }

@@ -4,12 +4,14 @@ import ./evidence { Evidence, Trial, is_uncontradicted, lone_support_count, supp
 import ./limits { Limit, breaks_only_its_rule, nearest_limits, unconfirmed_rules }
 import ./report
 import ./template { Rule, Template }
+import ./tree { Tree }
 
 pub type Finding {
   pub readonly template: Template,
   // The reason that the test gave when the original failed.
   pub readonly failure: Text,
   pub readonly required: Size,
+  pub readonly max_groups: Size,
   // Every call of the test in order, apart from the first, which was for the original.
   pub readonly trials: List<Trial>,
   // For each rule of the template, the nearest input that broke only that rule and passed, if any.
@@ -17,6 +19,8 @@ pub type Finding {
   // The rules that weren't shown to matter. A part stays as it is if it had too few valid
   // replacements, and is then listed here unless one of them passed or failed in another way.
   pub readonly unconfirmed: List<Rule>,
+  // The values whose places had more groups than `max_groups`, so a tie may have been missed.
+  pub readonly not_fully_searched: List<Tree>,
 }
   claim every trial in @trials {
     if trial.outcome is :passed { not @template.fits(trial.input) }
@@ -29,7 +33,11 @@ pub type Finding {
   claim every limit in @limits { @trials.has(Trial { input: limit.input, outcome: :passed }) }
   claim every limit in @limits { breaks_only_its_rule(limit, @template) }
 
-internal fn Finding.new(evidence: Evidence) -> Finding {
+internal fn Finding.new(
+  evidence: Evidence,
+  not_fully_searched: [Tree],
+  max_groups: Size,
+) -> Finding {
   claim result.template.original == evidence.original and result.required == evidence.required
   claim result.failure == evidence.failure and result.trials == evidence.trials
 
@@ -38,9 +46,11 @@ internal fn Finding.new(evidence: Evidence) -> Finding {
     template,
     failure: evidence.failure,
     required: evidence.required,
+    max_groups,
     trials: evidence.trials,
     limits: nearest_limits(template, evidence.trials),
     unconfirmed: unconfirmed_rules(template, evidence.trials, evidence.failure),
+    not_fully_searched,
   }
 }
 

@@ -16,6 +16,12 @@ internal fn smaller_groups<T: Copy + Owned>(items: [T], limit: Size) -> List<Lis
   groups
 }
 
+// Whether `smaller_groups` would leave out some of the groups of this many items.
+internal fn has_more_groups(count: Size, limit: Size) -> Bool {
+  // The groups are the subsets, less the empty one, the single items and the whole.
+  count > 62 or (1 << count) - count - 2 > limit
+}
+
 // Moves rising indexes below `count` on to their next combination, and says whether there was one.
 fn advance(edit picks: [Int], count: Size) -> Bool {
   for moved in reverse 0..picks.size {

@@ -11,3 +11,13 @@ test "with room to spare, every group is listed once" {
   expect groups.all(group => group.is_sorted() and Set.of(group).size == group.size)
   expect groups.map(group => group.size).is_sorted()
 }
+
+test "there are more groups just when the limit cuts the list short" {
+  (count, limit) = (each(0..=5), each(0..=26))
+  items = List.filled_by(count, index => index)
+  expect has_more_groups(count, limit) == (smaller_groups(items, 99).size > limit)
+}
+
+test "the groups of many items outnumber any limit" {
+  expect has_more_groups(each(57, 62, 63, 64, 1000), 1 << 56)
+}

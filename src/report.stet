@@ -10,11 +10,16 @@ internal fn write(finding: Finding) -> Text {
   template = finding.template
   limits = finding.limits.map(limit => "{limit.input} passes: {template.describe(limit.rule)}")
   unconfirmed = finding.unconfirmed.map(rule => template.describe(rule))
+  not_fully_searched = finding.not_fully_searched.map(value => {
+    "the parts equal to {value} have more groups than max_groups ({finding.max_groups})"
+  })
+
   "{template}\nFails with: {on_one_line(finding.failure)}"
     + support_section(finding)
     + section("Limits:", limits)
     + section("Other failures:", other_failures(finding))
     + section("Not shown to matter:", unconfirmed)
+    + section("Not fully searched:", not_fully_searched)
 }
 
 fn section(heading: Str, lines: [Text]) -> Text {

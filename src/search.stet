@@ -3,7 +3,7 @@
 import random
 import ./condition { Condition, conditions_for }
 import ./evidence { Bearing, Evidence, Outcome }
-import ./groups { smaller_groups }
+import ./groups { has_more_groups, smaller_groups }
 import ./options { Options }
 import ./supply { Probe, Supply, edge_cases }
 import ./template { Template, Wildcard }
@@ -34,7 +34,11 @@ type Search {
   hopeless: Map<List<Place>, Stage> = Map(),
   // Whether a wildcard has been withdrawn, so that larger parts are due another try.
   must_restart: Bool = false,
+  not_fully_searched: List<Tree> = [],
 }
+
+// What a search found, and the values whose places had too many groups to try them all.
+internal data Widened { evidence: Evidence, not_fully_searched: List<Tree> }
 
 // Adds as many wildcards to the evidence's template as the trials allow.
 internal fn widen<E>(
@@ -43,11 +47,11 @@ internal fn widen<E>(
   options: Options,
   take rng: random.Rng,
   run_test: fn(Tree) -> Outcome fails E,
-) -> Evidence fails E {
+) -> Widened fails E {
   claim if succeeds {
-    result.original == old evidence.original
-      and result.required == old evidence.required
-      and result.failure == old evidence.failure
+    result.evidence.original == old evidence.original
+      and result.evidence.required == old evidence.required
+      and result.evidence.failure == old evidence.failure
   }
 
   parts = parts_of(evidence.original)
@@ -60,7 +64,7 @@ internal fn widen<E>(
     next = if replace(edit search.must_restart, false) { 0 } else { next + 1 }
   }
 
-  search.evidence
+  Widened { evidence: search.evidence, not_fully_searched: search.not_fully_searched }
 }
 
 // The largest come first, so a part is always tried before anything inside it.
@@ -77,10 +81,21 @@ fn parts_of(original: Tree) -> List<Part> {
 
 // A wildcard only gets a condition if it can't do without one, whether alone or in a group.
 fn Search.generalize<E>(edit self, part: Part, run_test: fn(Tree) -> Outcome fails E) fails E {
+  // After a withdrawal, an earlier try at the groups only matters if something from it still
+  // stands.
+  if not @has_tie_or_condition(part) { @not_fully_searched.retain(value => value != part.value) }
+
   @try_groupings(part, [:anything], run_test)
   if @still_exact(part.places).is_empty() { return }
   conditions = conditions_for(part.value, @supply.replacements(part.value), @options.predicates)
   @try_groupings(part, conditions, run_test)
+}
+
+fn Search.has_tie_or_condition(self, part: Part) -> Bool {
+  template = @evidence.template()
+  template.wildcards.any(wildcard => {
+    part.places.has(wildcard.places[0]) and not template.is_free(wildcard.places[0])
+  })
 }
 
 // Tries each of a part's places by itself, and then ties together those that are left. Small groups
@@ -92,8 +107,11 @@ fn Search.try_groupings<E>(
   run_test: fn(Tree) -> Outcome fails E,
 ) fails E {
   for place in @still_exact(part.places) { @try_places([place], conditions, run_test) }
+  if @must_restart { return }
 
-  for group in smaller_groups(@still_exact(part.places), @options.max_groups) {
+  left = @still_exact(part.places)
+  if has_more_groups(left.size, @options.max_groups) { @not_fully_searched.push_unique(part.value) }
+  for group in smaller_groups(left, @options.max_groups) {
     if @still_exact(group) == group { @try_places(group, conditions, run_test) }
   }
 
