@@ -1,6 +1,7 @@
 // Checks that a bound is where the test's answer changes, wherever the original happened to be.
-import generalize { Finding, Outcome, Tree }
+import generalize { Finding, Options, Outcome, Tree }
 import random
+import ./model { how_far_beyond }
 import /src/samples { fails_if, hundreds, int, number_in, numbers_in, row }
 
 fn explain_number(original: Int, judge: fn(Int) -> Outcome) -> Finding {
@@ -56,4 +57,73 @@ test "a length moves down to the threshold" {
   finding = generalize.explain(original, words, input => fails_if(letters_in(input) >= 4))
   expect "{finding.template}" == "?a where ?a is any word that is at least 4 long"
   expect finding.limits.map(limit => letters_in(limit.input)) == [3]
+}
+
+type Threshold = Int where -60 <= it <= 60
+type Lead = Int where 0 <= it <= 150
+type Spread = Int where 100 <= it <= 5000
+type Rarity = Int where 1 <= it <= 4
+
+// The original may lie beyond every draw, and a wide generator leaves gaps around the threshold.
+test "a bound is the last valid draw that fails, and has support for what it gained" (
+  threshold: Threshold,
+  lead: Lead,
+  is_upper: Bool,
+  spread: Spread,
+  rarity: Rarity,
+  seed: Int,
+) {
+  set_time_limit(120s)
+  sign = if is_upper { -1 } else { 1 }
+  start = threshold + lead
+  var rng = random.new(seed), deck = List.filled_by(2000, _ => rng.between(-spread, spread))
+  valid = Set.of(deck + [start]).keys().filter(number => (number - start) % rarity == 0)
+  finding = generalize.explain(
+    int(sign * start),
+    (_, edit _rng) => int(sign * try deck.pop()),
+    input => {
+      number = sign * number_in(input)
+      if (number - start) % rarity == 0 { fails_if(number >= threshold) } else { :invalid }
+    },
+    Options { required: 20, draws_per_replacement: 100, seed },
+  )
+
+  last = valid.filter(number => number >= threshold).min() else start
+  expected = match (is_upper, last) {
+    (false, 0) => "not negative"
+    (false, 1) => "positive"
+    (false, _) => "at least {last}"
+    (true, 0) => "not positive"
+    (true, 1) => "negative"
+    (true, _) => "at most {-last}"
+  }
+
+  expect "{finding.template}" == "?a where ?a is any int that is {expected}"
+  tried = Set.of(finding.support().map(trial => sign * number_in(trial.input)))
+  expect tried.count(number => number < start)
+    >= min(20, valid.count(number => last <= number < start))
+}
+
+type Addend = Int where 0 <= it <= 80
+type Addends = List<Addend> where 1 <= it.size <= 4
+
+test "the bounds of a sum add up to its threshold" (addends: Addends, slack: Addend, seed: Int) {
+  set_time_limit(120s)
+  numbers: List<Int> = addends.map(addend => Int(addend))
+  threshold = numbers.sum() - slack
+  var calls = 0
+  finding = generalize.explain(
+    row(numbers),
+    (kind, edit _rng) => {
+      if kind != "int" { return none }
+      calls += 1
+      int(calls * 37 % 201 - 100)
+    },
+    input => fails_if(numbers_in(input).sum() >= threshold),
+    Options { required: 10, seed },
+  )
+
+  // A lower bound is as far beyond 0 as it is high.
+  bounds = finding.template.wildcards.filter_map(each => how_far_beyond(each.condition, int(0)))
+  expect bounds.size == numbers.size and bounds.sum() == threshold
 }

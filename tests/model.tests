@@ -48,6 +48,23 @@ fn meets(value: Tree, condition: Condition) -> Bool {
   }
 }
 
+// Returns how far a value lies beyond a bound, which is negative inside it. Returns none if the
+// condition is no bound, or measures something else.
+pub fn how_far_beyond(condition: Condition, value: Tree) -> Int? {
+  match (condition, value.label) {
+    (:at_least(least), :number(n)) => least - n
+    (:positive, :number(n)) => 1 - n
+    (:not_negative, :number(n)) => -n
+    (:at_most(most), :number(n)) => n - most
+    (:negative, :number(n)) => n + 1
+    (:not_positive, :number(n)) => n
+    (:length_at_least(least), :text(text)) => least - text.size
+    (:length_at_least(least), :list) => least - value.children.size
+    (:nonempty, _) => how_far_beyond(:length_at_least(1), value)
+    else => none
+  }
+}
+
 pub fn broken_rules(template: Template, input: Tree) -> Set<Rule> {
   broken_among(template.original, template.wildcards, input)
 }

@@ -1,7 +1,9 @@
 // Checks the rules in NOTES.md on generated searches, as a user of the package would see them.
-import generalize { Finding, Options, Outcome, Predicate, Template, Tree, Trial, Wildcard }
+import generalize { Finding, Label, Options, Outcome, Predicate, Template, Tree, Trial, Wildcard }
 import random
-import ./model { all_places, all_rules, broken_among, broken_rules, how_far, part_at }
+import ./model {
+  all_places, all_rules, broken_among, broken_rules, how_far, how_far_beyond, part_at,
+}
 
 // A small tree over few values, so that many of its parts are equal.
 fn random_tree(kind: Str, edit rng: random.Rng, depth: Int) -> Tree {
@@ -176,6 +178,7 @@ fn checked_search(
 
   expect calls[0].input == original and finding.trials == calls[1..]
   expect finding.template.original == original
+  expect_only_supplied_nodes(finding, drawn)
   expect finding.failure == "boom" and finding.required == required
 
   expect broken_rules(finding.template, original).is_empty()
@@ -192,11 +195,23 @@ fn checked_search(
   expect finding.support() == support
   expect_enough_replacements(finding, support)
   expect_a_reason_for_each_fixed_part(finding, drawn)
+  expect_true_bounds(finding, drawn)
   expect_true_limits(finding)
   expect_nearest_limits(finding)
   expect_true_doubts(finding)
   expect_true_text(finding.template, support.last()?.input else original)
   finding
+}
+
+fn expect_only_supplied_nodes(finding: Finding, drawn: [Tree]) {
+  supplied = Set.of((drawn + [finding.template.original]).flat_map(nodes_of))
+  for trial in finding.trials { expect nodes_of(trial.input).all(node => supplied.has(node)) }
+}
+
+fn nodes_of(tree: Tree) -> List<(Text, Label)> {
+  var nodes = [(tree.kind, tree.label)].list()
+  for child in tree.children { nodes.append(nodes_of(child)) }
+  nodes
 }
 
 fn expect_enough_replacements(finding: Finding, support: [Trial]) {
@@ -278,6 +293,39 @@ fn leading_equals(run: [Trial], a: [Size], b: [Size], required: Size) -> Int {
   }
 
   seen.size
+}
+
+// A bound is at a value that failed, has support for what it gained, and has only invalid draws
+// between it and the nearest pass or other failure.
+fn expect_true_bounds(finding: Finding, drawn: [Tree]) {
+  template = finding.template
+  for index, wildcard in template.wildcards {
+    (condition, place) = (wildcard.condition, wildcard.places[0])
+    part = part_at(template.original, place) else panic("it's a place of the original")
+    start = how_far_beyond(condition, part) else continue
+    var failed = Set<Tree>(), invalid = Set<Tree>(), stop = Int.max_value()
+    for trial in finding.trials {
+      if broken_rules(template, trial.input).any(rule => rule != :condition(index)) { continue }
+      value = part_at(trial.input, place) else continue
+      beyond = how_far_beyond(condition, value) else continue
+      if value.kind != wildcard.kind { continue }
+      match trial.outcome {
+        :failed("boom") => _ = failed.add(value)
+        :invalid => _ = invalid.add(value)
+        :passed | :failed(_) => stop = min(stop, beyond)
+      }
+    }
+
+    expect start == 0 or failed.any(value => how_far_beyond(condition, value) == 0)
+    values = Set.of(drawn.filter(value => value.kind == wildcard.kind)).keys()
+    gained =
+      values.filter(value => how_far_beyond(condition, value) is some(at) and start < at <= 0)
+    expect gained.count(value => failed.has(value)) >= finding.required
+      or gained.all(value => failed.has(value) or invalid.has(value))
+
+    missed = values.filter(value => how_far_beyond(condition, value) is some(at) and 0 < at < stop)
+    expect missed.all(value => invalid.has(value))
+  }
 }
 
 fn expect_true_limits(finding: Finding) {
