@@ -1,9 +1,15 @@
 # Notes
 
 ## Open questions about the spec
-- **Should the search look for a threshold?** Here it only tries the original's value. If everything
-  from 10 up fails and the original is 90, the report says "must be at least 90", though it saw 89
-  fail too. Moving the threshold out would take more calls.
+- **Does a plain name have to be reached by the draws?** Here it does, since "positive" is a bound,
+  and a bound only moves to a value that failed. So if everything from 1 up fails, and the least of
+  those that was drawn is 312, the report says "at least 312".
+- **May a wildcard with no bound stop another's bound?** Here it does, or a passing input would fit.
+  From `[90, 91]`, if a sum of -50 or more fails, the first can be anything and the second is "at
+  least 50", though 49 only passes when the first is -100.
+- **Should a bound's limit be the pass that stopped it?** Here it's the nearest pass, as for any
+  rule. From `[90, 90]`, if a sum of 100 or more fails, the limit for "?b must be at least 90" is
+  one like `[90, 1]`, since `[10, 89]` changes two nodes.
 
 ## Rules that must always hold
 1. My original failure fits the template.
@@ -13,6 +19,9 @@
 4. An invalid input neither supports a template nor rules one out.
 5. The trials that I'm shown are the calls that my test really got, with the answers that it gave.
 6. Each example of a limit really passed, and breaks just the one rule that it's shown for.
+7. Rules 1 to 3 hold however far a bound moved. An invalid input never stops a bound, and never
+   supports one.
+8. My test only gets nodes from the generator or the original.
 
 ## Other rules that a user would notice
 - A replacement that the generator repeats counts again, and the test is run again, but only once
@@ -36,9 +45,14 @@
   condition. Together with other wildcards, it gets as many inputs as there are draws of one kind.
 - When a pass shows that an earlier wildcard was wrong, that one and those after it are withdrawn
   and tried again, and so is a part that had too few valid inputs alongside them.
-- If two conditions admit the same number of draws, the stricter is tried first, so a generator with
-  few small numbers may give "at most -7" where "negative" holds too. A caller's own condition comes
-  first in a tie, whichever is stricter.
+- If two conditions admit the same number of draws, the stricter is tried first. A caller's own
+  condition comes first in a tie, whichever is stricter. A bound only takes the place of a condition
+  that holds if it can move far enough to admit more draws.
+- Bounds move one at a time, each as far as it can, so the first takes all the slack that they
+  share. A later part may then stay fixed, if its own bound can't move and too few draws lie beyond
+  it.
+- Beside a bound that has moved, each new wildcard also gets up to `required` inputs with those
+  bounds at their ends. These can only rule it out, or draw its own bound back.
 - A list that isn't a wildcard keeps its length. There's no wildcard for a run of items.
 - The search for a limit tries the `required` nearest inputs that break the rule, and then gives up.
   The nearest has the fewest changed nodes, and then the least change in numbers and texts' lengths.

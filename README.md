@@ -35,7 +35,7 @@ fn main() {
 ```
 larger(?a, ?a) where ?a is any int that is negative
 Fails with: wrong answer
-Supported by 60 trials of 51 different inputs, such as:
+Supported by 62 trials of 51 different inputs, such as:
   larger(-86, -86)
   larger(-34, -34)
   larger(-18, -18)
@@ -97,22 +97,34 @@ first. What's left is tried with a condition, widest first: negative, positive, 
 positive, nonzero, even, odd, any number, nonempty, at least or at most the original's value, or at
 least its length. A wildcard has at most one condition.
 
+A bound is "at least", "at most", "at least N long", or a plain name for one, such as "positive". It
+moves outward from the original through the drawn values, skipping the invalid ones, and only to a
+value that failed the same way. It stops where the next valid one passes or fails in another way,
+alone or beside the other wildcards. So if your test fails from 10 up, both 90 and 100 give "at
+least 10". The stretch that a bound gains gets `required` valid trials of its own, or all of its
+valid draws if there are fewer.
+
+**A bound is only as exact as the draws.** If the generator only gives multiples of 25, that test
+gets "at least 25". And a few passing values inside a long stretch can be missed.
+
 Shrink a counterexample first. With the defaults, a wildcard costs up to about 250 valid calls of
-your test. A part that matters costs a few, and a node that only holds such parts about 50. Invalid
-inputs come on top, and can cost a part or group a few thousand calls. Every trial is kept, so
-memory grows with the square of the original's size, and time faster still. With a test that takes
-no time:
+your test, and about twice that if its bound moves. A bound that has to be drawn back pays that
+again each time. A part that matters costs a few, and a node that only holds such parts about 50.
+Invalid inputs come on top, and can cost a part or group a few thousand calls. Every trial is kept,
+so memory grows with the square of the original's size, and time faster still. With a test that
+takes no time:
 
 | A list of numbers that | Calls | Time | Memory |
 |-|-:|-:|-:|
 | has 100, and all can be anything | 24,000 | 0.6 s | 140 MB |
 | is the same, but half of the draws are invalid | 94,000 | 1.2 s | 260 MB |
+| has 100, and each has a bound that moves | 56,000 | 2 s | 160 MB |
 | has 400, and all can be anything | 100,000 | 11 s | 2 GB |
 | has 20 equal ones, and every change is invalid | 350,000 | 2 s | 300 MB |
 
 ## What's proved
 These hold of every finding that `explain` returns, whatever the generator and the test answer, even
-if the test is flaky.
+if the test is flaky, and however far a bound moved.
 - An input fits the template just when it's the original with nothing changed outside the wildcards,
   and each wildcard has one value in all of its places, of its kind and meeting its condition.
 - The original fits the template.
@@ -150,6 +162,9 @@ Most of these are tested on generated searches, against a separate model or a pl
   that no reason, kind or predicate's name breaks up the report's lines
 - that the search finds the wildcards, ties and conditions that are there to find, including your
   own predicates, and finds the same ones when most inputs are invalid
+- that a bound stands at a value that failed, that no valid draw was left between it and what
+  stopped it, and that the stretch it gained has trials of its own
+- that your test only gets nodes from the generator or the original
 - that invalid inputs never make the search give up on a part while it has draws left
 - that it finds a pass that's hidden in one setting of up to six flags, in two parts being equal, or
   at an edge of the valid values

@@ -167,6 +167,15 @@ internal fn Evidence.rules_out(self, template: Template) -> Bool {
   @trials.any(trial => trial.contradicts(template, @failure))
 }
 
+// Returns the inputs that rule a template out.
+internal fn Evidence.inputs_against(self, template: Template) -> List<Tree> {
+  @trials.filter_map(trial => if trial.contradicts(template, @failure) {
+    trial.input
+  } else {
+    none
+  })
+}
+
 // Adds a wildcard to the template, if the trials bear the result out, and says whether they did.
 internal fn Evidence.accept(edit self, wildcard: Wildcard) -> Bool {
   // Nothing else can refuse a wildcard, and none of these three counts an invalid trial.

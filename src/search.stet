@@ -1,6 +1,7 @@
 // Proposes wildcards, largest parts first, and runs the trials that decide each one.
 
 import random
+import ./bound { Bound, bound_of, bounds_wider_than }
 import ./condition { Condition, conditions_for }
 import ./evidence { Bearing, Evidence, Outcome }
 import ./groups { has_more_groups, smaller_groups }
@@ -13,7 +14,12 @@ import ./tree { Place, Tree }
 data Part { value: Tree, places: List<Place> }
 
 // The replacements for a wildcard, and those of them that failed the same way when tried alone.
-data Choices { all: List<Tree>, confirmed: List<Tree> }
+data Choices {
+  all: List<Tree>,
+  confirmed: List<Tree>,
+  // The value that the wildcard's bound has moved to, if it has moved.
+  at_bound: Tree? = none,
+}
 
 // The values that have been tried alone for a wildcard, and haven't ruled it out.
 data Answers { confirmed: List<Tree> = [], invalid: Set<Tree> = Set() }
@@ -149,17 +155,129 @@ fn Search.propose<E>(
   wildcard: Wildcard,
   run_test: fn(Tree) -> Outcome fails E,
 ) -> Verdict fails E {
-  wider = @evidence.template().widened(wildcard)
-  if @evidence.rules_out(wider) { return :refuted }
+  if bound_of(wildcard.condition) is not none { return @propose_bound(wildcard, run_test) }
+  if @is_ruled_out(wildcard) { return :refuted }
 
   alone = @try_alone(wildcard, run_test)
   if alone != :holds { return alone }
 
+  // The conditions were ranked before any bound had moved, so one may yet be wider than this.
+  choices = copy @choices[wildcard.places]
+  part = copy @evidence.original.part(wildcard.places[0])
+  for condition in bounds_wider_than(wildcard.condition, part, @supply.replacements(part)) {
+    rival = Wildcard { ..copy wildcard, condition }
+    if @propose_bound(rival, run_test) == :holds { return :holds }
+    if @must_restart { return :refuted }
+  }
+
+  @choices[wildcard.places] = choices
+  @try_to_accept(wildcard, run_test)
+}
+
+fn Search.is_ruled_out(self, wildcard: Wildcard) -> Bool {
+  @evidence.rules_out(@evidence.template().widened(wildcard))
+}
+
+// Proposes a wildcard with its bound moved as far out as it goes. That may take in enough draws,
+// even if there were too few at first.
+fn Search.propose_bound<E>(
+  edit self,
+  wildcard: Wildcard,
+  run_test: fn(Tree) -> Outcome fails E,
+) -> Verdict fails E {
+  if @is_ruled_out(wildcard) { return :refuted }
+  var verdict = @try_alone(wildcard, run_test)
+  if verdict == :refuted { return :refuted }
+
+  bound = bound_of(wildcard.condition) else panic("the condition is a bound")
+  part = copy @evidence.original.part(wildcard.places[0])
+  values = Set.of(@supply.replacements(part)).keys()
+  outside = values.filter(value => not wildcard.admits(value))
+
+  // A condition such as "positive" already reaches past the original, and has to earn that too.
+  inside = values.filter(value => wildcard.admits(value))
+  start = @move_bound(wildcard, bound, part, inside, run_test)
+
+  // This ends, because the input that refutes one bound keeps the next one short of it.
+  var moved = copy wildcard
+  while not @must_restart and not @is_ruled_out(wildcard) {
+    end = @move_bound(wildcard, bound, start, outside, run_test)
+    if @must_restart { break }
+    if bound.at(end) != moved.condition {
+      moved.condition = bound.at(end)
+      verdict = @try_alone(moved, run_test)
+    }
+
+    if verdict == :holds {
+      if end != part { @choices[moved.places].at_bound = end }
+      verdict = @try_to_accept(moved, run_test)
+    }
+
+    if verdict != :refuted { return verdict }
+  }
+
+  :refuted
+}
+
+// Returns the farthest of these values that a wildcard's bound can move to. Each is tried alone,
+// with the earlier bounds where they moved to, and in the nearest input that's known to stop this
+// one.
+fn Search.move_bound<E>(
+  edit self,
+  wildcard: Wildcard,
+  bound: Bound,
+  from: Tree,
+  take values: List<Tree>,
+  run_test: fn(Tree) -> Outcome fails E,
+) -> Tree fails E {
+  unbounded = @evidence.template().widened(Wildcard { ..wildcard, condition: :anything })
+  stops = @evidence.inputs_against(unbounded)
+    .filter_map(input => (try bound.reach(input.part(wildcard.places[0])), input))
+
+  var settings = [copy @evidence.original, @at_bounds(@evidence.template())].list()
+  var stop: i128? = none
+  if stops.min_by(((reach, _)) => reach) is some((reach, input)) {
+    stop = reach
+    settings.push(input)
+  }
+
+  var shuffled = values
+  @rng.shuffle(edit shuffled)
+  bound.move(from, shuffled, stop, @options.required, value => {
+    var bearing = Bearing.neither
+    for input in Set.of(settings.map(setting => wildcard.filled(setting, value))) {
+      if @must_restart or bearing == :contradicts { break }
+      answer = @try_combination(unbounded, input, run_test)
+      if answer != :neither { bearing = answer }
+    }
+
+    bearing
+  })
+}
+
+// Returns the original with each bound that has moved at the value that it moved to.
+fn Search.at_bounds(self, template: Template) -> Tree {
+  var input = template.original
+  for wildcard in template.wildcards {
+    if @choices[wildcard.places].at_bound is some(value) { input = wildcard.filled(input, value) }
+  }
+
+  input
+}
+
+// Tries a wildcard that holds alone beside those found so far, and keeps it if it still holds.
+fn Search.try_to_accept<E>(
+  edit self,
+  wildcard: Wildcard,
+  run_test: fn(Tree) -> Outcome fails E,
+) -> Verdict fails E {
+  wider = @evidence.template().widened(wildcard)
   if wider.wildcards.size > 1 {
     if @is_refuted_when_equal(wildcard, wider, run_test) { return :refuted }
     if @is_refuted_by_a_mix(wildcard, wider, run_test) { return :refuted }
     together = @try_together(wider, run_test)
     if together != :holds { return together }
+    if @is_refuted_at_the_bounds(wider, run_test) { return :refuted }
   }
 
   if @evidence.accept(wildcard) { :holds } else { :refuted }
@@ -301,6 +419,31 @@ fn Search.try_together<E>(
   }
 
   :undecided(:together)
+}
+
+// Holds each bound that has moved at its end, and takes the other wildcards through their values,
+// edge cases first. Such a bound has no slack left, and a random input seldom lands right on it.
+fn Search.is_refuted_at_the_bounds<E>(
+  edit self,
+  template: Template,
+  run_test: fn(Tree) -> Outcome fails E,
+) -> Bool fails E {
+  corner = @at_bounds(template)
+  if corner == template.original { return false }
+  others = template.wildcards.filter(wildcard => @choices[wildcard.places].at_bound is none)
+  var tried = Set<Tree>()
+  for index in 0..@options.required {
+    var input = corner
+    for other in others {
+      input = other.filled(input, @choices[other.places].confirmed[index])
+    }
+
+    if tried.add(input) and @try_combination(template, input, run_test) == :contradicts {
+      return true
+    }
+  }
+
+  false
 }
 
 // Tries an input that replaces several of a template's wildcards, any of which could be to blame.

@@ -1,5 +1,5 @@
 // Checks that a bound is where the test's answer changes, wherever the original happened to be.
-import generalize { Finding, Options, Outcome, Tree }
+import generalize { Finding, Options, Outcome, Predicate, Tree }
 import random
 import ./model { how_far_beyond }
 import /src/samples { fails_if, hundreds, int, number_in, numbers_in, row }
@@ -52,11 +52,135 @@ fn words(kind: Str, edit rng: random.Rng) -> Tree? {
   Tree.string(kind, List.filled_by(rng.below(13), _ => "{Char(u8('a' + rng.below(26)))}").join(""))
 }
 
+test "a length of 1 is printed as nonempty" {
+  original = Tree.string("word", "abcdefghijkl")
+  finding = generalize.explain(original, words, input => fails_if(letters_in(input) >= 1))
+  expect "{finding.template}" == "?a where ?a is any word that is nonempty"
+}
+
 test "a length moves down to the threshold" {
   original = Tree.string("word", "abcdefgh")
   finding = generalize.explain(original, words, input => fails_if(letters_in(input) >= 4))
   expect "{finding.template}" == "?a where ?a is any word that is at least 4 long"
   expect finding.limits.map(limit => letters_in(limit.input)) == [3]
+}
+
+test "a bound is only printed by a plain name if the draws reach that far" {
+  finding = generalize.explain(
+    int(90),
+    (_, edit rng) => int(10 * rng.between(-10, 10)),
+    input => fails_if(number_in(input) > 0),
+  )
+
+  expect_bound(finding, "at least 10", 0)
+}
+
+fn is_large(tree: Tree) -> Bool { number_in(tree) >= 50 }
+
+// Only -100 passes, so "odd" holds too, and admits more draws than "at least 91" does.
+test "a bound that moves past another condition comes before it" {
+  expect_bound(explain_number(91, n => fails_if(n >= -99)), "at least -99", -100)
+  expect_bound(explain_number(-91, n => fails_if(n <= 99)), "at most 99", 100)
+
+  threshold = each(49, 50)
+  options = Options { predicates: [Predicate { kind: "int", name: "large", holds: is_large }] }
+  finding =
+    generalize.explain(int(90), hundreds, input => fails_if(number_in(input) >= threshold), options)
+  expect_bound(finding, if threshold == 50 { "large" } else { "at least 49" }, threshold - 1)
+}
+
+test "a bound that can't move past another condition leaves it be" {
+  finding = explain_number(90, n => fails_if(n >= 40 or n % 2 == 0))
+  expect "{finding.template}" == "?a where ?a is any int that is even"
+}
+
+fn template_for(numbers: [Int], is_bad: fn([Int]) -> Bool, seed: Int = 0) -> Text {
+  finding = generalize.explain(
+    row(numbers),
+    hundreds,
+    input => fails_if(is_bad(numbers_in(input))),
+    Options { seed },
+  )
+
+  "{finding.template}"
+}
+
+test "equal parts move their bound as one" {
+  expect template_for([100, 100], n => n[0] == n[1] and n[0] >= 10)
+    == "[?a, ?a] where ?a is any int that is at least 10"
+}
+
+test "a bound stops where an earlier wildcard's extreme would pass" {
+  expect template_for([90, 91], n => n[0] + n[1] >= -50, each(0..10))
+    == "[?a, ?b] where ?a is any int, ?b is any int that is at least 50"
+}
+
+// The second part only matters when the first is exactly 10.
+test "a later part is tried with the earlier bounds at their ends" {
+  expect template_for([90, 50], n => (n[0], n[1]) >= (10, 20), each(0..10))
+    == "[?a, ?b] where ?a is any int that is at least 10, ?b is any int that is at least 20"
+}
+
+test "a bound moves through values that are only valid alone, or only beside another" {
+  expected = "[?a, ?b] where ?a is any int that is at least 10, ?b is any int that is at least 20"
+  alone = generalize.explain(row([90, 80]), hundreds, input => {
+    n = numbers_in(input)
+    if n[0] == 10 and n[1] != 80 { :invalid } else { fails_if(n[0] >= 10 and n[1] >= 20) }
+  })
+
+  expect "{alone.template}" == expected
+
+  range = generalize.explain(row([50, 90]), hundreds, input => {
+    n = numbers_in(input)
+    if n[0] > n[1] { :invalid } else { fails_if(n[1] >= 10) }
+  })
+
+  expect "{range.template}" == "[?a, ?b] where ?a is any int, ?b is any int that is at least 10"
+}
+
+test "a condition stands if a wider bound only holds alone" {
+  expect template_for([1, 90], n => n[1] % 2 == 0 or (n[0] == 1 and n[1] >= -50))
+    == "[?a, ?b] where ?a is any int, ?b is any int that is even"
+}
+
+test "the whole stretch is sampled, though the generator counts in order" {
+  (sign, gap) = (each(1, -1), each(200, 700))
+  var calls = 0
+  finding = generalize.explain(
+    int(900),
+    (_, edit _rng) => {
+      calls += 1
+      int(sign * (calls - 1000))
+    },
+    input => fails_if(number_in(input) >= 10 and not gap <= number_in(input) < gap + 100),
+  )
+
+  expect_bound(finding, "at least {gap + 100}", gap + 99)
+}
+
+test "a bound can reach either end of the numbers" {
+  (low, high) = (Int.min_value(), Int.max_value())
+  values = [low, low + 1, 0, high - 1, high]
+  (original, passing, condition) =
+    each((high, low, "at least {low + 1}"), (low, high, "at most {high - 1}"))
+  finding = generalize.explain(
+    int(original),
+    (_, edit rng) => int(values[rng.below(values.size)]),
+    input => fails_if(input != int(passing)),
+  )
+
+  expect "{finding.template}" == "?a where ?a is any int that is {condition}"
+}
+
+test "finding a threshold doesn't take a call for each draw" {
+  finding = generalize.explain(
+    int(900_000),
+    (_, edit rng) => int(rng.between(-1_000_000, 1_000_000)),
+    input => fails_if(number_in(input) >= -800_000),
+    Options { seed: each(0..10) },
+  )
+
+  expect finding.template.fits(int(-790_000)) and finding.trials.size < 350
 }
 
 type Threshold = Int where -60 <= it <= 60
