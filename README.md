@@ -120,6 +120,7 @@ takes no time:
 | is the same, but half of the draws are invalid | 94,000 | 1.2 s | 260 MB |
 | has 100, and each has a bound that moves | 56,000 | 2 s | 160 MB |
 | has 400, and all can be anything | 100,000 | 11 s | 2 GB |
+| has 400, and each has a bound that moves | 230,000 | 60 s | 2.2 GB |
 | has 20 equal ones, and every change is invalid | 350,000 | 2 s | 300 MB |
 
 ## What's proved
