@@ -1,27 +1,32 @@
 # Notes
 
 ## Open questions about the spec
-- **Does a plain name have to be reached by the draws?** Here it does, since "positive" is a bound,
-  and a bound only moves to a value that failed. So if everything from 1 up fails, and the least of
-  those that was drawn is 312, the report says "at least 312".
-- **May a wildcard with no bound stop another's bound?** Here it does, or a passing input would fit.
-  From `[90, 91]`, if a sum of -50 or more fails, the first can be anything and the second is "at
-  least 50", though 49 only passes when the first is -100.
-- **Should a bound's limit be the pass that stopped it?** Here it's the nearest pass, as for any
-  rule. From `[90, 90]`, if a sum of 100 or more fails, the limit for "?b must be at least 90" is
-  one like `[90, 1]`, since `[10, 89]` changes two nodes.
+- **May an item become a gap if its list can't get any longer?** Here it can't, since a gap needs
+  trials that added items and changed nothing else. From `[4, -1]`, if any negative item fails and
+  longer lists are invalid, the shape is `[?a, ?b]`, though `[-1]` would fail too.
+- **Which rule does an item of the wrong kind in a gap break?** A list's own rule asks only for its
+  kind and enough items, so here it's one more rule: "each item added to the root must be of the
+  kind int". Like a wildcard's kind, it may get a limit, but is never "not shown to matter".
+- **Does the new nearness apply with `gaps` off?** Here it doesn't, so lists are then still compared
+  place by place. Nearness orders the calls, and those have to stay as they were.
 
 ## Rules that must always hold
 1. My original failure fits the template.
-2. No input that was seen to pass fits the template, and nor does one that failed in another way.
+2. No input that was seen to pass fits the template, and nor does one that failed in another way,
+   however it's lined up and whenever it was tried.
 3. A part is a wildcard only if the required number of valid replacements all failed the way that
    my original did, both alone and with every other wildcard replaced too.
-4. An invalid input neither supports a template nor rules one out.
+4. An invalid input neither supports a wildcard or a gap nor rules one out.
 5. The trials that I'm shown are the calls that my test really got, with the answers that it gave.
-6. Each example of a limit really passed, and breaks just the one rule that it's shown for.
+6. Each example of a limit really passed, doesn't fit, and would fit without the one rule that it's
+   shown for.
 7. Rules 1 to 3 hold however far a bound moved. An invalid input never stops a bound, and never
    supports one.
 8. My test only gets nodes from the generator or the original.
+9. A gap needs the required number of valid trials that added items there, changed nothing else and
+   failed the way that my original did. The template needs as many with items in every gap and every
+   wildcard replaced.
+10. With `gaps` off, a template has no gaps, and no call of my test is spent on them.
 
 ## Other rules that a user would notice
 - A replacement that the generator repeats counts again, and the test is run again, but only once
@@ -53,10 +58,22 @@
   it.
 - Beside a bound that has moved, each new wildcard also gets up to `required` inputs with those
   bounds at their ends. These can only rule it out, or draw its own bound back.
-- A list that isn't a wildcard keeps its length. There's no wildcard for a run of items.
+- A plain name has to be reached by the draws. If everything from 1 up fails, and the least of those
+  that was drawn is 312, the report says "at least 312".
+- Any pass may stop a bound, even one that needs another wildcard at its extreme.
+- A bound's limit is the pass whose value lies nearest to the bound, however it has to be lined up
+  for that, and then the nearest to the original. A value that the bound can't measure comes last.
+- A gap gets as many runs of each length as there are draws, and a repeated run counts again. If the
+  run of 20 is invalid, another takes its place, up to `required` times.
+- An item that's to become a gap needs support for items added just before or just after it. Runs
+  are then tried in its place too. It stays if the original is invalid without it.
+- A pass that turns up while gaps are tried can withdraw an earlier gap or a wildcard. The search
+  goes on from there, with the wildcards first if one of those went.
+- A list with too few items for its gaps' rule is lined up with none of them left over, and any of
+  the template's items may be the ones that have gone. A list with no gap is lined up place by place.
 - The search for a limit tries the `required` nearest inputs that break the rule, and then gives up.
   The nearest has the fewest changed nodes, and then the least change in numbers and texts' lengths.
-- A tag that could be misread, such as `?a`, `7` or `,`, is printed in single quotes.
+- A tag that could be misread, such as `?a`, `7`, `...` or `,`, is printed in single quotes.
 - A reason, a kind or a predicate's name that holds a control character, such as a line break, a tab
   or a mark that turns the text's direction, is printed quoted and escaped, as a text in a tree is.
 - The parts that are left to tie are those that can't be anything by themselves. Their value is
