@@ -1,6 +1,7 @@
 // Finds the passing inputs that mark a template's limits: for each rule, the nearest input to the
 // original that breaks only that rule.
 
+import ./bound { bound_of }
 import ./evidence { Evidence, Outcome, Trial }
 import ./meaning { breaks }
 import ./nearness { distance, nearest }
@@ -78,10 +79,26 @@ internal fn nearest_limits(template: Template, trials: [Trial]) -> List<Limit> {
 
   limits = trials.filter_map(trial => limit_marked_by(trial, template))
   template.rules().filter_map(rule => {
-    limits
-      .filter(limit => limit.rule == rule)
+    nearest_to_the_bound(limits.filter(limit => limit.rule == rule), template)
       .min_by(limit => distance(limit.input, template.original))
   })
+}
+
+// Returns those of one rule's limits whose value lies nearest to its bound, or all of them if it
+// measures none.
+fn nearest_to_the_bound(limits: [Limit], template: Template) -> List<Limit> {
+  measured = limits.map(limit => (reach_of(limit, template), limit))
+  least = measured.filter_map(((reach, _)) => reach).min()
+  measured.filter(((reach, _)) => reach == least).map(((_, limit)) => limit)
+}
+
+// Returns how far out a limit's value lies, if its rule is a bound that measures that value.
+fn reach_of(limit: Limit, template: Template) -> i128? {
+  :condition(index) = limit.rule else return none
+  wildcard = template.wildcards[index]
+  bound = try bound_of(wildcard.condition)
+  value = try limit.input.at(wildcard.places[0])
+  if value.kind == wildcard.kind { bound.reach(value) } else { none }
 }
 
 fn limit_marked_by(trial: Trial, template: Template) -> Limit? {

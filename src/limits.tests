@@ -56,3 +56,16 @@ test "an operator only gets the original's operands if it takes their kinds" {
   // If the operand has to stay, the other two would break its rule as well.
   expect near_misses(Template.exact(original), :exact([]), supply, 9) == misses[..1]
 }
+
+fn limits_among(template: Template, passes: [Tree]) -> List<Text> {
+  nearest_limits(template, passes.map(input => Trial { input, outcome: :passed }))
+    .map(limit => "{limit.input}: {template.describe(limit.rule)}")
+}
+
+test "a value that a bound doesn't measure is only its limit if there's no other" {
+  template =
+    Template.exact(row([-1])).widened(Wildcard { kind: "int", places: [[0]], condition: :negative })
+  odd_one = Tree.list("row", [each(Tree.node("int", "nan"), Tree.number("age", 0))])
+  expect limits_among(template, [odd_one]) == ["{odd_one}: ?a must be negative"]
+  expect limits_among(template, [odd_one, row([9])]) == ["[9]: ?a must be negative"]
+}

@@ -44,6 +44,14 @@ test "two bounds only move as far as they can together" {
     and a + b == 100
 }
 
+test "a bound's limit is the pass whose value lies nearest to it" {
+  finding =
+    generalize.explain(row([90, 90]), hundreds, input => fails_if(numbers_in(input).sum() >= 100))
+
+  expect finding.limits.map(limit => "{limit.input}: {finding.template.describe(limit.rule)}")
+    == ["[9, 90]: ?a must be at least 10", "[10, 89]: ?b must be at least 90"]
+}
+
 fn letters_in(word: Tree) -> Int {
   if word.label is :text(text) { text.size } else { 0 }
 }

@@ -1,5 +1,7 @@
 // Checks the rules in NOTES.md on generated searches, as a user of the package would see them.
-import generalize { Finding, Label, Options, Outcome, Predicate, Template, Tree, Trial, Wildcard }
+import generalize {
+  Finding, Label, Options, Outcome, Predicate, Rule, Template, Tree, Trial, Wildcard,
+}
 import random
 import ./model {
   all_places, all_rules, broken_among, broken_rules, how_far, how_far_beyond, part_at,
@@ -345,14 +347,26 @@ fn expect_true_limits(finding: Finding) {
 }
 
 fn expect_nearest_limits(finding: Finding) {
-  original = finding.template.original
   for trial in finding.trials {
     if trial.outcome is not :passed { continue }
     [rule] = broken_rules(finding.template, trial.input).keys() else continue
     for limit in finding.limits.filter(limit => limit.rule == rule) {
-      expect how_far(limit.input, original) <= how_far(trial.input, original)
+      expect rank(finding.template, rule, limit.input) <= rank(finding.template, rule, trial.input)
     }
   }
+}
+
+// A limit is the nearest to its rule's bound, if there is one, and then to the original.
+fn rank(template: Template, rule: Rule, input: Tree) -> (Int, (Int, Int)) {
+  var beyond: Int? = none
+  if rule is :condition(index) {
+    wildcard = template.wildcards[index]
+    if part_at(input, wildcard.places[0]) is some(value) and value.kind == wildcard.kind {
+      beyond = how_far_beyond(wildcard.condition, value)
+    }
+  }
+
+  (beyond else Int.max_value(), how_far(input, template.original))
 }
 
 // Only a pass or another failure shows that a rule matters. An invalid input doesn't.
