@@ -8,6 +8,7 @@ import ./src/condition
 import ./src/evidence
 import ./src/explain as engine
 import ./src/finding
+import ./src/gap
 import ./src/limits
 import ./src/options as settings
 import ./src/supply
@@ -26,6 +27,7 @@ pub type Options = settings.Options
 pub type Finding = finding.Finding
 pub type Template = template.Template
 pub type Wildcard = template.Wildcard
+pub type Gap = gap.Gap
 pub type Condition = condition.Condition
 pub type Rule = template.Rule
 pub type Limit = limits.Limit

@@ -1,7 +1,9 @@
 // The trees, generators and outcomes that the tests share.
 import random
 import ./evidence { Outcome }
-import ./tree { Tree }
+import ./gap { Gap }
+import ./template { Template }
+import ./tree { Place, Tree }
 
 pub fn int(number: Int) -> Tree { Tree.number("int", number) }
 
@@ -24,4 +26,16 @@ pub fn hundreds(kind: Str, edit rng: random.Rng) -> Tree? {
 
 pub fn fails_if(is_bad: Bool) -> Outcome {
   if is_bad { :failed("boom") } else { :passed }
+}
+
+// A gap for ints, in place of a list's items from `start` up to `end`.
+pub fn int_gap(start: Size, end: Size, list: Place = []) -> Gap {
+  Gap { kind: "int", list, start, end }
+}
+
+// Returns a template with a gap for ints at each of these spots in a list.
+pub fn with_gaps_at(take template: Template, spots: [Size], list: Place = []) -> Template {
+  var wider = template
+  for spot in spots { wider = wider.with_gap(int_gap(spot, spot, list)) }
+  wider
 }

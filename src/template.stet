@@ -1,12 +1,15 @@
-// A template is the original failure with wildcards in place of some of its parts.
+// A template is the original failure with wildcards in place of some of its parts, and gaps in
+// some of its lists.
 
 part proofs/template
 
 import ./condition { Condition }
+import ./gap { Gap, item_kind }
 import ./meaning {
   breaks, child_at, differs_at, fills, is_instance, is_same_node, is_uneven, is_unsuited, keeps,
   part_at, reaches, replaces, stands_at, suits,
 }
+import ./pattern { Matcher, Pattern, pattern_of }
 import ./tree { Label, Place, Tree, format_node, is_within, on_one_line, overlap }
 
 // Stands for any value of a kind that meets a condition. If it has several places, they all hold
@@ -129,14 +132,21 @@ fn Outline.opened(self, place: [Size]) -> Outline {
   :fixed(kind, label, opened)
 }
 
+// With no gaps, there's only one way to line an input up, and an outline checks that quickly.
+type Layout = rigid(Outline) | elastic(Pattern)
+
 pub type Template {
   pub readonly original: Tree,
   // These are in reading order, which gives them their names.
   pub readonly wildcards: List<Wildcard>,
-  outline: Outline,
+  // These are in reading order too, and no two are neighbors.
+  pub readonly gaps: List<Gap> = [],
+  layout: Layout,
 }
-  claim follows(@original, @outline)
-  claim outlines(@outline, @original, [], places_of(@wildcards))
+  claim @gaps.is_empty() == (@layout is :rigid(_))
+  claim if @layout is :rigid(outline) {
+    follows(@original, outline) and outlines(outline, @original, [], places_of(@wildcards))
+  }
   claim every wildcard in @wildcards { fills(@original, wildcard) }
 
 // Returns the template that only the original fits.
@@ -145,7 +155,7 @@ internal fn Template.exact(original: Tree) -> Template {
 
   outline = outline_of(original)
   proof closed_outlines(outline, original, [])
-  Template { original, wildcards: [], outline }
+  Template { original, wildcards: [], layout: :rigid(outline) }
 }
 
 // Returns this template with one more wildcard.
@@ -157,7 +167,8 @@ internal fn Template.widened(self, wildcard: Wildcard) -> Template {
   claim result.original == @original and is_permutation(result.wildcards, @wildcards + [wildcard])
   claim if @wildcards.is_empty() { identical(result.wildcards, [wildcard]) }
 
-  var outline = @outline
+  :rigid(current) = @layout else panic("wildcards are found before gaps")
+  var outline = current
   spec open = places_of(@wildcards)
   for done, place in wildcard.places {
     // The outline is open at the earlier wildcards' places, and at those of this one so far.
@@ -172,16 +183,55 @@ internal fn Template.widened(self, wildcard: Wildcard) -> Template {
   wildcards.sort_by(each => each.places[0][..])
   proof adding_adds_its_places(@wildcards, wildcard, wildcards)
   proof same_places_inside(outline, @original, [], open + wildcard.places, places_of(wildcards))
-  Template { original: @original, wildcards, outline }
+  Template { original: @original, wildcards, layout: :rigid(outline) }
 }
 
-// Whether an input is the original with a suitable value in place of each wildcard.
+// Returns this template with one more gap, which joins its neighbors and takes the place of any
+// wildcards that it covers.
+internal fn Template.with_gap(self, gap: Gap) -> Template {
+  require @has_room_for(gap)
+
+  wildcards = @wildcards.filter(wildcard => not is_covered_by(gap, wildcard.places[0]))
+  var gaps = @gaps.filter(other => not gap.touches(other)) + [gap.joined(@gaps)]
+  gaps.sort_by(each => each.position())
+  pattern = pattern_of(@original, [], wildcards, gaps)
+  Template { original: @original, wildcards, gaps, layout: :elastic(pattern) }
+}
+
+fn is_covered_by(gap: Gap, place: [Size]) -> Bool {
+  place.last() is some(index) and gap.covers(place[..place.size - 1], index)
+}
+
+// Whether a gap is in a list of its kind of items, outside the wildcards, and only covers wildcards
+// that have no condition and no tie.
+internal fn Template.has_room_for(self, gap: Gap) -> Bool {
+  list = @original.at(gap.list) else return false
+  for index in gap.start..gap.end {
+    if not @is_free(copy gap.list + [index]) { return false }
+  }
+
+  item_kind(list) == gap.kind and gap.end <= list.children.size and not @is_open(gap.list)
+}
+
+// Whether an input is the original with a suitable value in place of each wildcard, and any items
+// of the right kind in each gap.
 pub fn Template.fits(self, input: Tree) -> Bool {
-  claim result == is_instance(input, @original, @wildcards)
+  claim if @gaps.is_empty() { result == is_instance(input, @original, @wildcards) }
   claim if input == @original { result }
 
-  proof following_is_keeping(input, @outline, @original, [], @wildcards)
-  @outline.matches(input) and @wildcards.all(wildcard => wildcard.accepts(input))
+  match @layout {
+    :rigid(outline) => {
+      proof following_is_keeping(input, outline, @original, [], @wildcards)
+      outline.matches(input) and @wildcards.all(wildcard => wildcard.accepts(input))
+    }
+    :elastic(pattern) => Matcher { wildcards: @wildcards }.accepts(pattern, input)
+  }
+}
+
+// Whether a wildcard or a gap stands at this place, or above it.
+fn Template.is_open(self, place: [Size]) -> Bool {
+  @wildcards.any(wildcard => wildcard.places.any(taken => is_within(place, taken)))
+    or @gaps.any(gap => is_covered_by(gap, place.first_items(gap.list.size + 1)))
 }
 
 // Whether a wildcard stands at this place, above it or inside it.
@@ -206,8 +256,7 @@ pub type Rule =
 internal fn Template.rules(self) -> List<Rule> {
   var rules = List<Rule>()
   for place in @original.places() {
-    is_open = @wildcards.any(wildcard => wildcard.places.any(taken => is_within(place, taken)))
-    if not is_open { rules.push(:exact(place)) }
+    if not @is_open(place) { rules.push(:exact(place)) }
   }
 
   for index, wildcard in @wildcards {
@@ -261,14 +310,15 @@ fn Template.mismatches(self, input: Tree) -> List<Place> {
     result.has(place) == differs_at(input, @original, [], place, @wildcards)
   }
 
+  :rigid(outline) = @layout else panic("a list with gaps has no one place for each item")
   prove every place: Place {
-    strays_at(input, @outline, [], place) == differs_at(input, @original, [], place, @wildcards)
+    strays_at(input, outline, [], place) == differs_at(input, @original, [], place, @wildcards)
   } by {
-    straying_is_differing(input, @outline, @original, [], place, @wildcards)
+    straying_is_differing(input, outline, @original, [], place, @wildcards)
   }
 
   var found = List<Place>()
-  @outline.find_mismatches(input, [], edit found)
+  outline.find_mismatches(input, [], edit found)
   found
 }
 
@@ -293,21 +343,24 @@ pub fn Template.describe(self, rule: Rule) -> Text {
   }
 }
 
-// Writes the template with a name for each wildcard, as in `div(?a, ?a)`.
+// Writes the template with a name for each wildcard, as in `div(?a, ?a)` or `[..., ?a]`.
 pub fn Template.shape(self) -> Text {
   var names = Map<Place, Text>()
   for index, wildcard in @wildcards {
     for place in wildcard.places { names[place] = wildcard_name(index) }
   }
 
-  format_part(@original, [], names)
+  @format_part(@original, [], names)
 }
 
-fn format_part(part: Tree, place: Place, names: Map<Place, Text>) -> Text {
+fn Template.format_part(self, part: Tree, place: Place, names: Map<Place, Text>) -> Text {
   if names.get(place) is some(name) { return name }
   var children = List<Text>()
-  for index, child in part.children {
-    children.push(format_part(child, copy place + [index], names))
+  for index in 0..=part.children.size {
+    if @gaps.any(gap => gap.start == index and gap.list == place) { children.push("...") }
+    if part.children.get(index) is some(child) and not @gaps.any(gap => gap.covers(place, index)) {
+      children.push(@format_part(child, copy place + [index], names))
+    }
   }
 
   format_node(part.label, children)

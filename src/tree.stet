@@ -104,9 +104,11 @@ internal fn format_node(label: Label, children: [Text]) -> Text {
   if children.is_empty() { head } else { "{head}({inner})" }
 }
 
-// Whether a bare tag could be taken for a wildcard, a number, a text, other nodes or nothing.
+// Whether a bare tag could be taken for a wildcard, a gap, a number, a text, other nodes or
+// nothing.
 fn could_be_misread(tag: Str) -> Bool {
   tag.bytes.first() is none | some('"' | '\'')
+    or tag == "..."
     or tag.to_int() is not none
     or tag.words().any(word => word.starts_with("?"))
     or tag.char_list().any(char => {

@@ -39,6 +39,8 @@ test written_tag {
   "null?" => "null?"
   "x'"    => "x'"
   "1.5"   => "1.5"
+  ".."    => ".."
+  "..."   => "'...'"
   "-1"    => "'-1'"
   ""      => "''"
   ","     => "','"
