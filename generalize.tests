@@ -572,13 +572,13 @@ test "the search for a limit tries the required number of near misses, and no mo
   original: List<Int> = match rule {
     :exact(_) => [-21]
     :condition(_) => [-1]
-    :equal(_) => [21, 21]
+    else => [21, 21]
   }
 
   limit: List<Int> = match rule {
     :exact(_) => [-21 + passing]
     :condition(_) => [passing]
-    :equal(_) => [21, 21 - passing]
+    else => [21, 21 - passing]
   }
 
   var calls = 0
@@ -590,7 +590,7 @@ test "the search for a limit tries the required number of near misses, and no mo
       is_bad = match rule {
         :exact(_) => n == original
         :condition(_) => n[0] < 0
-        :equal(_) => n[0] == n[1]
+        else => n[0] == n[1]
       }
 
       if is_bad { :failed("boom") } else if n == limit { :passed } else { :failed("bang") }

@@ -67,6 +67,7 @@ fn near_misses(template: Template, rule: Rule, supply: Supply, count: Size) -> L
       others = supply.replacements(part).filter(value => wildcard.admits(value))
       nearest(others, part, count).map(value => original.replaced(place, value))
     }
+    :no_gap(_, _) | :item_kind(_) => []
   }
 }
 

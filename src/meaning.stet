@@ -110,6 +110,7 @@ internal spec fn breaks(input: Tree, original: Tree, wildcards: [Wildcard], rule
     :condition(index) =>
       index < wildcards.size and is_unsuited(input, original, wildcards, wildcards[index])
     :equal(index) => index < wildcards.size and is_uneven(input, wildcards[index])
+    :no_gap(_, _) | :item_kind(_) => false
   }
 }
 

@@ -3,6 +3,7 @@
 
 part proofs/template
 
+import ./blame { fewest_broken }
 import ./condition { Condition }
 import ./gap { Gap, item_kind }
 import ./meaning {
@@ -21,6 +22,12 @@ internal fn Wildcard.admits(self, value: Tree) -> Bool {
   claim result == suits(value, self)
 
   value.kind == @kind and @condition.holds(value)
+}
+
+// Whether what's in one of this wildcard's places meets its condition. With no condition, it only
+// asks for the kind that the nodes above it take, so it's excused once one of those has changed.
+internal fn Wildcard.is_suited_by(self, value: read Tree?, is_excused: Bool) -> Bool {
+  (is_excused and @condition is :anything) or (value is some(tree) and @admits(tree))
 }
 
 // Says what the wildcard stands for, as in "any int that is negative".
@@ -112,7 +119,7 @@ fn Outline.find_mismatches(self, input: read Tree?, place: Place, edit found: Li
   }
 }
 
-fn child_of(parent: read Tree?, index: Size) -> read Tree? {
+internal fn child_of(parent: read Tree?, index: Size) -> read Tree? {
   claim result == child_at(parent, index)
 
   (try (try parent).children.get(index)).value
@@ -239,6 +246,8 @@ internal fn Template.overlaps(self, place: [Size]) -> Bool {
   @wildcards.any(wildcard => wildcard.places.any(taken => overlap(taken, place)))
 }
 
+internal fn Template.has_gaps_in(self, list: [Size]) -> Bool { @gaps.any(gap => gap.list == list) }
+
 // Whether a place has a wildcard with no condition and no tie.
 internal fn Template.is_free(self, place: Place) -> Bool {
   @wildcards.any(
@@ -248,15 +257,30 @@ internal fn Template.is_free(self, place: Place) -> Bool {
 
 // One thing that a template asks of an input. A wildcard is given by its index in the template.
 pub type Rule =
-  | exact(Place)     // The node here keeps its kind, its label and its number of children.
-  | condition(Size)  // This wildcard's value has the right kind, and meets its condition.
-  | equal(Size)      // This wildcard has the same value in all of its places.
+  // The node here keeps its kind, its label and its number of children. A list with gaps only needs
+  // enough of them.
+  | exact(Place)
+  // This wildcard's value has the right kind, and meets its condition.
+  | condition(Size)
+  // This wildcard has the same value in all of its places.
+  | equal(Size)
+  // The list here has gaps, but nothing is added after this many of the original's items.
+  | no_gap(Place, Size)
+  // The list here has gaps, and what's added to it has the kind of its own items.
+  | item_kind(Place)
 
 // Returns every rule that an input could break.
 internal fn Template.rules(self) -> List<Rule> {
   var rules = List<Rule>()
   for place in @original.places() {
-    if not @is_open(place) { rules.push(:exact(place)) }
+    if @is_open(place) { continue }
+    rules.push(:exact(place))
+    if not @has_gaps_in(place) { continue }
+    for spot in 0..=@original.part(place).children.size {
+      if not @gaps.any(gap => gap.opens(place, spot)) { rules.push(:no_gap(place, spot)) }
+    }
+
+    rules.push(:item_kind(place))
   }
 
   for index, wildcard in @wildcards {
@@ -267,8 +291,22 @@ internal fn Template.rules(self) -> List<Rule> {
   rules
 }
 
-// Says why an input doesn't fit. A rule about a part is also broken if that part has gone.
+// Says why an input doesn't fit, going by a way of lining it up that breaks the fewest rules. A
+// rule about a part is also broken if that part has gone.
 pub fn Template.broken_rules(self, input: Tree) -> List<Rule> {
+  claim if @gaps.is_empty() {
+    every rule: Rule {
+      result.has(rule) == breaks(input, @original, @wildcards, rule)
+    }
+  }
+
+  :elastic(pattern) = @layout else return @broken_in_place(input)
+  broken = Set.of(fewest_broken(pattern, @wildcards, input))
+  @rules().filter(rule => broken.has(rule))
+}
+
+// Returns the rules that an input breaks, for a template with no gaps.
+fn Template.broken_in_place(self, input: Tree) -> List<Rule> {
   claim every rule: Rule {
     result.has(rule) == breaks(input, @original, @wildcards, rule)
   }
@@ -281,13 +319,12 @@ pub fn Template.broken_rules(self, input: Tree) -> List<Rule> {
         == (breaks(input, @original, @wildcards, rule) and match rule {
           :exact(_) => true
           :condition(at) | :equal(at) => at < index
+          :no_gap(_, _) | :item_kind(_) => false
         })
     }
 
     is_suited = wildcard.places.all(place => {
-      // With no condition, a wildcard only asks for the kind that the nodes above it take.
-      (wildcard.condition is :anything and lies_in_any(place, mismatches))
-        or (input.at(place) is some(value) and wildcard.admits(value))
+      wildcard.is_suited_by(input.at(place), lies_in_any(place, mismatches))
     })
 
     prove is_suited != is_unsuited(input, @original, @wildcards, wildcard)
@@ -331,16 +368,28 @@ pub fn Template.describe(self, rule: Rule) -> Text {
       condition => "{wildcard_name(index)} must be {condition}"
     }
     :equal(index) => "each {wildcard_name(index)} must be the same"
-    :exact(place) => {
-      part = @original.part(place)
-      node = format_node(part.label, part.children.map(_ => "_"))
-      if place.is_empty() {
-        "the root must be {node}"
-      } else {
-        "the part at {place} must be {node}"
-      }
+    :exact(place) => "{part_name(place)} must be {@describe_node(place)}"
+    :no_gap(list, 0) => "nothing may come before the part at {list + [0]}"
+    :no_gap(list, spot) if spot == @original.part(list).children.size =>
+      "nothing may come after the part at {list + [spot - 1]}"
+    :no_gap(list, spot) =>
+      "nothing may come between the parts at {list + [spot - 1]} and {list + [spot]}"
+    :item_kind(list) => {
+      kind = on_one_line(@original.part(list + [0]).kind)
+      "each item added to {part_name(list)} must be of the kind {kind}"
     }
   }
+}
+
+fn part_name(place: Place) -> Text {
+  if place.is_empty() { "the root" } else { "the part at {place}" }
+}
+
+fn Template.describe_node(self, place: Place) -> Text {
+  part = @original.part(place)
+  if not @has_gaps_in(place) { return format_node(part.label, part.children.map(_ => "_")) }
+  covered = @gaps.filter(gap => gap.list == place).sum(gap => gap.end - gap.start)
+  "a list of {part.children.size - covered} or more"
 }
 
 // Writes the template with a name for each wildcard, as in `div(?a, ?a)` or `[..., ?a]`.

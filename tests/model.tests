@@ -18,7 +18,7 @@ pub fn part_at(tree: Tree, place: [Size]) -> Tree? {
   part
 }
 
-fn meets(value: Tree, condition: Condition) -> Bool {
+pub fn meets(value: Tree, condition: Condition) -> Bool {
   length = match value.label {
     :text(text) => text.size
     :list => value.children.size
