@@ -1,3 +1,4 @@
+import /tests/gap_model { how_far_lined_up }
 import ./samples { int, pair, row }
 
 test distance {
@@ -10,8 +11,32 @@ test distance {
 }
 
 test "a distance is the same both ways, and is zero only between equals" (a: Tree, b: Tree) {
-  expect distance(a, b) == distance(b, a)
-  expect (distance(a, b).0 == 0) == (a == b)
+  for pairing in Pairing.all {
+    expect distance(a, b, pairing) == distance(b, a, pairing)
+    expect (distance(a, b, pairing).0 == 0) == (a == b)
+  }
+}
+
+fn lined_up(a: Tree, b: Tree) -> Distance { distance(a, b, :lined_up) }
+
+fn table_of(rows: [List<Int>]) -> Tree { Tree.list("table", rows.map(numbers => row(numbers))) }
+
+test lined_up {
+  row([1, 2, 3]), row([9, 1, 2, 3])                         => (1, 0)
+  row([1, 2, 3, 4]), row([2, 3, 6])                         => (2, 2)
+  table_of([[1, 2]]), table_of([[5, 5], [0, 1, 2]])         => (4, 0)
+  pair(int(0), row([1, 2])), pair(int(0), row([2]))         => (1, 0)
+  pair(int(1), int(2)), Tree.node("pair", "pair", [int(2)]) => (2, 1)
+}
+
+type Row = List<u8> where it.size <= 3
+type Rows = List<Row> where it.size <= 4
+
+test "lists are lined up in the way that changes the least" (first: Rows, second: Rows) {
+  a = table_of(first.map(numbers => numbers.map(number => Int(number % 4))))
+  b = table_of(second.map(numbers => numbers.map(number => Int(number % 4))))
+  (changed, moved) = how_far_lined_up(a, b)
+  expect lined_up(a, b) == (changed, i128(moved))
 }
 
 test "the nearest values come without repeats" {

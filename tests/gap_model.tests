@@ -1,7 +1,7 @@
 // A slow, plain account of what gaps mean, which lists every way to line an input up. Like the rest
 // of the model, it only reads the package's data.
 import generalize { Place, Rule, Template, Tree }
-import ./model { meets, part_at }
+import ./model { all_places, how_far, meets, part_at }
 
 // What stands at one of the original's places, or was added at a spot in one of its lists.
 pub type Step = stands(Place, Tree?) | added(Place, Size, Tree)
@@ -104,3 +104,20 @@ fn is_kept(template: Template, place: Place, found: Tree?) -> Bool {
 pub fn ways_to_break(template: Template, input: Tree) -> List<Set<Rule>> {
   linings_up(template, input).map(lining_up => broken_by(template, lining_up))
 }
+
+// As `how_far`, but an item that's added to a list or removed from it changes only its own nodes.
+pub fn how_far_lined_up(a: Tree, b: Tree) -> (Int, Int) {
+  own = how_far(Tree { ..a, children: [] }, Tree { ..b, children: [] })
+  plus(own, between(a.children, b.children, a.label == :list and b.label == :list))
+}
+
+fn between(a: [Frozen<Tree>], b: [Frozen<Tree>], can_shift: Bool) -> (Int, Int) {
+  if a.is_empty() or b.is_empty() { return ((a + b).sum(item => all_places(item).size), 0) }
+  paired = plus(how_far_lined_up(a[0], b[0]), between(a[1..], b[1..], can_shift))
+  if not can_shift { return paired }
+  removed = plus(between(a[..1], [], true), between(a[1..], b, true))
+  added = plus(between([], b[..1], true), between(a, b[1..], true))
+  min(paired, min(removed, added))
+}
+
+fn plus(a: (Int, Int), b: (Int, Int)) -> (Int, Int) { (a.0 + b.0, a.1 + b.1) }
