@@ -108,5 +108,8 @@ test "the broken rules are those of a lining up that breaks the fewest" (seed: I
     (broken, ways) = (template.broken_rules(input), ways_to_break(template, input))
     expect ways.has(Set.of(broken)) and ways.all(way => way.size >= broken.size)
     expect template.fits(input) == broken.is_empty()
+
+    alone = ways.filter(way => way.size == 1 and broken.size == 1).flat_map(way => way.keys())
+    expect Set.of(template.sole_obstacles(input)) == Set.of(alone)
   }
 }

@@ -30,6 +30,11 @@ fn Bound.reach_of(self, value: Tree) -> i128 {
   @reach(value) else panic("a bound only stands at a value that it measures")
 }
 
+// Returns the values that this bound measures, starting with the farthest in.
+internal fn Bound.outward(self, values: [Tree]) -> List<Tree> {
+  values.filter(value => @reach(value) is not none).sorted_by(value => @reach_of(value))
+}
+
 // Returns the condition that puts this bound at a value, by its plain name if it has one.
 internal fn Bound.at(self, value: Tree) -> Condition {
   // It admits the value, and nothing that lies farther out.
@@ -59,8 +64,7 @@ internal fn bounds_wider_than(
   admitted = replacements.count(value => condition.holds(value))
   if admitted == replacements.size { return [] }
   Bound.all.filter_map(bound => {
-    measured = replacements.filter(value => bound.reach(value) is not none)
-    outward = measured.sorted_by(value => bound.reach_of(value))
+    outward = bound.outward(replacements)
     end = try outward.get(admitted)
     if bound.reach_of(end) > try bound.reach(part) { bound.at(end) } else { none }
   })

@@ -48,7 +48,7 @@ internal fn Finding.new(
     required: evidence.required,
     max_groups,
     trials: evidence.trials,
-    limits: nearest_limits(template, evidence.trials),
+    limits: nearest_limits(template, evidence.trials, :by_place),
     unconfirmed: unconfirmed_rules(template, evidence.trials, evidence.failure),
     not_fully_searched,
   }

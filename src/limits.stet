@@ -1,15 +1,15 @@
 // Finds the passing inputs that mark a template's limits: for each rule, the nearest input to the
-// original that breaks only that rule.
+// original that would fit without that rule.
 
 import ./bound { bound_of }
 import ./evidence { Evidence, Outcome, Trial }
 import ./meaning { breaks }
-import ./nearness { distance, nearest }
+import ./nearness { Pairing, distance, nearest }
 import ./supply { Supply }
 import ./template { Rule, Template }
 import ./tree { Tree }
 
-// An input that passed, and the one rule of the template that it breaks.
+// An input that passed, and a rule that's all that keeps it from fitting the template.
 pub data Limit { rule: Rule, input: Tree }
 
 // Whether a limit's input breaks its rule, and no other.
@@ -72,16 +72,16 @@ fn near_misses(template: Template, rule: Rule, supply: Supply, count: Size) -> L
 }
 
 // Returns the nearest passing trial for each rule that has one.
-internal fn nearest_limits(template: Template, trials: [Trial]) -> List<Limit> {
+internal fn nearest_limits(template: Template, trials: [Trial], pairing: Pairing) -> List<Limit> {
   claim every limit in result {
     trials.has(Trial { input: limit.input, outcome: :passed })
       and breaks_only_its_rule(limit, template)
   }
 
-  limits = trials.filter_map(trial => limit_marked_by(trial, template))
+  limits = trials.flat_map(trial => limits_marked_by(trial, template))
   template.rules().filter_map(rule => {
     nearest_to_the_bound(limits.filter(limit => limit.rule == rule), template)
-      .min_by(limit => distance(limit.input, template.original))
+      .min_by(limit => distance(limit.input, template.original, pairing))
   })
 }
 
@@ -96,22 +96,18 @@ fn nearest_to_the_bound(limits: [Limit], template: Template) -> List<Limit> {
 // Returns how far out a limit's value lies, if its rule is a bound that measures that value.
 fn reach_of(limit: Limit, template: Template) -> i128? {
   :condition(index) = limit.rule else return none
-  wildcard = template.wildcards[index]
-  bound = try bound_of(wildcard.condition)
-  value = try limit.input.at(wildcard.places[0])
-  if value.kind == wildcard.kind { bound.reach(value) } else { none }
+  template.reach_needed(index, try bound_of(template.wildcards[index].condition), limit.input)
 }
 
-fn limit_marked_by(trial: Trial, template: Template) -> Limit? {
-  claim if result is some(limit) {
+fn limits_marked_by(trial: Trial, template: Template) -> List<Limit> {
+  claim every limit in result {
     limit.input == trial.input
       and trial.outcome is :passed
       and breaks_only_its_rule(limit, template)
   }
 
-  if trial.outcome is not :passed { return none }
-  [rule] = template.broken_rules(trial.input) else return none
-  Limit { rule, input: trial.input }
+  if trial.outcome is not :passed { return [] }
+  template.sole_obstacles(trial.input).map(rule => Limit { rule, input: trial.input })
 }
 
 // Returns the rules that no trial showed to matter, by passing or failing in another way when it
@@ -120,7 +116,7 @@ internal fn unconfirmed_rules(template: Template, trials: [Trial], failure: Str)
   var confirmed = Set<Rule>()
   for trial in trials {
     if trial.outcome.bearing(failure) != :contradicts { continue }
-    if template.broken_rules(trial.input) is [rule] { confirmed.add(rule) }
+    confirmed.extend(template.sole_obstacles(trial.input))
   }
 
   // A wildcard with no condition asks only for its kind, which we take on trust.
@@ -128,5 +124,6 @@ internal fn unconfirmed_rules(template: Template, trials: [Trial], failure: Str)
     if wildcard.condition is :anything { confirmed.add(:condition(index)) }
   }
 
-  template.rules().filter(rule => not confirmed.has(rule))
+  // So does a gap.
+  template.rules().filter(rule => not confirmed.has(rule) and rule is not :item_kind(_))
 }

@@ -1,5 +1,5 @@
 import random
-import ./samples { int, pair, row }
+import ./samples { int, pair, row, with_gaps_at }
 import ./template { Wildcard }
 
 // Returns a supply that has just these values.
@@ -58,7 +58,7 @@ test "an operator only gets the original's operands if it takes their kinds" {
 }
 
 fn limits_among(template: Template, passes: [Tree]) -> List<Text> {
-  nearest_limits(template, passes.map(input => Trial { input, outcome: :passed }))
+  nearest_limits(template, passes.map(input => Trial { input, outcome: :passed }), :lined_up)
     .map(limit => "{limit.input}: {template.describe(limit.rule)}")
 }
 
@@ -68,4 +68,21 @@ test "a value that a bound doesn't measure is only its limit if there's no other
   odd_one = Tree.list("row", [each(Tree.node("int", "nan"), Tree.number("age", 0))])
   expect limits_among(template, [odd_one]) == ["{odd_one}: ?a must be negative"]
   expect limits_among(template, [odd_one, row([9])]) == ["[9]: ?a must be negative"]
+}
+
+test "one pass can be the limit of several rules" {
+  template = with_gaps_at(Template.exact(row([1, 2])), [2])
+  expect limits_among(template, [row([5, 5, 1, 2]), row([1, 1, 2])]) == [
+    "[1, 1, 2]: nothing may come before the part at [0]",
+    "[1, 1, 2]: nothing may come between the parts at [0] and [1]",
+    "[1, 1, 2]: the part at [1] must be 2",
+  ]
+}
+
+test "a bound's limit is lined up to bring its value nearest, if that breaks no other rule" {
+  negative = Template.exact(row([7, -1]))
+    .widened(Wildcard { kind: "int", places: [[1]], condition: :negative })
+  passes = [row([7, 5]), row([0, 7, 4]), row([7, 9, 9, 2, 8]), row([7, 9, 2, 8])]
+  expect limits_among(with_gaps_at(negative, [0, 1, 2]), passes)
+    == ["[7, 9, 2, 8]: ?a must be negative"]
 }

@@ -1,7 +1,7 @@
 // Decides whether an input can be lined up with a template that has gaps.
 
 import ./gap { Gap }
-import ./template { Wildcard }
+import ./template { Rule, Wildcard, child_of }
 import ./tree { Place, Tree }
 
 // A part of the original, with what a template has put there.
@@ -52,50 +52,88 @@ internal fn Pattern.takes_kind_of(self, item: Tree) -> Bool {
   @part.children.first() is some(first) and first.kind == item.kind
 }
 
-internal data Matcher { wildcards: [Wildcard] }
+// What a lining up has to meet.
+internal type Demand = every_rule | all_but(Rule)
 
-// Whether some one way of lining an input up meets every rule.
+internal data Matcher { wildcards: [Wildcard], demand: Demand = :every_rule }
+
+// Whether some one way of lining an input up meets the demand.
 internal fn Matcher.accepts(self, root: Pattern, input: Tree) -> Bool {
-  var parts = Set<Tree>()
-  if @wildcards.any(wildcard => wildcard.places.size > 1) { add_parts(input, edit parts) }
-  @can_tie(root, input, parts.keys(), [])
-}
-
-fn add_parts(tree: Tree, edit parts: Set<Tree>) {
-  parts.add(tree)
-  for child in tree.children { add_parts(child, edit parts) }
+  has_ties = @wildcards.any(wildcard => wildcard.places.size > 1)
+  @can_tie(root, input, if has_ties { input.distinct_parts() } else { [] }, [])
 }
 
 // Tries each of the input's parts as the value of each tie in turn. `values` has an entry for each
 // wildcard so far, which is none if it needs no one value. Once the values are chosen, each list
 // can be lined up by itself.
 fn Matcher.can_tie(self, root: Pattern, input: Tree, parts: [Tree], values: [Tree?]) -> Bool {
-  if values.size >= @wildcards.size { return @matches(root, input, values) }
-  if @wildcards[values.size].places.size == 1 {
+  if values.size >= @wildcards.size { return @matches(root, input, values, false) }
+  if @wildcards[values.size].places.size == 1 or @demand == :all_but(:equal(values.size)) {
     return @can_tie(root, input, parts, values + [none])
   }
 
   // If the input doesn't match with the later ties left open, no values for them will help.
-  @matches(root, input, values)
+  @matches(root, input, values, false)
     and parts.any(part => @can_tie(root, input, parts, values + [some(part)]))
 }
 
-fn Matcher.matches(self, pattern: Pattern, value: Tree, values: [Tree?]) -> Bool {
+// `is_excused` says that a node above this one has changed.
+fn Matcher.matches(
+  self,
+  pattern: Pattern,
+  value: read Tree?,
+  values: [Tree?],
+  is_excused: Bool,
+) -> Bool {
   if pattern.wildcard is some(index) {
     if values.get(index) is some(some(tied)) and value != tied { return false }
-    return @wildcards[index].admits(value)
+    return @wildcards[index].is_suited_by(value, is_excused)
+      or @demand == :all_but(:condition(index))
   }
 
-  if not pattern.is_kept_by(value) { return false }
-  if pattern.has_gaps {
-    return @earliest_start(pattern, 0, value.children, 0, values) == 0
+  is_kept = pattern.is_kept_by(value)
+  if not (is_kept or (@demand is :all_but(:exact(place)) and place == pattern.place)) {
+    return false
+  }
+
+  excuses = is_excused or not is_kept
+  if pattern.has_gaps and value is some(list) {
+    return if list.children.size < pattern.children.size {
+      @matches_too_few(pattern, list.children, values)
+    } else {
+      @earliest_start(pattern, 0, list.children, 0, values, excuses) == 0
+    }
   }
 
   for index, child in pattern.children {
-    if not @matches(child, value.children[index], values) { return false }
+    if not @matches(child, child_of(value, index), values, excuses) { return false }
   }
 
   true
+}
+
+// Whether every item can be lined up with one of a list's children, and the rest can do without.
+fn Matcher.matches_too_few(self, list: Pattern, items: [Frozen<Tree>], values: [Tree?]) -> Bool {
+  // For each index, whether the items from there on line up with the children that are done.
+  var ends = List.filled_by(items.size + 1, at => at == items.size)
+  for child in reverse list.children {
+    can_go = @matches(child, none, values, true)
+    for at in 0..ends.size {
+      ends[at] = (can_go and ends[at])
+        or (at < items.size and ends[at + 1] and @matches(child, items[at].value, values, true))
+    }
+  }
+
+  ends[0]
+}
+
+// Whether an item may be left over at a spot in a list.
+fn Matcher.can_skip(self, list: Pattern, spot: Spot, item: Tree) -> Bool {
+  has_room = spot.has_gap
+    or (@demand is :all_but(:no_gap(place, index)) and index == spot.index and place == list.place)
+  has_room
+    and (list.takes_kind_of(item)
+      or (@demand is :all_but(:item_kind(place)) and place == list.place))
 }
 
 // Returns `from` if the items from there on line up with what's left of a list once `done` of its
@@ -109,20 +147,20 @@ fn Matcher.earliest_start(
   items: [Frozen<Tree>],
   from: Size,
   values: [Tree?],
+  is_excused: Bool,
 ) -> Size? {
   var at = from, next = from
   while next <= items.size {
     for skipped in reverse at..next {
-      if not (list.spots[done].has_gap and list.takes_kind_of(items[skipped])) {
-        return skipped + 1
-      }
+      if not @can_skip(list, list.spots[done], items[skipped]) { return skipped + 1 }
     }
 
     at = next
     next = if done == list.children.size {
       items.size
-    } else if at < items.size and @matches(list.children[done], items[at], values) {
-      (try @earliest_start(list, done + 1, items, at + 1, values)) - 1
+    } else if at < items.size
+        and @matches(list.children[done], items[at].value, values, is_excused) {
+      (try @earliest_start(list, done + 1, items, at + 1, values, is_excused)) - 1
     } else {
       at + 1
     }

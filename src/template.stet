@@ -4,6 +4,7 @@
 part proofs/template
 
 import ./blame { fewest_broken }
+import ./bound { Bound }
 import ./condition { Condition }
 import ./gap { Gap, item_kind }
 import ./meaning {
@@ -303,6 +304,39 @@ pub fn Template.broken_rules(self, input: Tree) -> List<Rule> {
   :elastic(pattern) = @layout else return @broken_in_place(input)
   broken = Set.of(fewest_broken(pattern, @wildcards, input))
   @rules().filter(rule => broken.has(rule))
+}
+
+// Returns each rule that's all that keeps an input from fitting. With gaps there can be several,
+// each for another way of lining the input up.
+internal fn Template.sole_obstacles(self, input: Tree) -> List<Rule> {
+  :elastic(pattern) = @layout else {
+    broken = @broken_in_place(input)
+    return if broken.size == 1 { broken } else { [] }
+  }
+
+  if @fits(input) { return [] }
+  @rules().filter(rule => {
+    Matcher { wildcards: @wildcards, demand: :all_but(rule) }.accepts(pattern, input)
+  })
+}
+
+// Returns how far out a wildcard's bound would have to move for an input to fit, or none if no move
+// would do. That bound has to be all that keeps the input from fitting.
+internal fn Template.reach_needed(self, index: Size, bound: Bound, input: Tree) -> i128? {
+  wildcard = @wildcards[index]
+  :elastic(pattern) = @layout else {
+    value = try input.at(wildcard.places[0])
+    return if value.kind == wildcard.kind { bound.reach(value) } else { none }
+  }
+
+  outward = bound.outward(input.distinct_parts())
+  var moved = copy @wildcards
+  too_near = outward.partition_point(value => {
+    moved[index].condition = bound.at(value)
+    not Matcher { wildcards: moved }.accepts(pattern, input)
+  })
+
+  bound.reach(try outward.get(too_near))
 }
 
 // Returns the rules that an input breaks, for a template with no gaps.

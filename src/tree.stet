@@ -79,6 +79,18 @@ internal fn Tree.places(self) -> List<Place> {
   places
 }
 
+// Returns each different part of this tree, including the whole, in reading order.
+internal fn Tree.distinct_parts(self) -> List<Tree> {
+  var parts = Set<Tree>()
+  @add_parts(edit parts)
+  parts.keys()
+}
+
+fn Tree.add_parts(self, edit parts: Set<Tree>) {
+  parts.add(self)
+  for child in @children { child.add_parts(edit parts) }
+}
+
 // Whether a place is the outer one, or lies inside it.
 internal fn is_within(place: [Size], outer: [Size]) -> Bool {
   place.size >= outer.size and place[..outer.size] == outer
