@@ -1,6 +1,7 @@
 // The record of every trial, and the templates that it bears out. The search can propose whatever
 // it likes, since only this module runs the test or accepts a template.
 
+import ./gap { Gap }
 import ./meaning { is_instance, replaces }
 import ./template { Template, Wildcard }
 import ./tree { Tree }
@@ -31,13 +32,12 @@ internal fn Outcome.bearing(self, failure: Str) -> Bearing {
   }
 }
 
-// Whether a trial fits a template, had every wildcard replaced, and failed as the original did.
+// Whether a trial fits a template with every wildcard replaced and items in every gap, and failed
+// as the original did.
 internal fn Trial.supports(self, template: Template, failure: Str) -> Bool {
   claim result == is_support(self, template.original, template.wildcards, failure)
 
-  @outcome.bearing(failure) == :supports
-    and template.wildcards.all(wildcard => wildcard.is_replaced(@input, template.original))
-    and template.fits(@input)
+  @outcome.bearing(failure) == :supports and template.fits_all_changed(@input)
 }
 
 fn Trial.contradicts(self, template: Template, failure: Str) -> Bool {
@@ -191,6 +191,29 @@ internal fn Evidence.accept(edit self, wildcard: Wildcard) -> Bool {
   if @rules_out(wider) or not @bears_out(wider) or not @bears_out(alone) { return false }
   @accepted.push(wider)
   true
+}
+
+// Adds a gap to the template, if the trials bear the result out, and says whether they did.
+internal fn Evidence.accept_gap(edit self, gap: Gap) -> Bool {
+  template = @template()
+  wider = template.with_gap(gap)
+  joined = gap.joined(template.gaps)
+  if @rules_out(wider) or not @bears_out(wider) or not @bears_out_gap(joined) { return false }
+  @accepted.push(wider)
+  true
+}
+
+// Whether the required number of trials support a gap alone.
+fn Evidence.bears_out_gap(self, gap: Gap) -> Bool {
+  var support = 0
+  for trial in reverse @trials {
+    if support >= @required { return true }
+    if trial.outcome.bearing(@failure) == :supports and gap.is_only_change(trial.input, @original) {
+      support += 1
+    }
+  }
+
+  support >= @required
 }
 
 // Whether the required number of trials support a template.

@@ -1,4 +1,4 @@
-import ./samples { row }
+import ./samples { int_gap, row }
 
 const first = Wildcard { kind: "int", places: [[0]] }
 const second = Wildcard { kind: "int", places: [[1]] }
@@ -53,6 +53,45 @@ test "a late pass withdraws just the templates that it fits" {
   expect evidence.template().shape() == "[?a, 0]"
   evidence.see([5, 0], :passed)
   expect evidence.template().shape() == "[0, 0]"
+}
+
+test "a gap needs the required number of failures that only added items there" {
+  var evidence = new_evidence()
+  evidence.see([0, 5, 0])
+  evidence.see([0, 6, 0], :invalid)
+  for numbers in [[5, 0, 0], [1, 5, 0], [0, 5, 1]] { evidence.see(numbers) }
+  expect not evidence.accept_gap(int_gap(1, 1))
+  evidence.see([0, 5, 6, 0])
+  expect evidence.accept_gap(int_gap(1, 1))
+}
+
+test "a second gap needs trials of its own, and trials with items in both" {
+  var evidence = new_evidence()
+  for numbers in [[5, 0, 0], [6, 0, 0], [0, 0, 5]] { evidence.see(numbers) }
+  evidence.see([5, 0, 0, 5])
+  (alone, both) = ([0, 0, 6].list(), [6, 0, 0, 6].list())
+  (sooner, later) = each((alone, both), (both, alone))
+  evidence.see(sooner)
+  expect evidence.accept_gap(int_gap(0, 0)) and not evidence.accept_gap(int_gap(2, 2))
+  evidence.see(later)
+  expect evidence.accept_gap(int_gap(2, 2))
+}
+
+test "a gap needs trials that replace every wildcard too" {
+  var evidence = new_evidence()
+  for numbers in [[1, 0], [2, 0]] { evidence.see(numbers) }
+  for numbers in [[0, 0, 5], [0, 0, 6], [1, 0, 5]] { evidence.see(numbers) }
+  expect evidence.accept(first) and not evidence.accept_gap(int_gap(2, 2))
+  evidence.see([2, 0, 5])
+  expect evidence.accept_gap(int_gap(2, 2))
+}
+
+test "a pass rules a gap out, whenever it was tried" {
+  var evidence = new_evidence()
+  for numbers in [[5, 0, 0], [6, 0, 0]] { evidence.see(numbers) }
+  expect evidence.accept_gap(int_gap(0, 0))
+  evidence.see([0, 0, 0], :passed)
+  expect evidence.template().shape() == "[0, 0]" and not evidence.accept_gap(int_gap(0, 0))
 }
 
 test "the original isn't tested again" {

@@ -45,3 +45,33 @@ internal fn Gap.joined(self, others: [Gap]) -> Gap {
 
   joined
 }
+
+// Whether an input is the original with a run of items added in this gap, and no other change.
+internal fn Gap.is_only_change(self, input: Tree, original: Tree) -> Bool {
+  @is_only_change_below(input, original, @list)
+}
+
+fn Gap.is_only_change_below(self, value: Tree, part: Tree, path: [Size]) -> Bool {
+  added = value.children.size - part.children.size
+  if value.kind != part.kind or value.label != part.label { return false }
+  if path.is_empty() {
+    if added <= 0 { return false }
+    for spot in @start..=@end {
+      if spot <= part.children.size
+          and value.children[..spot] == part.children[..spot]
+          and value.children[spot + added..] == part.children[spot..]
+          and value.children[spot..spot + added].all(item => item.kind == @kind) {
+        return true
+      }
+    }
+
+    return false
+  }
+
+  index = path[0]
+  added == 0
+    and index < part.children.size
+    and value.children[..index] == part.children[..index]
+    and value.children[index + 1..] == part.children[index + 1..]
+    and @is_only_change_below(value.children[index], part.children[index], path[1..])
+}

@@ -53,7 +53,11 @@ internal fn Pattern.takes_kind_of(self, item: Tree) -> Bool {
 }
 
 // What a lining up has to meet.
-internal type Demand = every_rule | all_but(Rule)
+internal type Demand =
+  | every_rule
+  | all_but(Rule)
+  // Every rule, with items in every gap and every wildcard replaced.
+  | all_changed
 
 internal data Matcher { wildcards: [Wildcard], demand: Demand = :every_rule }
 
@@ -87,6 +91,7 @@ fn Matcher.matches(
 ) -> Bool {
   if pattern.wildcard is some(index) {
     if values.get(index) is some(some(tied)) and value != tied { return false }
+    if @demand is :all_changed and value == pattern.part { return false }
     return @wildcards[index].is_suited_by(value, is_excused)
       or @demand == :all_but(:condition(index))
   }
@@ -149,7 +154,8 @@ fn Matcher.earliest_start(
   values: [Tree?],
   is_excused: Bool,
 ) -> Size? {
-  var at = from, next = from
+  var at = from
+  var next = if @demand is :all_changed and list.spots[done].has_gap { from + 1 } else { from }
   while next <= items.size {
     for skipped in reverse at..next {
       if not @can_skip(list, list.spots[done], items[skipped]) { return skipped + 1 }

@@ -236,6 +236,15 @@ pub fn Template.fits(self, input: Tree) -> Bool {
   }
 }
 
+// Whether an input fits with every wildcard replaced, and with items in every gap.
+internal fn Template.fits_all_changed(self, input: Tree) -> Bool {
+  match @layout {
+    :rigid(_) => @wildcards.all(wildcard => wildcard.is_replaced(input, @original)) and @fits(input)
+    :elastic(pattern) =>
+      Matcher { wildcards: @wildcards, demand: :all_changed }.accepts(pattern, input)
+  }
+}
+
 // Whether a wildcard or a gap stands at this place, or above it.
 fn Template.is_open(self, place: [Size]) -> Bool {
   @wildcards.any(wildcard => wildcard.places.any(taken => is_within(place, taken)))
