@@ -288,8 +288,14 @@ test "three equal parts have three groups" {
 }
 
 test "the options have the defaults that the README gives" {
-  expect Options {}
-    == Options { required: 50, draws_per_replacement: 40, max_groups: 256, predicates: [], seed: 0 }
+  expect Options {} == Options {
+    required: 50,
+    draws_per_replacement: 40,
+    max_groups: 256,
+    predicates: [],
+    seed: 0,
+    gaps: false,
+  }
 }
 
 test "each wildcard is printed with a name of its own" {

@@ -129,6 +129,9 @@ internal fn Evidence.template(self) -> Template {
   @accepted.last() else Template.exact(@original)
 }
 
+// Returns how many of the wildcards and gaps that were accepted haven't been withdrawn.
+internal fn Evidence.standing(self) -> Size { @accepted.size }
+
 // Tests an input, and withdraws any template that the outcome contradicts.
 internal fn Evidence.run<E>(
   edit self,

@@ -42,5 +42,5 @@ pub fn explain<E>(
   start = Evidence.new(original, failure, options.required)
   var widened = search.widen(start, supply, options, rng, run_test)
   limits.explore(edit widened.evidence, supply, run_test)
-  Finding.new(widened.evidence, widened.not_fully_searched, options.max_groups)
+  Finding.new(widened.evidence, widened.not_fully_searched, options)
 }

@@ -2,6 +2,8 @@
 
 import ./evidence { Evidence, Trial, is_uncontradicted, lone_support_count, support_count }
 import ./limits { Limit, breaks_only_its_rule, nearest_limits, unconfirmed_rules }
+import ./nearness { Pairing }
+import ./options { Options }
 import ./report
 import ./template { Rule, Template }
 import ./tree { Tree }
@@ -14,13 +16,14 @@ pub type Finding {
   pub readonly max_groups: Size,
   // Every call of the test in order, apart from the first, which was for the original.
   pub readonly trials: List<Trial>,
-  // For each rule of the template, the nearest input that broke only that rule and passed, if any.
+  // For each rule of the template, the nearest input that passed and would fit without it, if any.
   pub readonly limits: List<Limit>,
   // The rules that weren't shown to matter. A part stays as it is if it had too few valid
   // replacements, and is then listed here unless one of them passed or failed in another way.
   pub readonly unconfirmed: List<Rule>,
   // The values whose places had more groups than `max_groups`, so a tie may have been missed.
   pub readonly not_fully_searched: List<Tree>,
+  internal pairing: Pairing,
 }
   claim every trial in @trials {
     if trial.outcome is :passed { not @template.fits(trial.input) }
@@ -36,7 +39,7 @@ pub type Finding {
 internal fn Finding.new(
   evidence: Evidence,
   not_fully_searched: [Tree],
-  max_groups: Size,
+  options: Options,
 ) -> Finding {
   claim result.template.original == evidence.original and result.required == evidence.required
   claim result.failure == evidence.failure and result.trials == evidence.trials
@@ -46,11 +49,12 @@ internal fn Finding.new(
     template,
     failure: evidence.failure,
     required: evidence.required,
-    max_groups,
+    max_groups: options.max_groups,
     trials: evidence.trials,
-    limits: nearest_limits(template, evidence.trials, :by_place),
+    limits: nearest_limits(template, evidence.trials, options.pairing()),
     unconfirmed: unconfirmed_rules(template, evidence.trials, evidence.failure),
     not_fully_searched,
+    pairing: options.pairing(),
   }
 }
 

@@ -75,3 +75,20 @@ fn Gap.is_only_change_below(self, value: Tree, part: Tree, path: [Size]) -> Bool
     and value.children[index + 1..] == part.children[index + 1..]
     and @is_only_change_below(value.children[index], part.children[index], path[1..])
 }
+
+internal type Run = List<Tree>
+
+internal data Filling { gap: Gap, run: Run }
+
+// Returns an input with each run in its gap. The input's lists have to be as long as the
+// original's.
+internal fn filled(take input: Tree, fillings: [Filling]) -> Tree {
+  var output = input
+
+  // A run moves the items after it, so the last one goes in first.
+  for filling in reverse fillings.sorted_by(each => each.gap.position()) {
+    output.splice(filling.gap.list, filling.gap.start, filling.gap.end, filling.run)
+  }
+
+  output
+}

@@ -1,6 +1,7 @@
 // How hard a search tries.
 
 import ./condition { Predicate }
+import ./nearness { Pairing }
 
 // The product of two of these is a number of draws, which has to fit in a list.
 pub type Count = Int where 1 <= it <= 1 << 24
@@ -17,7 +18,14 @@ pub data Options {
   // Conditions to try as well as the built-in ones.
   predicates: List<Predicate> = [],
   seed: Int = 0,
+  // Whether to look for gaps in lists. The test then gets lists of any length.
+  gaps: Bool = false,
 }
 
 // How many values are drawn of each kind.
 internal fn Options.draws(self) -> Size { @required * @draws_per_replacement }
+
+// How lists are compared when a finding picks the inputs that are nearest to the original.
+internal fn Options.pairing(self) -> Pairing {
+  if @gaps { :lined_up } else { :by_place }
+}

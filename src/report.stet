@@ -47,6 +47,7 @@ fn other_failures(finding: Finding) -> List<Text> {
   }
 
   inputs_by_reason.map((reason, inputs) => {
-    "{nearest(inputs, finding.template.original, 1)[0]} fails with: {on_one_line(reason)}"
+    input = nearest(inputs, finding.template.original, 1, finding.pairing)[0]
+    "{input} fails with: {on_one_line(reason)}"
   })
 }

@@ -1,9 +1,12 @@
 // Proposes wildcards, largest parts first, and runs the trials that decide each one.
 
+part gap_search
+
 import random
 import ./bound { Bound, bound_of, bounds_wider_than }
 import ./condition { Condition, conditions_for }
 import ./evidence { Bearing, Evidence, Outcome }
+import ./gap { Filling, Gap, Run, filled, item_kind }
 import ./groups { has_more_groups, smaller_groups }
 import ./options { Options }
 import ./supply { Probe, Supply, edge_cases }
@@ -38,7 +41,9 @@ type Search {
   choices: Map<List<Place>, Choices> = Map(),
   // These had too few valid replacements with no condition, and a condition would leave fewer.
   hopeless: Map<List<Place>, Stage> = Map(),
-  // Whether a wildcard has been withdrawn, so that larger parts are due another try.
+  // The runs that supported each gap that was tried alone. There are none if it didn't hold.
+  runs: Map<Gap, List<Run>> = Map(),
+  // Whether a wildcard or a gap has been withdrawn, so that earlier ones are due another try.
   must_restart: Bool = false,
   not_fully_searched: List<Tree> = [],
 }
@@ -46,7 +51,7 @@ type Search {
 // What a search found, and the values whose places had too many groups to try them all.
 internal data Widened { evidence: Evidence, not_fully_searched: List<Tree> }
 
-// Adds as many wildcards to the evidence's template as the trials allow.
+// Adds as many wildcards and gaps to the evidence's template as the trials allow.
 internal fn widen<E>(
   take evidence: Evidence,
   supply: Supply,
@@ -64,13 +69,21 @@ internal fn widen<E>(
   var search = Search { evidence, supply, options, rng }
 
   // This ends, because each restart follows a trial that rules out one more template for good.
-  var next = 0
-  while next < parts.size {
-    search.generalize(parts[next], run_test)
-    next = if replace(edit search.must_restart, false) { 0 } else { next + 1 }
+  loop {
+    if search.evidence.template().gaps.is_empty() { search.add_wildcards(parts, run_test) }
+    if options.gaps and not search.must_restart { search.add_gaps(run_test) }
+    if not replace(edit search.must_restart, false) { break }
   }
 
   Widened { evidence: search.evidence, not_fully_searched: search.not_fully_searched }
+}
+
+fn Search.add_wildcards<E>(edit self, parts: [Part], run_test: fn(Tree) -> Outcome fails E)
+    fails E {
+  for part in parts {
+    @generalize(part, run_test)
+    if @must_restart { return }
+  }
 }
 
 // The largest come first, so a part is always tried before anything inside it.
@@ -454,27 +467,39 @@ fn Search.try_combination<E>(
   run_test: fn(Tree) -> Outcome fails E,
 ) -> Bearing fails E {
   bearing = @try_input(input, run_test)
-  if bearing == :contradicts { @isolate_cause(template, input, run_test) }
+  if bearing == :contradicts { @isolate_cause(template, input, [], run_test) }
   bearing
 }
 
-// Undoes each replacement that a contradicting input doesn't need. If the newest wildcard wasn't to
-// blame, one of these trials contradicts an earlier one, which the evidence then withdraws.
+// Undoes each filling and replacement that a contradicting input doesn't need. If the newest
+// wildcard or gap wasn't to blame, one of these trials contradicts an earlier one, which the
+// evidence then withdraws.
 fn Search.isolate_cause<E>(
   edit self,
   template: Template,
-  input: Tree,
+  replaced: Tree,
+  fillings: [Filling],
   run_test: fn(Tree) -> Outcome fails E,
 ) fails E {
-  standing = @evidence.template().wildcards.size
-  var simplest = input
+  standing = @evidence.standing()
+  var needed = copy fillings
+  for filling in fillings {
+    fewer = needed.filter(other => other.gap != filling.gap)
+    if @try_input(filled(replaced, fewer), run_test) == :contradicts { needed = fewer }
+  }
+
+  var simplest = replaced
   for wildcard in template.wildcards {
     simpler = wildcard.filled(simplest, template.original.part(wildcard.places[0]))
     if simpler == simplest { continue }
-    if @try_input(simpler, run_test) == :contradicts { simplest = simpler }
+    if @try_input(filled(simpler, needed), run_test) == :contradicts { simplest = simpler }
   }
 
-  @must_restart = @evidence.template().wildcards.size < standing
+  @restart_if_withdrawn(standing)
+}
+
+fn Search.restart_if_withdrawn(edit self, stood: Size) {
+  @must_restart = @evidence.standing() < stood
 
   // A part may have been invalid only beside a wildcard that has now gone.
   if @must_restart { @hopeless.retain((_, stage) => stage == :alone) }

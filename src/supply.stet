@@ -54,6 +54,9 @@ fn with_repeats_last(draws: [Tree]) -> List<Tree> {
   seen.keys() + repeats
 }
 
+// Returns every draw of one of the original's kinds, in the order to try them.
+internal fn Supply.draws(self, kind: Str) -> [Tree] { @draws_by_kind[kind] }
+
 // Returns the draws that could replace a part of the original, in the order to try them.
 internal fn Supply.replacements(self, part: Tree) -> List<Tree> {
   @draws_by_kind[part.kind].filter(value => value != part)

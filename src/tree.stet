@@ -69,6 +69,15 @@ fn Tree.put(edit self, place: [Size], part: Tree) {
   }
 }
 
+// Puts other items in place of those from `start` up to `end`, in the list at a place.
+internal fn Tree.splice(edit self, list: [Size], start: Size, end: Size, items: [Tree]) {
+  if list.is_empty() {
+    @children.replace_range(start, end, items.map(item => Frozen.of(item)))
+  } else {
+    @children[list[0]].edit_value(child => child.splice(list[1..], start, end, items))
+  }
+}
+
 // Returns every place in this tree, in reading order, with each part before its children.
 internal fn Tree.places(self) -> List<Place> {
   var places: List<Place> = [[]]

@@ -1,0 +1,153 @@
+// Proposes gaps from left to right, and runs the trials that decide each one.
+
+part of search
+
+// A gap's support has runs of each length up to this.
+const short_run = 3
+
+// A failure may need a short list, so a run of this length is tried as well.
+const long_run = 20
+
+fn Search.add_gaps<E>(edit self, run_test: fn(Tree) -> Outcome fails E) fails E {
+  for gap in possible_gaps(@evidence.original, []) {
+    standing = @evidence.standing()
+    @propose_gap(gap, run_test)
+    @restart_if_withdrawn(standing)
+    if @must_restart { return }
+  }
+}
+
+// Returns a gap for each spot in a part's lists, from left to right.
+fn possible_gaps(part: Tree, list: Place) -> List<Gap> {
+  var gaps = List<Gap>()
+  kind_of_items = item_kind(part)
+  for spot in 0..=part.children.size {
+    if kind_of_items is some(kind) { gaps.push(Gap { kind, list, start: spot, end: spot }) }
+
+    if part.children.get(spot) is some(child) {
+      gaps.append(possible_gaps(child, copy list + [spot]))
+    }
+  }
+
+  gaps
+}
+
+// Tries a gap alone, then with the wildcards and the gaps found so far, and keeps it if it holds.
+fn Search.propose_gap<E>(edit self, gap: Gap, run_test: fn(Tree) -> Outcome fails E) fails E {
+  template = @evidence.template()
+  if not template.has_room_for(gap) { return }
+  wider = template.with_gap(gap)
+  if wider.gaps == template.gaps or @evidence.rules_out(wider) { return }
+
+  if not @runs.has(gap) { @runs[gap] = @try_gap_alone(gap, run_test) else [] }
+  if @held_alone(gap) and @try_gaps_together(wider, run_test) == :holds {
+    _ = @evidence.accept_gap(gap)
+  }
+}
+
+fn Search.held_alone(self, gap: Gap) -> Bool { @runs.get(gap) is some([_, ..]) }
+
+// Fills one gap, and leaves the rest of the original as it is. If it holds, returns the runs that
+// support it.
+fn Search.try_gap_alone<E>(edit self, gap: Gap, run_test: fn(Tree) -> Outcome fails E) -> List<Run>?
+    fails E {
+  // A failure may be undone by one of its own steps, and a random item is seldom one of those.
+  for item in Set.of(@evidence.original.part(gap.list).children.map(child => child.value)) {
+    if @try_run(gap, [item], run_test) == :contradicts { return none }
+  }
+
+  draws = copy @supply.draws(gap.kind)
+  drawn = Set.of(draws).keys()
+  var runs = List<Run>(), confirmed = List<Tree>(), invalid = Set<Run>()
+  for attempt, draw in draws {
+    for length in 1..=short_run {
+      if runs.size >= @options.required and runs.any(run => run.size == length) { continue }
+
+      // As for wildcards together, every other run is made of items that have been valid.
+      items = if attempt % 2 == 1 and not confirmed.is_empty() { confirmed[..] } else { drawn[..] }
+      run: Run = if length == 1 { [draw] } else { random_run(items, length, edit @rng) }
+      if invalid.has(run) { continue }
+      match @try_run(gap, run, run_test) {
+        :supports => {
+          confirmed.extend(run)
+          runs.push(run)
+        }
+        :neither => _ = invalid.add(run)
+        :contradicts => return none
+      }
+    }
+  }
+
+  if runs.size < @options.required { return none }
+  if @is_refuted_by_a_long_run(gap, confirmed, drawn, run_test) { none } else { runs }
+}
+
+// A long run only repeats an item once it has used them all, since a repeat may well be invalid.
+fn Search.is_refuted_by_a_long_run<E>(
+  edit self,
+  gap: Gap,
+  confirmed: [Tree],
+  drawn: [Tree],
+  run_test: fn(Tree) -> Outcome fails E,
+) -> Bool fails E {
+  for attempt in 0..@options.required {
+    var items = Set.of(if attempt % 2 == 0 { confirmed } else { drawn }).keys()
+    @rng.shuffle(edit items)
+    bearing = @try_run(gap, List.filled_by(long_run, at => items[at % items.size]), run_test)
+    if bearing != :neither { return bearing == :contradicts }
+  }
+
+  false
+}
+
+fn Search.try_run<E>(
+  edit self,
+  gap: Gap,
+  run: Run,
+  run_test: fn(Tree) -> Outcome fails E,
+) -> Bearing fails E {
+  @try_input(filled(copy @evidence.original, [Filling { gap, run }]), run_test)
+}
+
+fn random_run(items: [Tree], length: Size, edit rng: random.Rng) -> Run {
+  List.filled_by(length, _ => items[rng.below(items.size)])
+}
+
+// Puts items in all of a template's gaps, and replaces all of its wildcards, at once.
+fn Search.try_gaps_together<E>(
+  edit self,
+  template: Template,
+  run_test: fn(Tree) -> Outcome fails E,
+) -> Verdict fails E {
+  var support = 0
+  for attempt in 0..@options.draws() {
+    // Many gaps make a long list, which may be invalid, so some inputs only have the shorter runs.
+    (only_confirmed, longest) = (attempt % 2 == 1, attempt % short_run + 1)
+    replaced = @random_input(template.wildcards, only_confirmed)
+    fillings = template.gaps.map(gap => @random_filling(gap, longest, only_confirmed))
+    match @try_input(filled(replaced, fillings), run_test) {
+      :supports => support += 1
+      :neither => {}
+      :contradicts => {
+        @isolate_cause(template, replaced, fillings, run_test)
+        return :refuted
+      }
+    }
+
+    if support == @options.required { return :holds }
+  }
+
+  :undecided(:together)
+}
+
+fn Search.random_filling(edit self, gap: Gap, longest: Size, only_confirmed: Bool) -> Filling {
+  length = 1 + @rng.below(longest)
+  if not only_confirmed {
+    return Filling { gap, run: random_run(@supply.draws(gap.kind), length, edit @rng) }
+  }
+
+  // Of the runs that were valid alone, this picks at random among the nearest to that length.
+  runs = @runs[gap]
+  run = runs.min_by(each => ((each.size - length).abs(), @rng.below(runs.size)))
+  Filling { gap, run: run else panic("a gap holds alone before it's tried with others") }
+}

@@ -1,0 +1,209 @@
+// Examples of searches with gaps, as a user of the package would see them.
+import generalize { Finding, Gap, Options, Outcome, Tree }
+import random
+import /src/samples { fails_if, hundreds, int, numbers_in, pair, row }
+
+const with_gaps = Options { gaps: true }
+
+fn explain_row(
+  numbers: [Int],
+  judge: fn([Int]) -> Outcome,
+  options: Options = with_gaps,
+) -> Finding {
+  generalize.explain(row(numbers), hundreds, input => judge(numbers_in(input)), options)
+}
+
+fn fails_on_twins(numbers: [Int]) -> Outcome { fails_if(Set.of(numbers).size < numbers.size) }
+
+test "two equal items can be anywhere in a list" {
+  template = explain_row([0, 0], fails_on_twins).template
+  expect "{template}" == "[..., ?a, ..., ?a, ...] where ?a is any int"
+  expect template.gaps
+    == [0, 1, 2].map(spot => Gap { kind: "int", list: [], start: spot, end: spot })
+  expect template.fits(row([5, 1, 7, 1]))
+  expect not template.fits(row([1, 2, 3])) and not template.fits(row([1]))
+  expect not template.fits(row(List.filled_by(1000, index => index)))
+}
+
+test "with gaps off, a list keeps its length" {
+  finding = explain_row([0, 0], fails_on_twins, Options {})
+  expect "{finding.template}" == "[?a, ?a] where ?a is any int"
+  expect finding.trials.all(trial => trial.input.children.size == 2)
+}
+
+fn operation(name: Str, key: Int, value: Int = 0) -> Tree {
+  operands = [Tree.number("key", key), int(value)]
+  Tree.node("operation", name, operands[..if name == "put" { 2 } else { 1 }])
+}
+
+fn cache_parts(kind: Str, edit rng: random.Rng) -> Tree? {
+  key = rng.between(1, 1_000_000)
+  match kind {
+    "key" => Tree.number(kind, key)
+    "operation" => operation(["put", "del", "get"][rng.below(3)], key, rng.between(-100, 100))
+    else => hundreds(kind, edit rng)
+  }
+}
+
+fn gets_a_deleted_key(script: Tree) -> Outcome {
+  var is_deleted = Map<Tree, Bool>()
+  for step in script.children {
+    key: Tree = step.children[0]
+    match step.label {
+      :tag("put") => is_deleted[key] = false
+      :tag("del") if is_deleted.has(key) => is_deleted[key] = true
+      :tag("get") if is_deleted.get(key) == true => return :failed("stale")
+      else => {}
+    }
+  }
+
+  :passed
+}
+
+test "a list's own item can rule a gap out" {
+  script = Tree.list("script", ["put", "del", "get"].map(name => operation(name, 0)))
+  finding = generalize.explain(script, cache_parts, gets_a_deleted_key, with_gaps)
+  expect "{finding.template}"
+    == "[..., put(?a, ?b), ..., del(?a), get(?a), ...] where ?a is any key, ?b is any int"
+  expect finding.report().contains(
+    "\n  [put(0, 0), del(0), put(0, 0), get(0)] passes: "
+      + "nothing may come between the parts at [1] and [2]\n"
+  )
+}
+
+test "two lists can share an item anywhere" {
+  finding = generalize.explain(pair(row([0]), row([0])), hundreds, input => {
+    fails_if(input.children[0].children.any(item => input.children[1].children.has(item)))
+  }, with_gaps)
+
+  template = finding.template
+  expect template.shape() == "pair([..., ?a, ...], [..., ?a, ...])"
+  expect template.fits(pair(row([1, 2]), row([3, 2])))
+  expect template.broken_rules(pair(row([1, 1]), row([2, 2]))).map(rule => template.describe(rule))
+    == ["each ?a must be the same"]
+}
+
+fn short_rows(kind: Str, edit rng: random.Rng) -> Tree? {
+  if kind != "row" { return hundreds(kind, edit rng) }
+  row(List.filled_by(rng.below(5), _ => rng.between(-100, 100)))
+}
+
+test "a list inside a list has gaps too" {
+  finding = generalize.explain(Tree.list("table", [row([-1])]), short_rows, input => {
+    fails_if(input.children.any(each => numbers_in(each).any(number => number < 0)))
+  }, with_gaps)
+
+  expect "{finding.template}" == "[..., [..., ?a, ...], ...] where ?a is any int that is negative"
+  expect finding.template.gaps.map(gap => "{gap.kind} {gap.list} {gap.start}")
+    == ["row [] 0", "int [0] 0", "int [0] 1", "row [] 1"]
+}
+
+test "of two gaps that only hold alone, the left one is kept" {
+  finding = explain_row([7], n => fails_if(n.first() == 7 or n.last() == 7))
+  expect "{finding.template}" == "[..., 7]"
+  expect finding.report().contains(" passes: nothing may come after the part at [0]")
+}
+
+test "a run of 20 can rule a gap out, even if most items are invalid" {
+  (longer, least) = (each(Outcome.passed, :failed("bang")), each(-100, 0))
+  finding = explain_row([7], n => {
+    if n.any(number => number < least) { return :invalid }
+    if n.size > 8 { longer } else { fails_if(n.has(7)) }
+  })
+
+  expect "{finding.template}" == "[7]"
+}
+
+test "invalid inputs neither rule a gap out nor support one" {
+  unsigned =
+    explain_row([7], n => if n.any(each => each < 0) { :invalid } else { fails_if(n.has(7)) })
+  expect "{unsigned.template}" == "[..., 7, ...]"
+  single = explain_row([7], n => if n.size != 1 { :invalid } else { fails_if(n.has(7)) })
+  expect "{single.template}" == "[7]"
+}
+
+test "a gap gets each short run that's valid, however few are required" {
+  (required, invalid_size) = (each(1, 2, 50), each(2, 3, 4, 99))
+  finding = explain_row(
+    [700],
+    n => if n.size == invalid_size { :invalid } else { fails_if(n.last() == 700) },
+    Options { required, gaps: true },
+  )
+
+  expect finding.template.shape() == "[..., 700]"
+  drawn = finding.support().filter(trial => trial.input != row([700, 700]))
+  expect Set.of(drawn.map(trial => Int(trial.input.children.size)))
+    == Set.of([2, 3, 4, 21].filter(size => size != invalid_size))
+}
+
+test "the list's own items and the run of 20 don't count toward a gap" {
+  var left = each(4, 5)
+  expected = if left == 5 { "[..., 700]" } else { "[700]" }
+  finding = explain_row(
+    [700],
+    n => {
+      if n.size == 21 { left = 1000 }
+      if n.last() == 700 and n[0] != 700 {
+        if left == 0 { return :invalid }
+        left -= 1
+      }
+
+      fails_if(n.last() == 700)
+    },
+    Options { required: 5, gaps: true },
+  )
+
+  expect finding.template.shape() == expected
+}
+
+fn has_eight_ones_before_a_two(numbers: [Int]) -> Bool {
+  numbers.find_last_where(number => number == 2) is some(at)
+    and numbers[..at].count(number => number == 1) >= 8
+}
+
+test "nine items that stay can have ten gaps, even if each only has room for one item" {
+  longest = each(19, 1000)
+  finding = explain_row(List.filled(8, 1) + [2], n => {
+    if n.size > longest { :invalid } else { fails_if(has_eight_ones_before_a_two(n)) }
+  })
+
+  template = finding.template
+  expect "{template}" == "[{"..., 1, ".repeat(8)}..., 2, ...]" and template.gaps.size == 10
+  ones = List.filled(1000, 1)
+  expect not template.fits(row(ones)) and template.fits(row(ones + [2]))
+}
+
+// The first part is a wildcard until the test turns against it, once a list has grown.
+test "a pass among the gaps' trials can be blamed on a wildcard" {
+  var has_turned = false
+  finding = generalize.explain(pair(int(2), row([700])), hundreds, input => {
+    numbers = numbers_in(input.children[1])
+    if numbers.size > 1 { has_turned = true }
+    is_even = input.children[0].as_number() is some(number) and number % 2 == 0
+    fails_if(numbers.has(700) and (is_even or not has_turned))
+  }, with_gaps)
+
+  expect "{finding.template}" == "pair(?a, [..., 700, ...]) where ?a is any int that is even"
+}
+
+// The middle gap holds until the test turns against it, while the last one is being tried.
+test "a late pass is blamed on the gap that caused it" {
+  var has_turned = false
+  finding = explain_row([700, 800], n => {
+    first = n.find(700) else return :passed
+    last = n.find_last_where(number => number == 800) else return :passed
+    if last < n.size - 1 { has_turned = true }
+    fails_if(first < last and not (has_turned and n[first..last].any(number => number < 700)))
+  })
+
+  expect finding.template.shape() == "[..., 700, 800, ...]"
+}
+
+test "a tag of three dots isn't printed as a gap" {
+  original = Tree.list("row", [Tree.node("int", "...")])
+  finding = generalize.explain(original, hundreds, input => {
+    fails_if(input.children.last() == original.children[0])
+  }, with_gaps)
+
+  expect "{finding.template}" == "[..., '...']"
+}
