@@ -80,6 +80,9 @@ internal type Run = List<Tree>
 
 internal data Filling { gap: Gap, run: Run }
 
+// Returns the fillings that take out the items that these gaps cover.
+internal fn emptied(gaps: [Gap]) -> List<Filling> { gaps.map(gap => Filling { gap, run: [] }) }
+
 // Returns an input with each run in its gap. The input's lists have to be as long as the
 // original's.
 internal fn filled(take input: Tree, fillings: [Filling]) -> Tree {

@@ -17,12 +17,16 @@ fn Search.add_gaps<E>(edit self, run_test: fn(Tree) -> Outcome fails E) fails E 
   }
 }
 
-// Returns a gap for each spot in a part's lists, from left to right.
+// Returns a gap for each spot and each item in a part's lists, from left to right. An item's gap
+// takes in the spots on both sides of it, so it comes after them.
 fn possible_gaps(part: Tree, list: Place) -> List<Gap> {
   var gaps = List<Gap>()
   kind_of_items = item_kind(part)
   for spot in 0..=part.children.size {
-    if kind_of_items is some(kind) { gaps.push(Gap { kind, list, start: spot, end: spot }) }
+    if kind_of_items is some(kind) {
+      gaps.push(Gap { kind, list, start: spot, end: spot })
+      if spot > 0 { gaps.push(Gap { kind, list, start: spot - 1, end: spot }) }
+    }
 
     if part.children.get(spot) is some(child) {
       gaps.append(possible_gaps(child, copy list + [spot]))
@@ -38,11 +42,24 @@ fn Search.propose_gap<E>(edit self, gap: Gap, run_test: fn(Tree) -> Outcome fail
   if not template.has_room_for(gap) { return }
   wider = template.with_gap(gap)
   if wider.gaps == template.gaps or @evidence.rules_out(wider) { return }
+  if gap.start < gap.end and not @can_spare_item(gap, wider, run_test) { return }
 
   if not @runs.has(gap) { @runs[gap] = @try_gap_alone(gap, run_test) else [] }
   if @held_alone(gap) and @try_gaps_together(wider, run_test) == :holds {
     _ = @evidence.accept_gap(gap)
   }
+}
+
+// Whether items can be added beside the one that a gap would cover, and the original still fails
+// without it and those that already became gaps.
+fn Search.can_spare_item<E>(
+  edit self,
+  gap: Gap,
+  wider: Template,
+  run_test: fn(Tree) -> Outcome fails E,
+) -> Bool fails E {
+  [gap.start, gap.end].any(spot => @held_alone(Gap { ..gap, start: spot, end: spot }))
+    and @try_input(filled(wider.original, emptied(wider.gaps)), run_test) == :supports
 }
 
 fn Search.held_alone(self, gap: Gap) -> Bool { @runs.get(gap) is some([_, ..]) }
@@ -146,8 +163,10 @@ fn Search.random_filling(edit self, gap: Gap, longest: Size, only_confirmed: Boo
     return Filling { gap, run: random_run(@supply.draws(gap.kind), length, edit @rng) }
   }
 
-  // Of the runs that were valid alone, this picks at random among the nearest to that length.
-  runs = @runs[gap]
+  // A gap that covers several items was tried alone for one at a time.
+  runs = @runs[Gap { ..gap, start: max(gap.start, gap.end - 1) }]
+
+  // This picks at random among the runs that are nearest to that length.
   run = runs.min_by(each => ((each.size - length).abs(), @rng.below(runs.size)))
   Filling { gap, run: run else panic("a gap holds alone before it's tried with others") }
 }

@@ -6,7 +6,7 @@ import random
 import ./bound { Bound, bound_of, bounds_wider_than }
 import ./condition { Condition, conditions_for }
 import ./evidence { Bearing, Evidence, Outcome }
-import ./gap { Filling, Gap, Run, filled, item_kind }
+import ./gap { Filling, Gap, Run, emptied, filled, item_kind }
 import ./groups { has_more_groups, smaller_groups }
 import ./options { Options }
 import ./supply { Probe, Supply, edge_cases }

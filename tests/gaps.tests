@@ -207,3 +207,46 @@ test "a tag of three dots isn't printed as a gap" {
 
   expect "{finding.template}" == "[..., '...']"
 }
+
+fn has_negative(numbers: [Int]) -> Bool { numbers.any(number => number < 0) }
+
+test "the items that needn't be there become gaps" {
+  template = explain_row([4, 9, -1, 7], n => fails_if(has_negative(n))).template
+  expect "{template}" == "[..., ?a, ...] where ?a is any int that is negative"
+  expect template.gaps.map(gap => (gap.start, gap.end)) is [(0, 2), (3, 4)]
+  expect template.fits(row([-5]))
+}
+
+test "the items that hold another in its place stay" {
+  finding = explain_row([4, 9, -1, 7], n => fails_if(n.size > 2 and n[2] < 0))
+  expect "{finding.template}"
+    == "[?a, ?b, ?c, ...] where ?a is any int, ?b is any int, ?c is any int that is negative"
+  for spot in 0..3 {
+    expect finding.limits.any(limit => limit.rule == :no_gap([], spot))
+  }
+}
+
+test "an item stays if it can't go along with those that have gone" {
+  too_short = each(Outcome.passed, :failed("bang"), :invalid)
+  finding =
+    explain_row([4, 9, -1, 7], n => if n.size < 2 { too_short } else { fails_if(has_negative(n)) })
+  expect "{finding.template}"
+    == "[..., ?a, ..., ?b, ...] where ?a is any int that is negative, ?b is any int"
+}
+
+test "an item stays if no items can be added beside it" {
+  too_long = each(Outcome.passed, :invalid)
+  finding = explain_row([4, -1], n => if n.size > 2 { too_long } else { fails_if(has_negative(n)) })
+  expect finding.template.shape() == "[?a, ?b]"
+}
+
+test "an item becomes a gap, though there's only room for both gaps once it has gone" {
+  finding = explain_row([700, 4], n => if n.size > 3 { :invalid } else { fails_if(n.has(700)) })
+  expect finding.template.shape() == "[..., 700, ...]"
+}
+
+test "every item can become a gap" {
+  finding = explain_row([4, 9], _ => :failed("boom"))
+  expect "{finding.template}" == "[...]" and finding.template.fits(row([]))
+  expect finding.report().ends_with("Not shown to matter:\n  the root must be a list of 0 or more")
+}
