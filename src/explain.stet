@@ -41,6 +41,6 @@ pub fn explain<E>(
   supply = Supply.draw(original, options.draws(), edit rng, generate)
   start = Evidence.new(original, failure, options.required)
   var widened = search.widen(start, supply, options, rng, run_test)
-  limits.explore(edit widened.evidence, supply, run_test)
+  limits.explore(edit widened.evidence, supply, options.pairing(), run_test)
   Finding.new(widened.evidence, widened.not_fully_searched, options)
 }

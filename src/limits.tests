@@ -1,5 +1,5 @@
 import random
-import ./samples { int, pair, row, with_gaps_at }
+import ./samples { int, int_gap, pair, row, with_gaps_at }
 import ./template { Wildcard }
 
 // Returns a supply that has just these values.
@@ -55,6 +55,25 @@ test "an operator only gets the original's operands if it takes their kinds" {
 
   // If the operand has to stay, the other two would break its rule as well.
   expect near_misses(Template.exact(original), :exact([]), supply, 9) == misses[..1]
+}
+
+// The template is [..., ?a, 5], from [5, 5, 5].
+fn misses_with_a_gap(rule: Rule) -> List<Text> {
+  original = row([5, 5, 5])
+  template = Template.exact(original)
+    .widened(Wildcard { kind: "int", places: [[0]] })
+    .widened(Wildcard { kind: "int", places: [[1]] })
+    .with_gap(int_gap(0, 1))
+  tuple = Tree.node("row", "", [1, 2, 3].map(int))
+  supply = supply_of(original, [int(6), row([1, 2, 3, 4]), row([1, 2, 3, 5]), tuple])
+  near_misses(template, rule, supply, 2, :lined_up).map(input => "{input}")
+}
+
+test misses_with_a_gap {
+  :exact([])     => ["(5, 5, 5)", "[5]"]
+  :exact([2])    => ["[5, 5, 6]", "[5, 6]"]
+  :no_gap([], 2) => []
+  :no_gap([], 3) => ["[5, 5, 5, 6]", "[5, 5, 6]"]
 }
 
 fn limits_among(template: Template, passes: [Tree]) -> List<Text> {

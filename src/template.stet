@@ -329,6 +329,13 @@ internal fn Template.sole_obstacles(self, input: Tree) -> List<Rule> {
   })
 }
 
+// Whether `sole_obstacles` would list a rule.
+internal fn Template.is_sole_obstacle(self, rule: Rule, input: Tree) -> Bool {
+  :elastic(pattern) = @layout else return @broken_in_place(input) == [rule]
+  not @fits(input)
+    and Matcher { wildcards: @wildcards, demand: :all_but(rule) }.accepts(pattern, input)
+}
+
 // Returns how far out a wildcard's bound would have to move for an input to fit, or none if no move
 // would do. That bound has to be all that keeps the input from fitting.
 internal fn Template.reach_needed(self, index: Size, bound: Bound, input: Tree) -> i128? {

@@ -250,3 +250,43 @@ test "every item can become a gap" {
   expect "{finding.template}" == "[...]" and finding.template.fits(row([]))
   expect finding.report().ends_with("Not shown to matter:\n  the root must be a list of 0 or more")
 }
+
+fn limits_of(finding: Finding) -> List<Text> {
+  finding.limits.map(limit => "{limit.input}: {finding.template.describe(limit.rule)}")
+}
+
+test "a rule gets a limit, though an item that became a gap could stand in for its part" {
+  finding = explain_row([-1, -1], n => fails_if(has_negative(n)))
+  expect finding.template.shape() == "[..., ?a, ...]"
+  expect finding.limits is [limit] and numbers_in(limit.input).has(0)
+}
+
+test "a spot gets a limit, though it was ruled out by another failure" {
+  finding = explain_row([7], n => match n {
+    [.., 7] => :failed("boom")
+    [.., 7, last] if last % 10 != 0 => :failed("bang")
+    else => :passed
+  })
+
+  expect finding.template.shape() == "[..., 7]"
+  expect finding.limits.any(limit => limit.rule == :no_gap([], 1))
+}
+
+test "a list that needs enough items gets a limit with one too few" {
+  finding = explain_row([4, 700], n => match n {
+    [_, 700, ..] => :failed("boom")
+    else => :passed
+  })
+
+  expect limits_of(finding)[0] == "[700]: the root must be a list of 2 or more"
+}
+
+test "another failure is shown by an input that adds the fewest items" {
+  finding = explain_row([700, 800, 900], n => match n {
+    [700, 800, 900] | [700, 800, 900, _] => :failed("boom")
+    [_, 700, 800, 900] | [700, 800, 900, ..] => :failed("bang")
+    else => :passed
+  })
+
+  expect finding.report().contains("[700, 700, 800, 900] fails with: bang")
+}
