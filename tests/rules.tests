@@ -205,7 +205,7 @@ fn checked_search(
   finding
 }
 
-fn expect_only_supplied_nodes(finding: Finding, drawn: [Tree]) {
+pub fn expect_only_supplied_nodes(finding: Finding, drawn: [Tree]) {
   supplied = Set.of((drawn + [finding.template.original]).flat_map(nodes_of))
   for trial in finding.trials { expect nodes_of(trial.input).all(node => supplied.has(node)) }
 }
