@@ -121,7 +121,7 @@ fn Blame.broken_by_enough(
   // The best way to have come this far, for each number of items that have been skipped.
   var best = start(items.size - list.children.size)
   for done, spot in list.spots {
-    toll: Broken = if spot.has_gap { [] } else { only(:no_gap(list.place, spot.index)) }
+    toll: Broken = if spot.has_gap { [] } else { only(:no_gap(copy list.place, spot.index)) }
     var before_skipping: Broken? = none
     for skipped, edit way in best {
       at = done + skipped

@@ -58,7 +58,7 @@ fn Search.can_spare_item<E>(
   wider: Template,
   run_test: fn(Tree) -> Outcome fails E,
 ) -> Bool fails E {
-  [gap.start, gap.end].any(spot => @held_alone(Gap { ..gap, start: spot, end: spot }))
+  [gap.start, gap.end].any(spot => @held_alone(Gap { ..copy gap, start: spot, end: spot }))
     and @try_input(filled(wider.original, emptied(wider.gaps)), run_test) == :supports
 }
 

@@ -59,7 +59,7 @@ fn near_misses(
   inputs.append(inputs.map(input => filled(input, intact)))
   for filling in fillings_against(template, rule, supply, count) {
     inputs.push(filled(template.original, [filling]))
-    inputs.push(filled(template.original, spare + [filling]))
+    inputs.push(filled(template.original, copy spare + [filling]))
   }
 
   inputs.retain(input => template.is_sole_obstacle(rule, input))

@@ -9,6 +9,7 @@ internal type Distance = (Int, i128)
 // Lined up, an item that's added or removed changes only its own nodes.
 internal type Pairing = by_place | lined_up
 
+// allow(may-not-terminate): It's only called again on the trees' children.
 internal fn distance(a: Tree, b: Tree, pairing: Pairing = :by_place) -> Distance {
   var nodes = if a.kind == b.kind and a.label == b.label { 0 } else { 1 }
   if pairing == :lined_up and a.label is :list and b.label is :list {

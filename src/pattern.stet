@@ -63,25 +63,70 @@ internal data Matcher { wildcards: [Wildcard], demand: Demand = :every_rule }
 
 // Whether some one way of lining an input up meets the demand.
 internal fn Matcher.accepts(self, root: Pattern, input: Tree) -> Bool {
-  has_ties = @wildcards.any(wildcard => wildcard.places.size > 1)
-  @can_tie(root, input, if has_ties { input.distinct_parts() } else { [] }, [])
+  if not @matches(root, input, [], false) { return false }
+  if @wildcards.all(wildcard => wildcard.places.size == 1) { return true }
+
+  parts = input.distinct_parts()
+  @can_tie_each(root, input, parts) and @can_tie(root, input, parts, 0, [])
 }
 
-// Tries each of the input's parts as the value of each tie in turn. `values` has an entry for each
-// wildcard so far, which is none if it needs no one value. Once the values are chosen, each list
-// can be lined up by itself.
-fn Matcher.can_tie(self, root: Pattern, input: Tree, parts: [Tree], values: [Tree?]) -> Bool {
-  if values.size >= @wildcards.size { return @matches(root, input, values, false) }
-  if @wildcards[values.size].places.size == 1 or @demand == :all_but(:equal(values.size)) {
-    return @can_tie(root, input, parts, values + [none])
+fn Matcher.is_tied(self, index: Size) -> Bool {
+  @wildcards[index].places.size > 1 and @demand != :all_but(:equal(index))
+}
+
+// Whether each tie can be met with the others left open. One that can't would otherwise be tried
+// with every choice of values for those before it.
+fn Matcher.can_tie_each(self, root: Pattern, input: Tree, parts: [Tree]) -> Bool {
+  var start: Size = 0
+  for index in 0..@wildcards.size {
+    if not @is_tied(index) { continue }
+    open: List<Tree?> = List.filled(index, none)
+    start = find_around(parts.size, start, at => {
+      @matches(root, input, open + [some(parts[at])], false)
+    }) else return false
   }
 
-  // If the input doesn't match with the later ties left open, no values for them will help.
-  @matches(root, input, values, false)
-    and parts.any(part => @can_tie(root, input, parts, values + [some(part)]))
+  true
+}
+
+// Tries each of the input's parts as the value of each tie in turn. Once the values are chosen,
+// each list can be lined up by itself.
+//
+// `values` has an entry for each wildcard so far, which is none if it isn't tied. The input has to
+// match with those, and with the later ties left open.
+// allow(may-not-terminate): Each call has one more value, and none is made once they're all there.
+fn Matcher.can_tie(
+  self,
+  root: Pattern,
+  input: Tree,
+  parts: [Tree],
+  start: Size,
+  values: [Tree?],
+) -> Bool {
+  if values.size >= @wildcards.size { return true }
+  if not @is_tied(values.size) { return @can_tie(root, input, parts, start, values + [none]) }
+  find_around(parts.size, start, at => {
+    more = values + [some(parts[at])]
+    @matches(root, input, more, false) and @can_tie(root, input, parts, at, more)
+  }) is not none
+}
+
+// Searches the indexes from `start` on, and then those before it. Ties and parts are both in
+// reading order, so a tie's value is usually soon after the last one's.
+fn find_around(count: Size, start: Size, is_found: fn(Size) -> Bool) -> Size? {
+  for at in start..count {
+    if is_found(at) { return at }
+  }
+
+  for at in 0..start {
+    if is_found(at) { return at }
+  }
+
+  none
 }
 
 // `is_excused` says that a node above this one has changed.
+// allow(may-not-terminate): Each call is for a child of the pattern, or for a list's next child.
 fn Matcher.matches(
   self,
   pattern: Pattern,

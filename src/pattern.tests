@@ -56,3 +56,30 @@ test "a long list is lined up quickly, even if it only goes wrong at its end" {
   expect template.fits(Tree.list("row", ones))
   expect not template.fits(Tree.list("row", ones + [Tree.number("age", 1)]))
 }
+
+test "a tie that can't be met isn't tried with every choice for the others" {
+  var template = Template.exact(Tree.node("rows", "", List.filled(4, row([0, 0]))))
+  for list in 0..4 {
+    template = template.widened(Wildcard { kind: "int", places: [[list, 0], [list, 1]] })
+  }
+
+  for list in 0..4 { template = with_gaps_at(template, [0, 1, 2], [list]) }
+
+  different = List.filled_by(200, index => index)
+  input = Tree.node("rows", "", List.filled(3, row(different + different)) + [row(different)])
+  expect not template.fits(input) and template.broken_rules(input) == [:equal(3)]
+}
+
+fn has_two_pairs(numbers: List<Int>) -> Bool {
+  pairs = Template.exact(row([0, 0, 1, 1]))
+    .widened(Wildcard { kind: "int", places: [[0], [1]] })
+    .widened(Wildcard { kind: "int", places: [[2], [3]] })
+  with_gaps_at(pairs, [0, 1, 2, 3, 4]).fits(row(numbers))
+}
+
+test has_two_pairs {
+  [1, 2, 2, 1]       => false
+  [1, 2, 2, 1, 1]    => true
+  [1, 2, 2, 3, 3, 1] => true
+  [1, 1, 1, 1]       => true
+}

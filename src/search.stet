@@ -485,7 +485,7 @@ fn Search.isolate_cause<E>(
   var needed = copy fillings
   for filling in fillings {
     fewer = needed.filter(other => other.gap != filling.gap)
-    if @try_input(filled(replaced, fewer), run_test) == :contradicts { needed = fewer }
+    if @try_input(filled(copy replaced, fewer), run_test) == :contradicts { needed = fewer }
   }
 
   var simplest = replaced
