@@ -2,6 +2,7 @@
 // it likes, since only this module runs the test or accepts a template.
 
 import ./gap { Gap }
+import ./lining_up { is_all_changed, is_fit, only_adds_to }
 import ./meaning { is_instance, replaces }
 import ./template { Template, Wildcard }
 import ./tree { Tree }
@@ -35,7 +36,7 @@ internal fn Outcome.bearing(self, failure: Str) -> Bearing {
 // Whether a trial fits a template with every wildcard replaced and items in every gap, and failed
 // as the original did.
 internal fn Trial.supports(self, template: Template, failure: Str) -> Bool {
-  claim result == is_support(self, template.original, template.wildcards, failure)
+  claim result == is_full_support(self, template, failure)
 
   @outcome.bearing(failure) == :supports and template.fits_all_changed(@input)
 }
@@ -49,7 +50,7 @@ fn Trial.contradicts(self, template: Template, failure: Str) -> Bool {
 // Whether each trial that fits a template was invalid, or else failed for this reason.
 internal spec fn is_uncontradicted(template: Template, trials: [Trial], failure: Str) -> Bool {
   every trial in trials {
-    if is_instance(trial.input, template.original, template.wildcards) {
+    if is_fit(trial.input, template) {
       trial.outcome is :invalid or (trial.outcome is :failed(reason) and reason == failure)
     }
   }
@@ -63,9 +64,14 @@ spec fn is_support(trial: Trial, original: Tree, wildcards: [Wildcard], failure:
     and every wildcard in wildcards { replaces(trial.input, original, wildcard) }
 }
 
-// How many trials fit a template and failed for this reason, with every wildcard replaced.
+spec fn is_full_support(trial: Trial, template: Template, failure: Str) -> Bool {
+  trial.outcome is :failed(reason) and reason == failure and is_all_changed(trial.input, template)
+}
+
+// How many trials fit a template and failed for this reason, with every wildcard replaced and items
+// in every gap.
 internal spec fn support_count(template: Template, trials: [Trial], failure: Str) -> Int {
-  trials.count(trial => is_support(trial, template.original, template.wildcards, failure))
+  trials.count(trial => is_full_support(trial, template, failure))
 }
 
 // How many trials failed for this reason with just one wildcard replaced, and no other change.
@@ -78,10 +84,20 @@ internal spec fn lone_support_count(
   trials.count(trial => is_support(trial, original, [wildcard], failure))
 }
 
+// How many trials failed for this reason with items added in just one gap, and no other change.
+internal spec fn gap_support_count(original: Tree, gap: Gap, trials: [Trial], failure: Str) -> Int {
+  trials.count(trial => {
+    trial.outcome is :failed(reason)
+      and reason == failure
+      and only_adds_to(trial.input, original, gap.list, gap)
+  })
+}
+
 // The trials say the same of any template when the invalid ones are left out.
 pub proof fn invalid_trials_are_ignored(
   template: Template,
   wildcard: Wildcard,
+  gap: Gap,
   trials: [Trial],
   failure: Str,
 ) {
@@ -91,6 +107,8 @@ pub proof fn invalid_trials_are_ignored(
   claim support_count(template, trials, failure) == support_count(template, valid, failure)
   claim lone_support_count(template.original, wildcard, trials, failure)
     == lone_support_count(template.original, wildcard, valid, failure)
+  claim gap_support_count(template.original, gap, trials, failure)
+    == gap_support_count(template.original, gap, valid, failure)
 }
 
 internal type Evidence {
@@ -112,6 +130,11 @@ internal type Evidence {
       lone_support_count(@original, wildcard, @trials, @failure) >= @required
     }
   }
+  claim every template in @accepted {
+    every gap in template.gaps {
+      gap_support_count(@original, gap, @trials, @failure) >= @required
+    }
+  }
 
 internal fn Evidence.new(original: Tree, failure: Str, required: Size) -> Evidence {
   Evidence { original, failure, required }
@@ -121,9 +144,14 @@ internal fn Evidence.new(original: Tree, failure: Str, required: Size) -> Eviden
 internal fn Evidence.template(self) -> Template {
   claim result.original == @original
   claim is_uncontradicted(result, @trials, @failure)
-  claim result.wildcards.is_empty() or support_count(result, @trials, @failure) >= @required
+  claim (result.wildcards.is_empty() and result.gaps.is_empty())
+    or support_count(result, @trials, @failure) >= @required
   claim every wildcard in result.wildcards {
     lone_support_count(@original, wildcard, @trials, @failure) >= @required
+  }
+
+  claim every gap in result.gaps {
+    gap_support_count(@original, gap, @trials, @failure) >= @required
   }
 
   @accepted.last() else Template.exact(@original)
@@ -191,6 +219,10 @@ internal fn Evidence.accept(edit self, wildcard: Wildcard) -> Bool {
 
   wider = @template().widened(wildcard)
   alone = Template.exact(@original).widened(wildcard)
+  prove every trial in @trials {
+    is_full_support(trial, alone, @failure) == is_support(trial, @original, [wildcard], @failure)
+  }
+
   if @rules_out(wider) or not @bears_out(wider) or not @bears_out(alone) { return false }
   @accepted.push(wider)
   true
@@ -198,6 +230,15 @@ internal fn Evidence.accept(edit self, wildcard: Wildcard) -> Bool {
 
 // Adds a gap to the template, if the trials bear the result out, and says whether they did.
 internal fn Evidence.accept_gap(edit self, gap: Gap) -> Bool {
+  // Nothing else can refuse a gap, and none of these three counts an invalid trial.
+  claim if (old self).template().with_gap(gap) returns proposed {
+    result
+      == (is_uncontradicted(proposed, @trials, @failure)
+        and support_count(proposed, @trials, @failure) >= @required
+        and gap_support_count(@original, gap.joined((old self).template().gaps), @trials, @failure)
+          >= @required)
+  }
+
   template = @template()
   wider = template.with_gap(gap)
   joined = gap.joined(template.gaps)
@@ -208,8 +249,12 @@ internal fn Evidence.accept_gap(edit self, gap: Gap) -> Bool {
 
 // Whether the required number of trials support a gap alone.
 fn Evidence.bears_out_gap(self, gap: Gap) -> Bool {
+  claim result == (gap_support_count(@original, gap, @trials, @failure) >= @required)
+
   var support = 0
-  for trial in reverse @trials {
+  for at, trial in reverse @trials {
+    invariant support == gap_support_count(@original, gap, @trials[at..], @failure)
+
     if support >= @required { return true }
     if trial.outcome.bearing(@failure) == :supports and gap.is_only_change(trial.input, @original) {
       support += 1

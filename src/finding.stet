@@ -1,6 +1,8 @@
 // What a search hands back to its caller.
 
-import ./evidence { Evidence, Trial, is_uncontradicted, lone_support_count, support_count }
+import ./evidence {
+  Evidence, Trial, gap_support_count, is_uncontradicted, lone_support_count, support_count,
+}
 import ./limits { Limit, breaks_only_its_rule, nearest_limits, unconfirmed_rules }
 import ./nearness { Pairing }
 import ./options { Options }
@@ -29,9 +31,13 @@ pub type Finding {
     if trial.outcome is :passed { not @template.fits(trial.input) }
   }
   claim is_uncontradicted(@template, @trials, @failure)
-  claim @template.wildcards.is_empty() or support_count(@template, @trials, @failure) >= @required
+  claim (@template.wildcards.is_empty() and @template.gaps.is_empty())
+    or support_count(@template, @trials, @failure) >= @required
   claim every wildcard in @template.wildcards {
     lone_support_count(@template.original, wildcard, @trials, @failure) >= @required
+  }
+  claim every gap in @template.gaps {
+    gap_support_count(@template.original, gap, @trials, @failure) >= @required
   }
   claim every limit in @limits { @trials.has(Trial { input: limit.input, outcome: :passed }) }
   claim every limit in @limits { breaks_only_its_rule(limit, @template) }

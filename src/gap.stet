@@ -1,5 +1,6 @@
 // A gap is room in a list for any number of further items.
 
+import ./lining_up { only_adds_to }
 import ./tree { Place, Tree }
 
 // Stands for zero or more values of a kind, in the list at a place in the original. It takes the
@@ -34,6 +35,8 @@ internal fn Gap.touches(self, other: Gap) -> Bool {
 
 // Returns this gap as one with any of the others that are its neighbors.
 internal fn Gap.joined(self, others: [Gap]) -> Gap {
+  claim result.list == @list and result.kind == @kind
+
   var joined = self
   for other in others.filter(each => @touches(each)) {
     joined = Gap {
@@ -52,6 +55,8 @@ internal fn Gap.is_only_change(self, input: Tree, original: Tree) -> Bool {
 }
 
 fn Gap.is_only_change_below(self, value: Tree, part: Tree, path: [Size]) -> Bool {
+  claim result == only_adds_to(value, part, path, self)
+
   added = value.children.size - part.children.size
   if value.kind != part.kind or value.label != part.label { return false }
   if path.is_empty() {

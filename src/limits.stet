@@ -4,7 +4,7 @@
 import ./bound { bound_of }
 import ./evidence { Evidence, Outcome, Trial }
 import ./gap { Filling, Gap, emptied, filled }
-import ./meaning { breaks }
+import ./lining_up { only_lacks }
 import ./nearness { Pairing, distance, nearest }
 import ./supply { Supply }
 import ./template { Rule, Template }
@@ -13,11 +13,9 @@ import ./tree { Tree, is_within }
 // An input that passed, and a rule that's all that keeps it from fitting the template.
 pub data Limit { rule: Rule, input: Tree }
 
-// Whether a limit's input breaks its rule, and no other.
+// Whether a limit's input doesn't fit, and can be lined up to break no rule but its own.
 internal spec fn breaks_only_its_rule(limit: Limit, template: Template) -> Bool {
-  every rule: Rule {
-    breaks(limit.input, template.original, template.wildcards, rule) == (rule == limit.rule)
-  }
+  only_lacks(limit.input, template, limit.rule)
 }
 
 // Tests inputs just outside each rule, nearest first, until one passes. None of them fits the
@@ -143,18 +141,27 @@ internal fn nearest_limits(template: Template, trials: [Trial], pairing: Pairing
   }
 
   limits = trials.flat_map(trial => limits_marked_by(trial, template))
+  prove every limit in limits {
+    trials.has(Trial { input: limit.input, outcome: :passed })
+      and breaks_only_its_rule(limit, template)
+  }
+
   template.rules().filter_map(rule => {
-    nearest_to_the_bound(limits.filter(limit => limit.rule == rule), template)
-      .min_by(limit => distance(limit.input, template.original, pairing))
+    nearest_limit(limits.filter(limit => limit.rule == rule), template, pairing)
   })
 }
 
-// Returns those of one rule's limits whose value lies nearest to its bound, or all of them if it
-// measures none.
-fn nearest_to_the_bound(limits: [Limit], template: Template) -> List<Limit> {
+// Of one rule's limits, returns the one whose value lies nearest to its bound, if it measures any,
+// and among those the nearest to the original.
+fn nearest_limit(limits: [Limit], template: Template, pairing: Pairing) -> Limit? {
+  claim if result is some(limit) { limits.has(limit) }
+
   measured = limits.map(limit => (reach_of(limit, template), limit))
   least = measured.filter_map(((reach, _)) => reach).min()
-  measured.filter(((reach, _)) => reach == least).map(((_, limit)) => limit)
+  measured
+    .filter(((reach, _)) => reach == least)
+    .map(((_, limit)) => limit)
+    .min_by(limit => distance(limit.input, template.original, pairing))
 }
 
 // Returns how far out a limit's value lies, if its rule is a bound that measures that value.

@@ -1,6 +1,13 @@
 // Decides whether an input can be lined up with a template that has gaps.
 
+part proofs/pattern
+
 import ./gap { Gap }
+import ./lining_up {
+  Site, Terms, became_a_gap, can_add, can_leave_over, can_line_up, child_site, has_gap_at, has_gaps,
+  is_part_of, item_at, keeps_node, kept_in, lines_up, needs_one_value, next_lines_up, node_count,
+  rest_lines_up, settles, settles_ties, spot_after, too_few_line_up, wildcard_at,
+}
 import ./template { Rule, Wildcard, child_of }
 import ./tree { Place, Tree }
 
@@ -20,23 +27,38 @@ internal data Pattern {
 internal data Spot { index: Size, has_gap: Bool }
 
 internal fn pattern_of(part: Tree, place: Place, wildcards: [Wildcard], gaps: [Gap]) -> Pattern {
-  kept = List
-    .filled_by(part.children.size, index => Size(index))
-    .filter(index => not gaps.any(gap => gap.covers(place, index)))
+  spec site = Site { terms: Terms { wildcards, gaps }, part, place }
 
+  claim describes(result, site)
+
+  var children = List<Frozen<Pattern>>(), spots = List<Spot>()
+  for index, child in part.children {
+    invariant children.size == spots.size == kept_before(site, index).size
+    invariant every done in 0..spots.size {
+      spots[done].index == spot_after(site, done)
+        and spots[done].has_gap == has_gap_at(site, spot_after(site, done))
+        and describes(children[done], child_site(site, done))
+    }
+
+    proof keeping_one_more(site, index)
+    if gaps.any(gap => gap.covers(place, index)) { continue }
+    children.push(Frozen.of(pattern_of(child, copy place + [index], wildcards, gaps)))
+    spots.push(spot_at(place, index, gaps))
+  }
+
+  spots.push(spot_at(place, part.children.size, gaps))
   Pattern {
     part,
     place,
     wildcard: wildcards.find_where(wildcard => wildcard.places.has(place)),
-    children: kept.map(index => {
-      Frozen.of(pattern_of(part.children[index], copy place + [index], wildcards, gaps))
-    }),
-    spots: (kept + [part.children.size]).map(index => Spot {
-      index,
-      has_gap: gaps.any(gap => gap.opens(place, index)),
-    }),
+    children,
+    spots,
     has_gaps: gaps.any(gap => gap.list == place),
   }
+}
+
+fn spot_at(list: Place, index: Size, gaps: [Gap]) -> Spot {
+  Spot { index, has_gap: gaps.any(gap => gap.opens(list, index)) }
 }
 
 // Whether a value meets this node's own rule.
@@ -59,12 +81,22 @@ internal type Demand =
   // Every rule, with items in every gap and every wildcard replaced.
   | all_changed
 
-internal data Matcher { wildcards: [Wildcard], demand: Demand = :every_rule }
+// The code finds the gaps in a pattern, so only the claims read them here.
+internal data Matcher { wildcards: [Wildcard], gaps: [Gap], demand: Demand = :every_rule }
 
 // Whether some one way of lining an input up meets the demand.
 internal fn Matcher.accepts(self, root: Pattern, input: Tree) -> Bool {
-  if not @matches(root, input, [], false) { return false }
-  if @wildcards.all(wildcard => wildcard.places.size == 1) { return true }
+  claim if @knows(root) and root.place.is_empty() {
+    result == can_line_up(input, root.part, @terms(), @demand)
+  }
+
+  if not @matches_so_far(root, input, []) { return false }
+  if @wildcards.all(wildcard => wildcard.places.size == 1) {
+    spec open: List<Tree?> = @wildcards.map(_ => none)
+    proof loosening(input, @site(root), @demand, open, [], false)
+    prove if @knows(root) { @is_solution(root, input, open) }
+    return true
+  }
 
   parts = input.distinct_parts()
   @can_tie_each(root, input, parts) and @can_tie(root, input, parts, 0, [])
@@ -77,16 +109,48 @@ fn Matcher.is_tied(self, index: Size) -> Bool {
 // Whether each tie can be met with the others left open. One that can't would otherwise be tried
 // with every choice of values for those before it.
 fn Matcher.can_tie_each(self, root: Pattern, input: Tree, parts: [Tree]) -> Bool {
+  claim if @knows(root) and are_parts_of(parts, input) and not result {
+    @is_dead_end(root, input, [])
+  }
+
   var start: Size = 0
   for index in 0..@wildcards.size {
     if not @is_tied(index) { continue }
-    open: List<Tree?> = List.filled(index, none)
-    start = find_around(parts.size, start, at => {
-      @matches(root, input, open + [some(parts[at])], false)
-    }) else return false
+    start = @find_value(root, input, parts, start, List.filled(index, none)) else return false
   }
 
   true
+}
+
+// Returns the index of a part that the next wildcard can take as its value.
+fn Matcher.find_value(
+  self,
+  root: Pattern,
+  input: Tree,
+  parts: [Tree],
+  start: Size,
+  values: [Tree?],
+) -> Size? {
+  claim if @knows(root)
+      and are_parts_of(parts, input)
+      and needs_one_value(@terms(), @demand, values.size)
+      and result is none {
+    @is_dead_end(root, input, values)
+  }
+
+  order = around(parts.size, start)
+  for tried, at in order {
+    invariant if @knows(root) {
+      every earlier in order[..tried] {
+        earlier < parts.size and @is_dead_end(root, input, values + [some(parts[earlier])])
+      }
+    }
+
+    if @matches_so_far(root, input, values + [some(parts[at])]) { return at }
+  }
+
+  proof trying_every_part(self, root, input, parts, values)
+  none
 }
 
 // Tries each of the input's parts as the value of each tie in turn. Once the values are chosen,
@@ -103,26 +167,61 @@ fn Matcher.can_tie(
   start: Size,
   values: [Tree?],
 ) -> Bool {
-  if values.size >= @wildcards.size { return true }
-  if not @is_tied(values.size) { return @can_tie(root, input, parts, start, values + [none]) }
-  find_around(parts.size, start, at => {
+  spec is_ready = @knows(root) and are_parts_of(parts, input) and values.size <= @wildcards.size
+  spec is_settled = lines_up(input, @site(root), @demand, values, false)
+    and every index in 0..values.size {
+      settles(values[index], input, needs_one_value(@terms(), @demand, index))
+    }
+
+  claim if is_ready and is_settled and result {
+    any all: List<Tree?> { @is_solution(root, input, all) }
+  }
+
+  claim if is_ready and not result { @is_dead_end(root, input, values) }
+
+  if values.size >= @wildcards.size {
+    prove if is_ready and is_settled { @is_solution(root, input, values) }
+    return true
+  }
+
+  if not @is_tied(values.size) {
+    proof loosening(input, @site(root), @demand, values + [none], values, false)
+    return @can_tie(root, input, parts, start, values + [none])
+  }
+
+  order = around(parts.size, start)
+  for tried, at in order {
+    invariant if is_ready {
+      every earlier in order[..tried] {
+        earlier < parts.size and @is_dead_end(root, input, values + [some(parts[earlier])])
+      }
+    }
+
     more = values + [some(parts[at])]
-    @matches(root, input, more, false) and @can_tie(root, input, parts, at, more)
-  }) is not none
+    if @matches_so_far(root, input, more) and @can_tie(root, input, parts, at, more) { return true }
+  }
+
+  proof trying_every_part(self, root, input, parts, values)
+  false
 }
 
-// Searches the indexes from `start` on, and then those before it. Ties and parts are both in
-// reading order, so a tie's value is usually soon after the last one's.
-fn find_around(count: Size, start: Size, is_found: fn(Size) -> Bool) -> Size? {
-  for at in start..count {
-    if is_found(at) { return at }
-  }
+// Whether an input matches with these values for the first wildcards, and the later ties left open.
+fn Matcher.matches_so_far(self, root: Pattern, input: Tree, values: [Tree?]) -> Bool {
+  claim if @knows(root) and result { lines_up(input, @site(root), @demand, values, false) }
+  claim if @knows(root) and not result { @is_dead_end(root, input, values) }
 
-  for at in 0..start {
-    if is_found(at) { return at }
-  }
+  proof dead_end(self, root, input, values)
+  @matches(root, input, values, false)
+}
 
-  none
+// Returns the indexes from `start` on, and then those before it. Ties and parts are both in reading
+// order, so a tie's value is usually soon after the last one's.
+fn around(count: Size, start: Size) -> List<Size> {
+  claim every at in 0..count { result.has(at) }
+
+  indexes = List.filled_by(count, at => Size(at))
+  prove every at in 0..count { indexes[at] == at and indexes.has(at) }
+  indexes[start..] + indexes[..start]
 }
 
 // `is_excused` says that a node above this one has changed.
@@ -134,6 +233,11 @@ fn Matcher.matches(
   values: [Tree?],
   is_excused: Bool,
 ) -> Bool {
+  claim if @knows(pattern) {
+    result == lines_up(value, @site(pattern), @demand, values, is_excused)
+  }
+
+  spec site = @site(pattern)
   if pattern.wildcard is some(index) {
     if values.get(index) is some(some(tied)) and value != tied { return false }
     if @demand is :all_changed and value == pattern.part { return false }
@@ -142,6 +246,7 @@ fn Matcher.matches(
   }
 
   is_kept = pattern.is_kept_by(value)
+  prove if @knows(pattern) { is_kept == keeps_node(value, site) }
   if not (is_kept or (@demand is :all_but(:exact(place)) and place == pattern.place)) {
     return false
   }
@@ -149,13 +254,24 @@ fn Matcher.matches(
   excuses = is_excused or not is_kept
   if pattern.has_gaps and value is some(list) {
     return if list.children.size < pattern.children.size {
-      @matches_too_few(pattern, list.children, values)
+      @matches_too_few(pattern, list, values)
     } else {
-      @earliest_start(pattern, 0, list.children, 0, values, excuses) == 0
+      @earliest_start(pattern, 0, list, 0, values, excuses) == 0
     }
   }
 
   for index, child in pattern.children {
+    invariant if @knows(pattern) {
+      every done in 0..index {
+        lines_up(item_at(value, done), child_site(site, done), @demand, values, excuses)
+      }
+    }
+
+    prove if @knows(pattern) {
+      identical(@site(child), child_site(site, index)) and @knows(child)
+    }
+
+    prove child_of(value, index) == item_at(value, index)
     if not @matches(child, child_of(value, index), values, excuses) { return false }
   }
 
@@ -163,15 +279,29 @@ fn Matcher.matches(
 }
 
 // Whether every item can be lined up with one of a list's children, and the rest can do without.
-fn Matcher.matches_too_few(self, list: Pattern, items: [Frozen<Tree>], values: [Tree?]) -> Bool {
+fn Matcher.matches_too_few(self, list: Pattern, input: Tree, values: [Tree?]) -> Bool {
+  claim if @knows(list) {
+    result == too_few_line_up(input, 0, @site(list), 0, @demand, values)
+  }
+
+  items = input.children
+
   // For each index, whether the items from there on line up with the children that are done.
   var ends = List.filled_by(items.size + 1, at => at == items.size)
-  for child in reverse list.children {
-    can_go = @matches(child, none, values, true)
-    for at in 0..ends.size {
-      ends[at] = (can_go and ends[at])
-        or (at < items.size and ends[at + 1] and @matches(child, items[at].value, values, true))
+  for done, child in reverse list.children {
+    invariant ends.size == items.size + 1
+    invariant if @knows(list) {
+      every at in 0..ends.size {
+        ends[at] == too_few_line_up(input, at, @site(list), done, @demand, values)
+      }
     }
+
+    can_go = @matches(child, none, values, true)
+    later = ends
+    ends = List.filled_by(later.size, at => {
+      (can_go and later[at])
+        or (at < items.size and later[at + 1] and @matches(child, items[at].value, values, true))
+    })
   }
 
   ends[0]
@@ -194,14 +324,40 @@ fn Matcher.earliest_start(
   self,
   list: Pattern,
   done: Size,
-  items: [Frozen<Tree>],
+  input: Tree,
   from: Size,
   values: [Tree?],
   is_excused: Bool,
 ) -> Size? {
+  spec site = @site(list)
+
+  claim if result is some(start) { start >= from }
+  claim if @knows(list) and done <= list.children.size {
+    if result == from {
+      rest_lines_up(input, from, site, done, @demand, values, is_excused)
+    } else {
+      every start in from..(result else (input.children.size + 1)) {
+        not rest_lines_up(input, start, site, done, @demand, values, is_excused)
+      }
+    }
+  }
+
+  items = input.children
   var at = from
   var next = if @demand is :all_changed and list.spots[done].has_gap { from + 1 } else { from }
+  spec first = next
   while next <= items.size {
+    // The items before `at` can be left over, and the next child can't stand before `next`.
+    invariant from <= at <= next and first <= next
+    invariant if @knows(list) and done <= list.children.size {
+      (every index in from..at {
+        index < items.size and can_add(items[index], site, spot_after(site, done), @demand)
+      })
+        and every index in first..next {
+          not next_lines_up(input, index, site, done, @demand, values, is_excused)
+        }
+    }
+
     for skipped in reverse at..next {
       if not @can_skip(list, list.spots[done], items[skipped]) { return skipped + 1 }
     }
@@ -211,7 +367,7 @@ fn Matcher.earliest_start(
       items.size
     } else if at < items.size
         and @matches(list.children[done], items[at].value, values, is_excused) {
-      (try @earliest_start(list, done + 1, items, at + 1, values, is_excused)) - 1
+      (try @earliest_start(list, done + 1, input, at + 1, values, is_excused)) - 1
     } else {
       at + 1
     }

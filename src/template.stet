@@ -1,17 +1,22 @@
 // A template is the original failure with wildcards in place of some of its parts, and gaps in
 // some of its lists.
 
-part proofs/template
+part proofs/original, proofs/template
 
 import ./blame { fewest_broken }
 import ./bound { Bound }
 import ./condition { Condition }
 import ./gap { Gap, item_kind }
+import ./lining_up {
+  Site, Terms, became_a_gap, can_leave_over, can_line_up, child_site, has_gap_at, has_gaps,
+  is_all_changed, is_fit, is_in_a_list, is_part_of, item_at, kept_in, lines_up, next_lines_up,
+  node_count, only_lacks, rest_lines_up, settles_ties, spot_after, wildcard_at,
+}
 import ./meaning {
   breaks, child_at, differs_at, fills, is_instance, is_same_node, is_uneven, is_unsuited, keeps,
   part_at, reaches, replaces, stands_at, suits,
 }
-import ./pattern { Matcher, Pattern, pattern_of }
+import ./pattern { Demand, Matcher, Pattern, describes, pattern_of }
 import ./tree { Label, Place, Tree, format_node, is_within, on_one_line, overlap }
 
 // Stands for any value of a kind that meets a condition. If it has several places, they all hold
@@ -155,14 +160,26 @@ pub type Template {
   claim if @layout is :rigid(outline) {
     follows(@original, outline) and outlines(outline, @original, [], places_of(@wildcards))
   }
+  claim if @layout is :elastic(pattern) {
+    describes(pattern, Site {
+      terms: Terms { wildcards: @wildcards, gaps: @gaps },
+      part: @original,
+      place: [],
+    })
+  }
   claim every wildcard in @wildcards { fills(@original, wildcard) }
+  claim every gap in @gaps { is_in_a_list(gap, @original) }
 
 // Returns the template that only the original fits.
 internal fn Template.exact(original: Tree) -> Template {
-  claim every input: Tree { result.fits(input) == (input == original) }
+  claim every input: Tree { is_fit(input, result) == (input == original) }
 
   outline = outline_of(original)
   proof closed_outlines(outline, original, [])
+  prove every input: Tree { keeps(input, original, [], []) == (input == original) } by {
+    following_is_keeping(input, outline, original, [], [])
+  }
+
   Template { original, wildcards: [], layout: :rigid(outline) }
 }
 
@@ -173,6 +190,7 @@ internal fn Template.widened(self, wildcard: Wildcard) -> Template {
   // Otherwise one wildcard's name would hide another's in the printed template.
   require not wildcard.places.any(place => @overlaps(place))
   claim result.original == @original and is_permutation(result.wildcards, @wildcards + [wildcard])
+  claim result.gaps.is_empty()
   claim if @wildcards.is_empty() { identical(result.wildcards, [wildcard]) }
 
   :rigid(current) = @layout else panic("wildcards are found before gaps")
@@ -198,6 +216,12 @@ internal fn Template.widened(self, wildcard: Wildcard) -> Template {
 // wildcards that it covers.
 internal fn Template.with_gap(self, gap: Gap) -> Template {
   require @has_room_for(gap)
+  claim result.original == @original
+  claim every wildcard in result.wildcards {
+    any earlier in @wildcards { identical(wildcard, earlier) }
+  }
+
+  claim every each in result.gaps { each == gap.joined(@gaps) or @gaps.has(each) }
 
   wildcards = @wildcards.filter(wildcard => not is_covered_by(gap, wildcard.places[0]))
   var gaps = @gaps.filter(other => not gap.touches(other)) + [gap.joined(@gaps)]
@@ -213,6 +237,8 @@ fn is_covered_by(gap: Gap, place: [Size]) -> Bool {
 // Whether a gap is in a list of its kind of items, outside the wildcards, and only covers wildcards
 // that have no condition and no tie.
 internal fn Template.has_room_for(self, gap: Gap) -> Bool {
+  claim if result { is_in_a_list(gap, @original) }
+
   list = @original.at(gap.list) else return false
   for index in gap.start..gap.end {
     if not @is_free(copy gap.list + [index]) { return false }
@@ -224,7 +250,7 @@ internal fn Template.has_room_for(self, gap: Gap) -> Bool {
 // Whether an input is the original with a suitable value in place of each wildcard, and any items
 // of the right kind in each gap.
 pub fn Template.fits(self, input: Tree) -> Bool {
-  claim if @gaps.is_empty() { result == is_instance(input, @original, @wildcards) }
+  claim result == is_fit(input, self)
   claim if input == @original { result }
 
   match @layout {
@@ -232,17 +258,25 @@ pub fn Template.fits(self, input: Tree) -> Bool {
       proof following_is_keeping(input, outline, @original, [], @wildcards)
       outline.matches(input) and @wildcards.all(wildcard => wildcard.accepts(input))
     }
-    :elastic(pattern) => Matcher { wildcards: @wildcards }.accepts(pattern, input)
+    :elastic(pattern) => {
+      proof the_original_lines_up(@original, @wildcards, @gaps)
+      @matcher(:every_rule).accepts(pattern, input)
+    }
   }
 }
 
 // Whether an input fits with every wildcard replaced, and with items in every gap.
 internal fn Template.fits_all_changed(self, input: Tree) -> Bool {
+  claim result == is_all_changed(input, self)
+
   match @layout {
     :rigid(_) => @wildcards.all(wildcard => wildcard.is_replaced(input, @original)) and @fits(input)
-    :elastic(pattern) =>
-      Matcher { wildcards: @wildcards, demand: :all_changed }.accepts(pattern, input)
+    :elastic(pattern) => @matcher(:all_changed).accepts(pattern, input)
   }
+}
+
+fn Template.matcher(self, take demand: Demand) -> Matcher {
+  Matcher { wildcards: @wildcards, gaps: @gaps, demand }
 }
 
 // Whether a wildcard or a gap stands at this place, or above it.
@@ -318,22 +352,21 @@ pub fn Template.broken_rules(self, input: Tree) -> List<Rule> {
 // Returns each rule that's all that keeps an input from fitting. With gaps there can be several,
 // each for another way of lining the input up.
 internal fn Template.sole_obstacles(self, input: Tree) -> List<Rule> {
+  claim every rule in result { only_lacks(input, self, rule) }
+
   :elastic(pattern) = @layout else {
     broken = @broken_in_place(input)
     return if broken.size == 1 { broken } else { [] }
   }
 
   if @fits(input) { return [] }
-  @rules().filter(rule => {
-    Matcher { wildcards: @wildcards, demand: :all_but(rule) }.accepts(pattern, input)
-  })
+  @rules().filter(rule => @matcher(:all_but(rule)).accepts(pattern, input))
 }
 
 // Whether `sole_obstacles` would list a rule.
 internal fn Template.is_sole_obstacle(self, rule: Rule, input: Tree) -> Bool {
   :elastic(pattern) = @layout else return @broken_in_place(input) == [rule]
-  not @fits(input)
-    and Matcher { wildcards: @wildcards, demand: :all_but(rule) }.accepts(pattern, input)
+  not @fits(input) and @matcher(:all_but(rule)).accepts(pattern, input)
 }
 
 // Returns how far out a wildcard's bound would have to move for an input to fit, or none if no move
@@ -349,7 +382,7 @@ internal fn Template.reach_needed(self, index: Size, bound: Bound, input: Tree) 
   var moved = copy @wildcards
   too_near = outward.partition_point(value => {
     moved[index].condition = bound.at(value)
-    not Matcher { wildcards: moved }.accepts(pattern, input)
+    not Matcher { wildcards: moved, gaps: @gaps }.accepts(pattern, input)
   })
 
   bound.reach(try outward.get(too_near))

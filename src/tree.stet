@@ -1,5 +1,6 @@
 // The form in which a caller gives us a value, and the paths that lead to its parts.
 
+import ./lining_up { is_part_of }
 import ./meaning { part_at }
 
 // What a node holds, apart from its children.
@@ -90,12 +91,18 @@ internal fn Tree.places(self) -> List<Place> {
 
 // Returns each different part of this tree, including the whole, in reading order.
 internal fn Tree.distinct_parts(self) -> List<Tree> {
+  claim every value: Tree { result.has(value) == is_part_of(value, self) }
+
   var parts = Set<Tree>()
   @add_parts(edit parts)
   parts.keys()
 }
 
 fn Tree.add_parts(self, edit parts: Set<Tree>) {
+  claim every value: Tree {
+    parts.has(value) == ((old parts).has(value) or is_part_of(value, self))
+  }
+
   parts.add(self)
   for child in @children { child.add_parts(edit parts) }
 }
