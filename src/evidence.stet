@@ -252,9 +252,7 @@ fn Evidence.bears_out_gap(self, gap: Gap) -> Bool {
   claim result == (gap_support_count(@original, gap, @trials, @failure) >= @required)
 
   var support = 0
-  for at, trial in reverse @trials {
-    invariant support == gap_support_count(@original, gap, @trials[at..], @failure)
-
+  for trial in reverse @trials {
     if support >= @required { return true }
     if trial.outcome.bearing(@failure) == :supports and gap.is_only_change(trial.input, @original) {
       support += 1

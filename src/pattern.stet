@@ -94,7 +94,6 @@ internal fn Matcher.accepts(self, root: Pattern, input: Tree) -> Bool {
   if @wildcards.all(wildcard => wildcard.places.size == 1) {
     spec open: List<Tree?> = @wildcards.map(_ => none)
     proof loosening(input, @site(root), @demand, open, [], false)
-    prove if @knows(root) { @is_solution(root, input, open) }
     return true
   }
 
@@ -139,13 +138,7 @@ fn Matcher.find_value(
   }
 
   order = around(parts.size, start)
-  for tried, at in order {
-    invariant if @knows(root) {
-      every earlier in order[..tried] {
-        earlier < parts.size and @is_dead_end(root, input, values + [some(parts[earlier])])
-      }
-    }
-
+  for at in order {
     if @matches_so_far(root, input, values + [some(parts[at])]) { return at }
   }
 
@@ -179,10 +172,7 @@ fn Matcher.can_tie(
 
   claim if is_ready and not result { @is_dead_end(root, input, values) }
 
-  if values.size >= @wildcards.size {
-    prove if is_ready and is_settled { @is_solution(root, input, values) }
-    return true
-  }
+  if values.size >= @wildcards.size { return true }
 
   if not @is_tied(values.size) {
     proof loosening(input, @site(root), @demand, values + [none], values, false)
@@ -220,7 +210,6 @@ fn around(count: Size, start: Size) -> List<Size> {
   claim every at in 0..count { result.has(at) }
 
   indexes = List.filled_by(count, at => Size(at))
-  prove every at in 0..count { indexes[at] == at and indexes.has(at) }
   indexes[start..] + indexes[..start]
 }
 
@@ -246,7 +235,6 @@ fn Matcher.matches(
   }
 
   is_kept = pattern.is_kept_by(value)
-  prove if @knows(pattern) { is_kept == keeps_node(value, site) }
   if not (is_kept or (@demand is :all_but(:exact(place)) and place == pattern.place)) {
     return false
   }
@@ -267,11 +255,6 @@ fn Matcher.matches(
       }
     }
 
-    prove if @knows(pattern) {
-      identical(@site(child), child_site(site, index)) and @knows(child)
-    }
-
-    prove child_of(value, index) == item_at(value, index)
     if not @matches(child, child_of(value, index), values, excuses) { return false }
   }
 
@@ -289,7 +272,6 @@ fn Matcher.matches_too_few(self, list: Pattern, input: Tree, values: [Tree?]) ->
   // For each index, whether the items from there on line up with the children that are done.
   var ends = List.filled_by(items.size + 1, at => at == items.size)
   for done, child in reverse list.children {
-    invariant ends.size == items.size + 1
     invariant if @knows(list) {
       every at in 0..ends.size {
         ends[at] == too_few_line_up(input, at, @site(list), done, @demand, values)

@@ -10,7 +10,6 @@ proof fn the_original_lines_up(original: Tree, wildcards: [Wildcard], gaps: [Gap
 
   claim can_line_up(original, original, terms, :every_rule)
 
-  values = own_values(original, terms)
   prove every wildcard in wildcards {
     part_at(original, wildcard.places[0]) is some(part) and is_part_of(part, original)
   } by {
@@ -18,7 +17,6 @@ proof fn the_original_lines_up(original: Tree, wildcards: [Wildcard], gaps: [Gap
   }
 
   a_part_lines_up(original, Site { terms, part: original, place: [] })
-  prove settles_ties(values, original, terms, :every_rule)
 }
 
 spec fn are_terms_for(terms: Terms, original: Tree) -> Bool {
@@ -112,9 +110,6 @@ proof fn nothing_kept_between(site: Site, done: Int) {
   claim every index in index_after(site, done)..spot_after(site, done) { became_a_gap(site, index) }
 
   kept = kept_in(site)
-  prove every later in 0..kept.size {
-    every earlier in 0..later { kept[earlier] < kept[later] }
-  }
 
   prove every index in 0..site.part.children.size { became_a_gap(site, index) or kept.has(index) }
 }

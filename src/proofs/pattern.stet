@@ -33,7 +33,6 @@ proof fn keeping_one_more(site: Site, index: Int) {
   claim became_a_gap(site, index) or kept_in(site).get(done) == index
 
   size = site.part.children.size
-  prove range_list(0, index + 1) == range_list(0, index) + [index]
   prove range_list(0, size) == range_list(0, index) + [index] + range_list(index + 1, size)
 }
 
@@ -95,16 +94,6 @@ proof fn trying_every_part(
   }
 
   claim if is_tied and all_failed { matcher.is_dead_end(root, input, values) }
-
-  prove every all: List<Tree?> {
-    if is_tied and all_failed and is_looser(values, all) {
-      not matcher.is_solution(root, input, all)
-    }
-  } by {
-    if all.get(values.size) is some(some(value)) and parts.find(value) is some(at) {
-      prove is_looser(values + [some(parts[at])], all)
-    }
-  }
 }
 
 proof fn loosening(
