@@ -245,6 +245,12 @@ test "an item becomes a gap, though there's only room for both gaps once it has 
   expect finding.template.shape() == "[..., 700, ...]"
 }
 
+// The spots beside the item hold at first, but that pass would fit a gap at either of them.
+test "a long run that passes in an item's place withdraws the gaps beside it too" {
+  finding = explain_row([400, 700], n => fails_if(n.last() == 700 and (n.size < 20 or n.has(400))))
+  expect finding.template.shape() == "[?a, 700]"
+}
+
 test "every item can become a gap" {
   finding = explain_row([4, 9], _ => :failed("boom"))
   expect "{finding.template}" == "[...]" and finding.template.fits(row([]))
