@@ -68,9 +68,9 @@
 - An item that's to become a gap needs support for items added just before or just after it. Runs
   are then tried in its place too. It stays if the original is invalid without it.
 - A pass that turns up while gaps are tried can withdraw an earlier gap or a wildcard. The search
-  goes on from there, with the wildcards first if one of those went.
-- A list with too few items for its gaps' rule is lined up with none of them left over, and any of
-  the template's items may be the ones that have gone. A list with no gap is lined up place by place.
+  then goes over what's left again, with the wildcards first if no gap still stands.
+- A list with gaps that has too few items is lined up with none of them left over, and any of
+  the template's items may be the ones that have gone. A list with no gap goes place by place.
 - The search for a limit tries the `required` nearest inputs that break the rule, and then gives up.
   The nearest has the fewest changed nodes, and then the least change in numbers and texts' lengths.
 - A tag that could be misread, such as `?a`, `7`, `...` or `,`, is printed in single quotes.

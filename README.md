@@ -72,14 +72,15 @@ these:
 | `max_groups` | 256 | How many groups are tried among the places that hold one value, before all of them are tried as one |
 | `predicates` | `[]` | Your own conditions, such as `Predicate { kind: "row", name: "sorted", holds: is_sorted }` |
 | `seed` | 0 | The same seed gives the same search |
+| `gaps` | false | Whether to look for [gaps](#gaps) in lists. Your test then gets lists of any length |
 
 ## What you get
 | In a `Finding` | What it is |
 |-|-|
 | `report()` | A summary like the one above |
-| `template` | It prints as the report's first line, and has `fits(input)`, `broken_rules(input)`, `describe(rule)` and `wildcards`, each with its `kind`, `places` and `condition` |
+| `template` | It prints as the report's first line, and has `fits(input)`, `broken_rules(input)`, `describe(rule)`, `wildcards`, each with its `kind`, `places` and `condition`, and `gaps` |
 | `support()` | The trials that fit the template and failed as the original did |
-| `limits` | For each rule of the template, the nearest input that was seen to pass while breaking only that rule, if there was one |
+| `limits` | For each rule of the template, the nearest input that was seen to pass and would fit without that rule, if there was one. For a bound, it's the one whose value lies nearest to the bound |
 | `unconfirmed` | The rules that no trial showed to matter, as when a part has no generator or no valid replacement, or a node only holds the parts that matter |
 | `not_fully_searched` | Each value whose places were left to tie in more groups than `max_groups`, so a tie may have been missed. The report ends with these. Raise `max_groups` to try the rest: n places have 2ⁿ − n − 2 groups |
 | `trials` | Each input that was tested after the original, with its outcome |
@@ -123,38 +124,88 @@ takes no time:
 | has 400, and each has a bound that moves | 230,000 | 60 s | 2.2 GB |
 | has 20 equal ones, and every change is invalid | 350,000 | 2 s | 300 MB |
 
+## Gaps
+With `gaps: true`, a template also says where a list can have other items. A gap prints as `...`,
+and stands for zero or more values of the kind of the list's items. For a stale cache, you might get:
+```
+[..., put(?a, ?b), ..., del(?a), get(?a), ...] where ?a is any key, ?b is any int
+```
+An input fits if some one way of lining up its lists with the template meets every rule. A list with
+a gap only needs its kind and enough items, and each spot in it with no gap is a rule of its own:
+```
+[put(0, 0), del(0), put(0, 0), get(0)] passes: nothing may come between the parts at [1] and [2]
+```
+One input may be the limit of several rules, and `broken_rules` goes by a lining up that breaks the
+fewest. For nearness, an item that's added or removed changes only its own nodes.
+
+Each of `template.gaps` has a `kind`, the place of its `list` in the original, and a `start` and an
+`end`. It takes the place of the original's items from `start` up to, but not including, `end`. If
+the two are equal, it lies just before the item at `start`, or at the list's end.
+
+Gaps are found after the wildcards, from left to right, in every list outside them that has items,
+all of one kind.
+- A gap needs `required` valid trials that add runs of one, two and three drawn items there. A run
+  of 20 and each of the list's own items are tried on top of those, and can only rule it out.
+- The template needs as many with items in every gap and every wildcard replaced.
+- A wildcard with no condition and no tie becomes a gap itself, if that gap holds and the original
+  still fails the same way without it and those that have already gone.
+
+A gap costs about 100 valid calls, and one more for each different item of its list. Invalid inputs
+come on top, and can cost a gap a few thousand.
+
+| A list of numbers, with `gaps` on, that | Calls | Time | Memory |
+|-|-:|-:|-:|
+| has 100 that stay, with 101 gaps | 21,000 | 0.6 s | 140 MB |
+| has 100, and all become one gap | 64,000 | 1 s | 330 MB |
+| has 200 with a bound each, and 201 gaps | 137,000 | 16 s | 1.7 GB |
+| has 300, and all become one gap | 315,000 | 12 s | 3.9 GB |
+
+**Many ties among gaps are slow.** Without ties, `fits` takes time in proportion to the input's
+size. With them, it may have to try each combination of their values. One tie takes 10 ms on a list
+of 1,000, but for two, a list of 1,000 that nearly fits in many ways took 3 s, and 18 s for
+`broken_rules`. A search and its report took 0.4 s with 10 ties in one list, and 8 s with 15. With
+20, it was stopped after 40 s.
+
 ## What's proved
 These hold of every finding that `explain` returns, whatever the generator and the test answer, even
 if the test is flaky, and however far a bound moved.
-- An input fits the template just when it's the original with nothing changed outside the wildcards,
-  and each wildcard has one value in all of its places, of its kind and meeting its condition.
+- An input fits a template with no gaps just when it's the original with nothing changed outside the
+  wildcards, and each wildcard has one value in all of its places, of its kind and meeting its
+  condition. With gaps, it fits just when some one way of lining up its lists does that, and leaves
+  over only items of the right kind where there are gaps.
 - The original fits the template.
 - The first call of your test is for the original, and the finding's reason is the one that it gave.
-- No trial that passed fits the template, and nor does one that failed for another reason.
+- No trial that passed fits the template, however it's lined up, and nor does one that failed for
+  another reason.
 - For each wildcard, at least the required number of trials replaced it, changed nothing else, and
-  failed for the finding's reason. If there are any wildcards, at least as many fit the template,
-  had every wildcard replaced, and failed for that reason. A repeated input counts again.
-- Invalid trials aren't among those. An invalid trial never withdraws a wildcard, and the check that
-  accepts one gives the same answer without them.
-- Each limit is a trial that passed, and it breaks its own rule and no other. `broken_rules` lists
-  just the rules that an input breaks. So the limit for a node still has each fixed part, condition
-  and tie that the template has inside that node.
+  failed for the finding's reason. For each gap, at least as many added items there, changed nothing
+  else, and failed for that reason. If there are any wildcards or gaps, at least as many failed for
+  that reason and fit with every wildcard replaced and items in every gap. A repeated input counts
+  again.
+- Invalid trials aren't among those. An invalid trial never withdraws a wildcard or a gap, and the
+  check that accepts one gives the same answer without them.
+- Each limit is a trial that passed, doesn't fit, and can be lined up to break no rule but its own.
+  So the limit for a node still has each fixed part, condition and tie that the template has inside
+  that node.
+- If the template has no gaps, `broken_rules` lists just the rules that an input breaks.
 - No two of a template's wildcards get the same name.
 
-[src/meaning.stet](src/meaning.stet) defines fitting and breaking a rule for these proofs, without
-using the code that they're about.
+[src/meaning.stet](src/meaning.stet) and [src/lining_up.stet](src/lining_up.stet) define fitting and
+breaking a rule for these proofs, without using the code that they're about.
 
 ### Where the proofs stop
 - They're about calls that return. They don't show that a search ends or never panics.
-- The search isn't proved. Each wildcard that it proposes is checked against the trials on every
-  call, and dropped if they don't bear it out. It's that check that's proved, so a search that found
-  no wildcards and no limits would meet every claim.
+- The search isn't proved. Each wildcard or gap that it proposes is checked against the trials on
+  every call, and dropped if they don't bear it out. It's that check that's proved, so a search that
+  found no wildcards, gaps or limits would meet every claim.
 - They're about the recorded trials. The function that runs a trial is proved to add the input and
   its answer to the record, but that the search calls your test in no other way is only tested.
-- They're about the template's `original` and `wildcards`, and not about the text that's printed.
+- They're about the template's `original`, `wildcards` and `gaps`, and not about the text that's
+  printed.
 
 ### Checked at run time
-A wildcard that would overlap another is a bug in the search, and panics.
+A wildcard that would overlap another is a bug in the search, and panics. So does a gap that would
+lie inside a wildcard, or cover anything but a wildcard with no condition and no tie.
 
 ### Only tested
 Most of these are tested on generated searches, against a separate model or a planted template.
@@ -169,8 +220,11 @@ Most of these are tested on generated searches, against a separate model or a pl
 - that invalid inputs never make the search give up on a part while it has draws left
 - that it finds a pass that's hidden in one setting of up to six flags, in two parts being equal, or
   at an edge of the valid values
-- that a rule has a limit if a trial passed while breaking only that rule, and that it's the nearest
+- that the search finds the gaps that are there to find, and that the original failed without the
+  items that became gaps
+- that with gaps, `broken_rules` goes by a lining up that breaks the fewest
+- that a rule has a limit if a trial passed that would fit without it, and that it's the nearest
 - `support()`, `unconfirmed` and `not_fully_searched`
 
-The report's wording, the options' budgets, the refusals and the order in which values are tried are
-tested by examples.
+The report's wording, how gaps are printed, the runs that a gap is tried with, the options' budgets,
+the refusals and the order in which values are tried are tested by examples.
