@@ -1,14 +1,7 @@
 # Notes
 
 ## Open questions about the spec
-- **May an item become a gap if its list can't get any longer?** Here it can't, since a gap needs
-  trials that added items and changed nothing else. From `[4, -1]`, if any negative item fails and
-  longer lists are invalid, the shape is `[?a, ?b]`, though `[-1]` would fail too.
-- **Which rule does an item of the wrong kind in a gap break?** A list's own rule asks only for its
-  kind and enough items, so here it's one more rule: "each item added to the root must be of the
-  kind int". Like a wildcard's kind, it may get a limit, but is never "not shown to matter".
-- **Does the new nearness apply with `gaps` off?** Here it doesn't, so lists are then still compared
-  place by place. Nearness orders the calls, and those have to stay as they were.
+None.
 
 ## Rules that must always hold
 1. My original failure fits the template.
@@ -27,6 +20,11 @@
    failed the way that my original did. The template needs as many with items in every gap and every
    wildcard replaced.
 10. With `gaps` off, a template has no gaps, and no call of my test is spent on them.
+11. My test is never called more than `max_calls` times. Every call counts, including the one for
+    the original, those for invalid or repeated inputs, and those that look for limits.
+12. A finding says that it was cut short just when the search wanted another call. Otherwise it's
+    the finding that I'd get without `max_calls`. Either way, the calls that it made are the first
+    of those that it would make without the option, in the same order.
 
 ## Other rules that a user would notice
 - A replacement that the generator repeats counts again, and the test is run again, but only once
@@ -66,16 +64,25 @@
 - A gap gets as many runs of each length as there are draws, and a repeated run counts again. If the
   run of 20 is invalid, another takes its place, up to `required` times.
 - An item that's to become a gap needs support for items added just before or just after it. Runs
-  are then tried in its place too. It stays if the original is invalid without it.
+  are then tried in its place too. It stays if the original is invalid without it, or if its list
+  can't get any longer.
+- An added item of the wrong kind breaks a rule of its own: "each item added to the root must be of
+  the kind int". Like a wildcard's kind, it may get a limit, but is never "not shown to matter".
 - A pass that turns up while gaps are tried can withdraw an earlier gap or a wildcard. The search
   then goes over what's left again, with the wildcards first if no gap still stands.
 - A list with gaps that has too few items is lined up with none of them left over, and any of
   the template's items may be the ones that have gone. A list with no gap goes place by place.
 - The search for a limit tries the `required` nearest inputs that break the rule, and then gives up.
   The nearest has the fewest changed nodes, and then the least change in numbers and texts' lengths.
+  With `gaps` off, lists are compared place by place for that.
 - A tag that could be misread, such as `?a`, `7`, `...` or `,`, is printed in single quotes.
 - A reason, a kind or a predicate's name that holds a control character, such as a line break, a tab
   or a mark that turns the text's direction, is printed quoted and escaped, as a text in a tree is.
 - The parts that are left to tie are those that can't be anything by themselves. Their value is
   listed as not fully searched even if they go on to get a tie or conditions, since a group that
   wasn't tried might have done better. After a withdrawal that undoes those, they're counted afresh.
+- A search that's cut short leaves out a wildcard or a gap that it was still trying, even one that
+  had its required trials and only had a bound left to move. One that had been withdrawn stays out.
+- A search that's cut short lists the values with too many groups as it last counted them, and
+  doesn't list one that it hadn't come to.
+- `max_calls` doesn't limit the calls of the generator, whose values are all drawn at the start.
