@@ -16,6 +16,7 @@ import ./src/template
 import ./src/tree
 
 pub type Count = settings.Count
+pub type CallCount = settings.CallCount
 
 pub type Tree = tree.Tree
 pub type Label = tree.Label

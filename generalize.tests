@@ -295,6 +295,7 @@ test "the options have the defaults that the README gives" {
     predicates: [],
     seed: 0,
     gaps: false,
+    max_calls: none,
   }
 }
 

@@ -1,6 +1,7 @@
 // Runs a whole search, from the caller's failing value to a finding.
 
 import random
+import ./budget { Budget, OutOfCalls }
 import ./evidence { Evidence, Outcome }
 import ./finding { Finding }
 import ./limits
@@ -40,7 +41,13 @@ pub fn explain<E>(
   var rng = random.new(options.seed)
   supply = Supply.draw(original, options.draws(), edit rng, generate)
   start = Evidence.new(original, failure, options.required)
-  var widened = search.widen(start, supply, options, rng, run_test)
-  limits.explore(edit widened.evidence, supply, options.pairing(), run_test)
-  Finding.new(widened.evidence, widened.not_fully_searched, options)
+  var budget = Budget.after_original(options.max_calls)
+  var widened = search.widen(start, supply, options, rng, input => budget.run(input, run_test))
+  if not budget.has_refused {
+    limits.explore(edit widened.evidence, supply, options.pairing(), input => {
+      budget.run(input, run_test)
+    }) catch OutOfCalls(_) {}
+  }
+
+  Finding.new(widened.evidence, widened.not_fully_searched, budget.has_refused, options)
 }

@@ -25,6 +25,8 @@ pub type Finding {
   pub readonly unconfirmed: List<Rule>,
   // The values whose places had more groups than `max_groups`, so a tie may have been missed.
   pub readonly not_fully_searched: List<Tree>,
+  // Whether the search stopped because it wanted more calls than `max_calls`.
+  pub readonly was_cut_short: Bool,
   internal pairing: Pairing,
 }
   claim every trial in @trials {
@@ -45,6 +47,7 @@ pub type Finding {
 internal fn Finding.new(
   evidence: Evidence,
   not_fully_searched: [Tree],
+  was_cut_short: Bool,
   options: Options,
 ) -> Finding {
   claim result.template.original == evidence.original and result.required == evidence.required
@@ -60,6 +63,7 @@ internal fn Finding.new(
     limits: nearest_limits(template, evidence.trials, options.pairing()),
     unconfirmed: unconfirmed_rules(template, evidence.trials, evidence.failure),
     not_fully_searched,
+    was_cut_short,
     pairing: options.pairing(),
   }
 }

@@ -6,6 +6,9 @@ import ./nearness { Pairing }
 // The product of two of these is a number of draws, which has to fit in a list.
 pub type Count = Int where 1 <= it <= 1 << 24
 
+// The test is always called at least once, for the original.
+pub type CallCount = Int where it >= 1
+
 pub data Options {
   // How many valid replacements have to fail the same way before a part becomes a wildcard.
   required: Count = 50,
@@ -20,6 +23,8 @@ pub data Options {
   seed: Int = 0,
   // Whether to look for gaps in lists. The test then gets lists of any length.
   gaps: Bool = false,
+  // How many times the test may be called in all, or none for no limit.
+  max_calls: CallCount? = none,
 }
 
 // How many values are drawn of each kind.

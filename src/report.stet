@@ -10,16 +10,13 @@ internal fn write(finding: Finding) -> Text {
   template = finding.template
   limits = finding.limits.map(limit => "{limit.input} passes: {template.describe(limit.rule)}")
   unconfirmed = finding.unconfirmed.map(rule => template.describe(rule))
-  not_fully_searched = finding.not_fully_searched.map(value => {
-    "the parts equal to {value} have more groups than max_groups ({finding.max_groups})"
-  })
 
   "{template}\nFails with: {on_one_line(finding.failure)}"
     + support_section(finding)
     + section("Limits:", limits)
     + section("Other failures:", other_failures(finding))
     + section("Not shown to matter:", unconfirmed)
-    + section("Not fully searched:", not_fully_searched)
+    + section("Not fully searched:", not_fully_searched(finding))
 }
 
 fn section(heading: Str, lines: [Text]) -> Text {
@@ -50,4 +47,17 @@ fn other_failures(finding: Finding) -> List<Text> {
     input = nearest(inputs, finding.template.original, 1, finding.pairing)[0]
     "{input} fails with: {on_one_line(reason)}"
   })
+}
+
+fn not_fully_searched(finding: Finding) -> List<Text> {
+  var lines = finding.not_fully_searched.map(value => {
+    "the parts equal to {value} have more groups than max_groups ({finding.max_groups})"
+  })
+
+  // Such a search made every call that it could, which is one for the original and one per trial.
+  if finding.was_cut_short {
+    lines.push("the search stopped at max_calls ({finding.trials.size + 1})")
+  }
+
+  lines
 }

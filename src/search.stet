@@ -4,6 +4,7 @@ part gap_search
 
 import random
 import ./bound { Bound, bound_of, bounds_wider_than }
+import ./budget { OutOfCalls }
 import ./condition { Condition, conditions_for }
 import ./evidence { Bearing, Evidence, Outcome }
 import ./gap { Filling, Gap, Run, emptied, filled, item_kind }
@@ -51,13 +52,14 @@ type Search {
 // What a search found, and the values whose places had too many groups to try them all.
 internal data Widened { evidence: Evidence, not_fully_searched: List<Tree> }
 
-// Adds as many wildcards and gaps to the evidence's template as the trials allow.
+// Adds as many wildcards and gaps to the evidence's template as the trials allow. If the calls run
+// out, it returns what it has found by then.
 internal fn widen<E>(
   take evidence: Evidence,
   supply: Supply,
   options: Options,
   take rng: random.Rng,
-  run_test: fn(Tree) -> Outcome fails E,
+  run_test: fn(Tree) -> Outcome fails E | OutOfCalls,
 ) -> Widened fails E {
   claim if succeeds {
     result.evidence.original == old evidence.original
@@ -67,15 +69,17 @@ internal fn widen<E>(
 
   parts = parts_of(evidence.original)
   var search = Search { evidence, supply, options, rng }
+  search.add_all(parts, run_test) catch OutOfCalls(_) {}
+  Widened { evidence: search.evidence, not_fully_searched: search.not_fully_searched }
+}
 
+fn Search.add_all<E>(edit self, parts: [Part], run_test: fn(Tree) -> Outcome fails E) fails E {
   // This ends, because each restart follows a trial that rules out one more template for good.
   loop {
-    if search.evidence.template().gaps.is_empty() { search.add_wildcards(parts, run_test) }
-    if options.gaps and not search.must_restart { search.add_gaps(run_test) }
-    if not replace(edit search.must_restart, false) { break }
+    if @evidence.template().gaps.is_empty() { @add_wildcards(parts, run_test) }
+    if @options.gaps and not @must_restart { @add_gaps(run_test) }
+    if not replace(edit @must_restart, false) { break }
   }
-
-  Widened { evidence: search.evidence, not_fully_searched: search.not_fully_searched }
 }
 
 fn Search.add_wildcards<E>(edit self, parts: [Part], run_test: fn(Tree) -> Outcome fails E)
