@@ -1,12 +1,12 @@
 // Checks the rules in NOTES.md on generated searches with gaps. The originals are small, since the
 // model lists every way to line up each trial.
-import generalize { Finding, Gap, Options, Outcome, Rule, Template, Tree, Trial }
+import generalize { CallCount, Finding, Gap, Options, Outcome, Rule, Template, Tree, Trial }
 import random
 import ./gap_model {
   LiningUp, broken_by, has_gap_at, has_gaps, how_far_lined_up, kept_in, linings_up, original_at,
 }
 import ./model { all_rules, broken_among, how_far_beyond, part_at }
-import ./rules { expect_only_supplied_nodes }
+import ./rules { expect_only_an_earlier_stop, expect_only_supplied_nodes }
 import /src/samples { fails_if, hundreds, int, numbers_in, pair, row }
 
 fn random_row(edit rng: random.Rng, longest: Int) -> Tree {
@@ -102,8 +102,22 @@ test "the rules hold for gaps beside ties, bounds and spots that have none" {
   expect rules.has(:equal(0)) and rules.has(:condition(0)) and rules.has(:no_gap([], 2))
 }
 
+test "the rules hold wherever a search with gaps is cut short" (
+  seed: Int,
+  clauses: Clauses,
+  required: Required,
+) {
+  set_time_limit(120s)
+  expect_only_an_earlier_stop(seed, max_calls => checked_search(seed, clauses, required, max_calls))
+}
+
 // Explains a random tree, and checks each rule of what's found.
-fn checked_search(seed: Int, clauses: [Clause], required: Required) -> Finding {
+fn checked_search(
+  seed: Int,
+  clauses: [Clause],
+  required: Required,
+  max_calls: CallCount? = none,
+) -> Finding {
   var rng = random.new(seed), calls = List<Trial>(), drawn = List<Tree>()
   original = random_original(edit rng)
   finding = generalize.explain(
@@ -120,7 +134,7 @@ fn checked_search(seed: Int, clauses: [Clause], required: Required) -> Finding {
       calls.push(Trial { input, outcome })
       outcome
     },
-    Options { required, draws_per_replacement: 10, seed, gaps: true },
+    Options { required, draws_per_replacement: 10, seed, gaps: true, max_calls },
   )
 
   template = finding.template

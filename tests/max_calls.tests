@@ -86,6 +86,53 @@ test "a long list keeps the items that the search didn't come to" {
   expect cut.finding.report().ends_with("the search stopped at max_calls (300)")
 }
 
+// Stops a search at each of its calls in turn, and returns the shapes that it goes through.
+fn shapes_on_the_way(numbers: [Int], judge: fn([Int]) -> Outcome, gaps: Bool) -> List<Text> {
+  options = Options { required: 10, gaps }
+  full = watch(numbers, judge, options)
+  var shapes = List<Text>()
+  for max_calls in 1..=full.calls.size {
+    cut = watch(numbers, judge, Options { ..options, max_calls })
+    expect cut.calls == full.calls[..max_calls]
+    expect cut.finding.was_cut_short == (max_calls < full.calls.size)
+    shapes.push(cut.finding.template.shape())
+  }
+
+  shapes.dedup()
+  shapes
+}
+
+test "each wildcard and gap is kept from when it's found" {
+  set_time_limit(120s)
+  expect shapes_on_the_way([0, 0], fails_on_twins, gaps: true)
+    == ["[0, 0]", "[?a, ?a]", "[..., ?a, ?a]", "[..., ?a, ..., ?a]", "[..., ?a, ..., ?a, ...]"]
+}
+
+test "a wildcard that the last call completes is kept" {
+  // With nothing else to try and no limit to look for, the whole search goes to this one wildcard.
+  needed = watch([4], always_fails, Options {}).calls.size
+  enough = watch([4], always_fails, Options { gaps: true, max_calls: needed }).finding
+  expect enough.was_cut_short and enough.template.shape() == "[?a]"
+  too_few = watch([4], always_fails, Options { gaps: true, max_calls: needed - 1 }).finding
+  expect too_few.template.shape() == "[4]"
+}
+
+test "a wildcard that the last call rules out is withdrawn" {
+  set_time_limit(120s)
+  var has_turned = false
+  shapes = shapes_on_the_way(
+    [1, 3],
+    judge: numbers => {
+      // Each search starts with the original. The first item matters once the second has changed.
+      has_turned = numbers != [1, 3] and (has_turned or numbers[1] != 3)
+      fails_if(numbers[0] == 1 or not has_turned)
+    },
+    gaps: false,
+  )
+
+  expect shapes == ["[1, 3]", "[?a, 3]", "[1, 3]", "[1, ?a]"]
+}
+
 test "the line for max_calls comes after those for max_groups" {
   options = Options { max_groups: 2, max_calls: 5 }
   expect watch([0, 0, 0], numbers => fails_if(numbers == [0, 0, 0]), options).finding

@@ -1,6 +1,6 @@
 // Checks the rules in NOTES.md on generated searches, as a user of the package would see them.
 import generalize {
-  Finding, Label, Options, Outcome, Predicate, Rule, Template, Tree, Trial, Wildcard,
+  CallCount, Finding, Label, Options, Outcome, Predicate, Rule, Template, Tree, Trial, Wildcard,
 }
 import random
 import ./model {
@@ -145,6 +145,36 @@ test "the rules hold for parts that run out of draws beside one wildcard, or sev
   _ = checked_search(each(0..20), [clause], required: 3, has_predicates: false)
 }
 
+test "the rules hold wherever a search is cut short" (
+  seed: Int,
+  clauses: Clauses,
+  required: Required,
+  has_predicates: Bool,
+) {
+  set_time_limit(120s)
+  expect_only_an_earlier_stop(seed, max_calls => {
+    checked_search(seed, clauses, required, has_predicates, max_calls)
+  })
+}
+
+// Runs a search with no limit, with just enough calls, with one too few and with some other number.
+pub fn expect_only_an_earlier_stop(seed: Int, search: fn(CallCount?) -> Finding) {
+  var rng = random.new(seed)
+  full = search(none)
+  needed = full.trials.size + 1
+  expect not full.was_cut_short
+  for max_calls in [needed, max(needed - 1, 1), rng.between(1, needed)] {
+    finding = search(max_calls)
+    expect finding.trials == full.trials[..max_calls - 1]
+    expect finding.was_cut_short == (max_calls < needed)
+    if finding.was_cut_short {
+      expect finding.report().ends_with("\n  the search stopped at max_calls ({max_calls})")
+    } else {
+      expect finding == full
+    }
+  }
+}
+
 const draws_per_replacement = 10
 
 // Explains a random tree, and checks each rule of what's found.
@@ -153,6 +183,7 @@ fn checked_search(
   clauses: [Clause],
   required: Required,
   has_predicates: Bool,
+  max_calls: CallCount? = none,
 ) -> Finding {
   var rng = random.new(seed), calls = List<Trial>(), drawn = List<Tree>()
   original = random_tree("term", edit rng, 3)
@@ -175,7 +206,7 @@ fn checked_search(
       calls.push(Trial { input, outcome })
       outcome
     },
-    Options { required, draws_per_replacement, max_groups: 10, predicates, seed },
+    Options { required, draws_per_replacement, max_groups: 10, predicates, seed, max_calls },
   )
 
   expect calls[0].input == original and finding.trials == calls[1..]
@@ -196,7 +227,7 @@ fn checked_search(
   expect support.all(call => call.outcome == :failed("boom"))
   expect finding.support() == support
   expect_enough_replacements(finding, support)
-  expect_a_reason_for_each_fixed_part(finding, drawn)
+  if max_calls is none { expect_a_reason_for_each_fixed_part(finding, drawn) }
   expect_true_bounds(finding, drawn)
   expect_true_limits(finding)
   expect_nearest_limits(finding)
