@@ -32,6 +32,8 @@ pub fn explain<E>(
     result.template.original == original and result.required == options.required
   }
 
+  claim if succeeds and options.max_calls is none { not result.was_cut_short }
+
   failure = match run_test(original) {
     :failed(reason) => reason
     :passed => fail NotAFailure.passed

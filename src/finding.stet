@@ -52,6 +52,7 @@ internal fn Finding.new(
 ) -> Finding {
   claim result.template.original == evidence.original and result.required == evidence.required
   claim result.failure == evidence.failure and result.trials == evidence.trials
+  claim result.was_cut_short == was_cut_short
 
   template = evidence.template()
   Finding {
