@@ -83,6 +83,6 @@ None.
   wasn't tried might have done better. After a withdrawal that undoes those, they're counted afresh.
 - A search that's cut short leaves out a wildcard or a gap that it was still trying, even one that
   had its required trials and only had a bound left to move. One that had been withdrawn stays out.
-- A search that's cut short lists the values with too many groups as it last counted them, and
-  doesn't list one that it hadn't come to.
+- A search that's cut short lists the values with too many groups as it last counted them. It
+  doesn't list one that it hadn't come to, or had begun to count afresh.
 - `max_calls` doesn't limit the calls of the generator, whose values are all drawn at the start.

@@ -73,6 +73,7 @@ these:
 | `predicates` | `[]` | Your own conditions, such as `Predicate { kind: "row", name: "sorted", holds: is_sorted }` |
 | `seed` | 0 | The same seed gives the same search |
 | `gaps` | false | Whether to look for [gaps](#gaps) in lists. Your test then gets lists of any length |
+| `max_calls` | none | How many times your test may be called, which is at least 1. A search that wants more is [cut short](#stopping-early) |
 
 ## What you get
 | In a `Finding` | What it is |
@@ -82,7 +83,8 @@ these:
 | `support()` | The trials that fit the template and failed as the original did |
 | `limits` | For each rule of the template, the nearest input that was seen to pass and would fit without that rule, if there was one. For a bound, it's the one whose value lies nearest to the bound |
 | `unconfirmed` | The rules that no trial showed to matter, as when a part has no generator or no valid replacement, or a node only holds the parts that matter |
-| `not_fully_searched` | Each value whose places were left to tie in more groups than `max_groups`, so a tie may have been missed. The report ends with these. Raise `max_groups` to try the rest: n places have 2ⁿ − n − 2 groups |
+| `not_fully_searched` | Each value whose places were left to tie in more groups than `max_groups`, so a tie may have been missed. The report lists these under "Not fully searched:". Raise `max_groups` to try the rest: n places have 2ⁿ − n − 2 groups |
+| `was_cut_short` | Whether the search stopped because it wanted more calls than `max_calls` |
 | `trials` | Each input that was tested after the original, with its outcome |
 
 A template rests on samples, so an input that wasn't tried may fit it and still pass. It says
@@ -166,9 +168,27 @@ of 1,000, but for two, a list of 1,000 that nearly fits in many ways took 3 s, a
 `broken_rules`. A search and its report took 0.4 s with 10 ties in one list, and 8 s with 15. With
 20, it was stopped after 40 s.
 
+## Stopping early
+If your test is slow, say how many calls you can afford, as in `Options { max_calls: 200 }`. Every
+call counts, including the one for the original, those for invalid or repeated inputs, and those that
+look for limits. The search makes the same calls in the same order as it would without the option,
+and if it needs no more than that, you get the same finding.
+
+If it wants another call, it stops there. The finding's `was_cut_short` is then true, and its report
+ends with:
+```
+Not fully searched:
+  the search stopped at max_calls (200)
+```
+The template has the wildcards and gaps that had been found, and the rest of the original stays as
+it is. So a part may be fixed only because the search never came to it, and a longer search might
+have withdrawn one of those wildcards or gaps. The support, limits, other failures and `unconfirmed`
+come from the trials that were made. Limits are looked for last, so there may be fewer, or farther
+ones.
+
 ## What's proved
 These hold of every finding that `explain` returns, whatever the generator and the test answer, even
-if the test is flaky, and however far a bound moved.
+if the test is flaky, however far a bound moved, and wherever the search was cut short.
 - An input fits a template with no gaps just when it's the original with nothing changed outside the
   wildcards, and each wildcard has one value in all of its places, of its kind and meeting its
   condition. With gaps, it fits just when some one way of lining up its lists does that, and leaves
@@ -189,6 +209,7 @@ if the test is flaky, and however far a bound moved.
   that node.
 - If the template has no gaps, `broken_rules` lists just the rules that an input breaks.
 - No two of a template's wildcards get the same name.
+- Without `max_calls`, the finding wasn't cut short.
 
 [src/meaning.stet](src/meaning.stet) and [src/lining_up.stet](src/lining_up.stet) define fitting and
 breaking a rule for these proofs, without using the code that they're about.
@@ -200,6 +221,9 @@ breaking a rule for these proofs, without using the code that they're about.
   found no wildcards, gaps or limits would meet every claim.
 - They're about the recorded trials. The function that runs a trial is proved to add the input and
   its answer to the record, but that the search calls your test in no other way is only tested.
+- The function that counts your test's calls is proved to count each one that it makes, to refuse
+  one just when the count is at `max_calls`, and to remember whether it has refused. That a whole
+  search keeps to that count is only tested.
 - They're about the template's `original`, `wildcards` and `gaps`, and not about the text that's
   printed.
 
@@ -210,6 +234,9 @@ lie inside a wildcard, or cover anything but a wildcard with no condition and no
 ### Only tested
 Most of these are tested on generated searches, against a separate model or a planted template.
 - that the trials are exactly the calls that your test got
+- that a search never calls your test more than `max_calls` times, that it makes the first of the
+  calls that it would without the option, that it says it was cut short just when it wanted another,
+  and that otherwise its finding is the same
 - that the printed template says what fits, that no tag is printed as something else would be, and
   that no reason, kind or predicate's name breaks up the report's lines
 - that the search finds the wildcards, ties and conditions that are there to find, including your
@@ -227,4 +254,5 @@ Most of these are tested on generated searches, against a separate model or a pl
 - `support()`, `unconfirmed` and `not_fully_searched`
 
 The report's wording, how gaps are printed, the runs that a gap is tried with, the options' budgets,
-the refusals and the order in which values are tried are tested by examples.
+the refusals, the order in which values are tried, what a search keeps when it's cut short and how
+soon it then returns are tested by examples.
