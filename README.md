@@ -191,17 +191,19 @@ These hold of every finding that `explain` returns, whatever the generator and t
 if the test is flaky, however far a bound moved, and wherever the search was cut short.
 - An input fits a template with no gaps just when it's the original with nothing changed outside the
   wildcards, and each wildcard has one value in all of its places, of its kind and meeting its
-  condition. With gaps, it fits just when some one way of lining up its lists does that, and leaves
-  over only items of the right kind where there are gaps.
+  condition.
+- With gaps, an input fits just when it can be *lined up* to do that. Its lists' items are paired in
+  order with the template's, and any that are left over lie in gaps and are of the right kind.
 - The original fits the template.
 - The first call of your test is for the original, and the finding's reason is the one that it gave.
 - No trial that passed fits the template, however it's lined up, and nor does one that failed for
   another reason.
-- For each wildcard, at least the required number of trials replaced it, changed nothing else, and
-  failed for the finding's reason. For each gap, at least as many added items there, changed nothing
-  else, and failed for that reason. If there are any wildcards or gaps, at least as many failed for
-  that reason and fit with every wildcard replaced and items in every gap. A repeated input counts
-  again.
+- At least `required` trials of each of these sorts failed for the finding's reason. A repeated
+  input counts again, so they needn't be different.
+  - For each wildcard, trials that replaced it and changed nothing else.
+  - For each gap, trials that added items there and changed nothing else.
+  - If there are any wildcards or gaps, trials that fit with every wildcard replaced and items in
+    every gap.
 - Invalid trials aren't among those. An invalid trial never withdraws a wildcard or a gap, and the
   check that accepts one gives the same answer without them.
 - Each limit is a trial that passed, doesn't fit, and can be lined up to break no rule but its own.
@@ -215,12 +217,12 @@ if the test is flaky, however far a bound moved, and wherever the search was cut
 breaking a rule for these proofs, without using the code that they're about.
 
 ### Where the proofs stop
-- They're about calls that return. They don't show that a search ends or never panics.
-- The search isn't proved. Each wildcard or gap that it proposes is checked against the trials on
-  every call, and dropped if they don't bear it out. It's that check that's proved, so a search that
-  found no wildcards, gaps or limits would meet every claim.
-- They're about the recorded trials. The function that runs a trial is proved to add the input and
-  its answer to the record, but that the search calls your test in no other way is only tested.
+- They don't show that a search ends, or that it never panics.
+- The search isn't proved. Every wildcard or gap that it proposes is checked against the trials, and
+  dropped if they don't bear it out. It's that check that's proved, so a search that found no
+  wildcards, gaps or limits would meet every claim.
+- They're about the trials that the finding lists. It's only tested that this list has every call of
+  your test after the first, with the input that your test got and the answer that it gave.
 - The function that counts your test's calls is proved to count each one that it makes, to refuse
   one just when the count is at `max_calls`, and to remember whether it has refused. That a whole
   search keeps to that count is only tested.
@@ -233,7 +235,6 @@ lie inside a wildcard, or cover anything but a wildcard with no condition and no
 
 ### Only tested
 Most of these are tested on generated searches, against a separate model or a planted template.
-- that the trials are exactly the calls that your test got
 - that a search never calls your test more than `max_calls` times, that it makes the first of the
   calls that it would without the option, that it says it was cut short just when it wanted another,
   and that otherwise its finding is the same
