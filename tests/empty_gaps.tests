@@ -1,0 +1,62 @@
+// Once an item has become a gap, a template lets in lists without it. These tests hide passes among
+// those, and expect the template to leave them out.
+import generalize { Finding, Options, Outcome, Tree }
+import random
+import /src/samples { fails_if, hundreds, row }
+
+fn flag(is_on: Bool) -> Tree { Tree.node("flag", "{is_on}") }
+
+fn ints_and_flags(kind: Str, edit rng: random.Rng) -> Tree? {
+  if kind == "flag" { flag(rng.chance(0.5)) } else { hundreds(kind, edit rng) }
+}
+
+// The judge is given the lengths of the two lists.
+fn explain_merge(seed: Int, judge: fn(Int, Int) -> Outcome) -> Finding {
+  generalize.explain(
+    Tree.node("call", "merge", [row([1]), row([2])]),
+    ints_and_flags,
+    input => judge(input.children[0].children.size, input.children[1].children.size),
+    Options { seed, gaps: true },
+  )
+}
+
+fn send(numbers: [Int], is_on: Bool) -> Tree {
+  Tree.node("call", "send", [row(numbers), flag(is_on)])
+}
+
+// Every input fails as the original does, except that `send([], false)` has this outcome.
+fn explain_send(seed: Int, outcome: Outcome) -> Finding {
+  generalize.explain(
+    send([1], true),
+    ints_and_flags,
+    input => if input == send([], false) { outcome } else { :failed("boom") },
+    Options { seed, gaps: true },
+  )
+}
+
+test "a list keeps an item if it passes when it's the only empty one" {
+  finding = explain_merge(each(0..20), (first, second) => fails_if(first == 0 or second > 0))
+  expect "{finding.template}" == "merge([...], [..., ?a, ...]) where ?a is any int"
+  expect finding.report()
+    .lines()
+    .has("  merge([1], []) passes: the part at [1] must be a list of 1 or more")
+}
+
+test "a list keeps an item if it can't be empty once a wildcard is replaced" {
+  outcome = each(Outcome.passed, :failed("bang"))
+  finding = explain_send(each(0..20), outcome)
+  expect "{finding.template}" == "send([..., ?a, ...], ?b) where ?a is any int, ?b is any flag"
+  limit = "  send([], false) passes: the part at [0] must be a list of 1 or more"
+  expect finding.report().lines().has(limit) == (outcome == :passed)
+}
+
+test "a later gap is ruled out by a pass that needs an earlier one to be empty" {
+  finding = explain_merge(each(0..20), (first, second) => fails_if(first > 0 or second < 2))
+  expect "{finding.template}" == "merge([...], [?a]) where ?a is any int"
+}
+
+test "an empty gap that's invalid or fails the same way rules nothing out" {
+  seed = each(0..20)
+  expect "{explain_send(seed, :invalid).template}" == "send([...], ?a) where ?a is any flag"
+  expect "{explain_merge(seed, (_, _) => :failed("boom")).template}" == "merge([...], [...])"
+}
