@@ -60,3 +60,45 @@ test "an empty gap that's invalid or fails the same way rules nothing out" {
   expect "{explain_send(seed, :invalid).template}" == "send([...], ?a) where ?a is any flag"
   expect "{explain_merge(seed, (_, _) => :failed("boom")).template}" == "merge([...], [...])"
 }
+
+// What an argument of a call is like. In the original, each list has an item and each flag is on.
+type Argument = list(Bool) | flag(Bool)
+type Arguments = List<Argument> where 2 <= it.size <= 3
+
+fn call_with(arguments: [Argument], as_original: Bool = false) -> Tree {
+  Tree.node("call", "f", arguments.map(argument => match argument {
+    :list(has_items) => if has_items or as_original { row([1]) } else { row([]) }
+    :flag(is_on) => flag(is_on or as_original)
+  }))
+}
+
+fn arguments_of(call: Tree) -> List<Argument> {
+  call.children.map(child => if child.label is :list {
+    Argument.list(not child.children.is_empty())
+  } else {
+    :flag(child.value == flag(true))
+  })
+}
+
+test "a template leaves out any one choice of empty lists and flags that doesn't fail the same way" (
+  hidden: Arguments,
+  passes: Bool,
+  seed: Int,
+) {
+  set_time_limit(120s)
+  original = call_with(hidden, as_original: true)
+  outcome = if passes { Outcome.passed } else { :failed("bang") }
+  finding = generalize.explain(
+    original,
+    ints_and_flags,
+    input => if input != original and arguments_of(input) == hidden {
+      outcome
+    } else {
+      :failed("boom")
+    },
+    // With this many, chance alone misses one choice in eight about once in a million searches.
+    Options { required: 100, draws_per_replacement: 5, seed, gaps: true },
+  )
+
+  expect finding.template.fits(call_with(hidden)) == (call_with(hidden) == original)
+}
