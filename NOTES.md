@@ -66,6 +66,9 @@ None.
 - An item that's to become a gap needs support for items added just before or just after it. Runs
   are then tried in its place too. It stays if the original is invalid without it, or if its list
   can't get any longer.
+- A gap gets as many random choices of empty gaps and replaced wildcards as there are draws, and is
+  kept even if none of them is valid. A gap that isn't empty in one has one to three drawn items.
+  Unless they rule something out, they don't change what the other trials draw.
 - An added item of the wrong kind breaks a rule of its own: "each item added to the root must be of
   the kind int". Like a wildcard's kind, it may get a limit, but is never "not shown to matter".
 - A pass that turns up while gaps are tried can withdraw an earlier gap or a wildcard. The search

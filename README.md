@@ -151,9 +151,13 @@ all of one kind.
 - The template needs as many with items in every gap and every wildcard replaced.
 - A wildcard with no condition and no tie becomes a gap itself, if that gap holds and the original
   still fails the same way without it and those that have already gone.
+- When an item is to become a gap, and for each gap that's tried while such a gap stands, up to
+  `required` different valid inputs that would fit are tried too. Each has a random choice of which
+  gaps are empty and which wildcards are replaced. These come on top of the required trials, and can
+  only rule something out. **A pass that needs one choice among very many can still be missed.**
 
-A gap costs about 100 valid calls, and one more for each different item of its list. Invalid inputs
-come on top, and can cost a gap a few thousand.
+A gap costs about 100 valid calls, or 150 with those choices, and one more for each different item of
+its list. Invalid inputs come on top, and can cost a gap a few thousand.
 
 | A list of numbers, with `gaps` on, that | Calls | Time | Memory |
 |-|-:|-:|-:|
@@ -250,6 +254,8 @@ Most of these are tested on generated searches, against a separate model or a pl
   at an edge of the valid values
 - that the search finds the gaps that are there to find, and that the original failed without the
   items that became gaps
+- that it finds a pass that's hidden in one choice of which lists are empty and which flags are on,
+  among up to three of them
 - that with gaps, `broken_rules` goes by a lining up that breaks the fewest
 - that a rule has a limit if a trial passed that would fit without it, and that it's the nearest
 - `support()`, `unconfirmed` and `not_fully_searched`

@@ -45,9 +45,13 @@ fn Search.propose_gap<E>(edit self, gap: Gap, run_test: fn(Tree) -> Outcome fail
   if gap.start < gap.end and not @can_spare_item(gap, wider, run_test) { return }
 
   if not @runs.has(gap) { @runs[gap] = @try_gap_alone(gap, run_test) else [] }
-  if @held_alone(gap) and @try_gaps_together(wider, run_test) == :holds {
-    _ = @evidence.accept_gap(gap)
-  }
+  if not @held_alone(gap) or @try_gaps_together(wider, run_test) != :holds { return }
+
+  // The mixes can only rule something out, so they mustn't change what the later trials draw.
+  before_mixes = @rng
+  is_refuted = @is_refuted_by_a_mix_of_gaps(wider, run_test)
+  @rng = before_mixes
+  if not is_refuted { _ = @evidence.accept_gap(gap) }
 }
 
 // Whether items can be added beside the one that a gap would cover, and the original still fails
@@ -155,6 +159,45 @@ fn Search.try_gaps_together<E>(
   }
 
   :undecided(:together)
+}
+
+// Empties only some of a template's gaps, and replaces only some of its wildcards. A gap that
+// covers an item lets in a shorter list than the original's, and filling every gap would never try
+// that.
+fn Search.is_refuted_by_a_mix_of_gaps<E>(
+  edit self,
+  template: Template,
+  run_test: fn(Tree) -> Outcome fails E,
+) -> Bool fails E {
+  if template.gaps.all(gap => gap.start == gap.end) { return false }
+  var tried = Set.of([template.original]), support = 0
+  for attempt in 0..@options.draws() {
+    (only_confirmed, longest) = (attempt % 2 == 1, attempt % short_run + 1)
+    replaced = @random_input(template.wildcards.filter(_ => @rng.chance(0.5)), only_confirmed)
+    var fillings = List<Filling>()
+    for gap in template.gaps {
+      if @rng.chance(0.5) {
+        fillings.push(@random_filling(gap, longest, only_confirmed))
+      } else if gap.start < gap.end {
+        fillings.push(Filling { gap, run: [] })
+      }
+    }
+
+    input = filled(replaced, fillings)
+    if not tried.add(input) { continue }
+    match @try_input(input, run_test) {
+      :supports => support += 1
+      :neither => {}
+      :contradicts => {
+        @isolate_cause(template, replaced, fillings, run_test)
+        return true
+      }
+    }
+
+    if support == @options.required { break }
+  }
+
+  false
 }
 
 fn Search.random_filling(edit self, gap: Gap, longest: Size, only_confirmed: Bool) -> Filling {

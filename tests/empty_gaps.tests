@@ -61,6 +61,39 @@ test "an empty gap that's invalid or fails the same way rules nothing out" {
   expect "{explain_merge(seed, (_, _) => :failed("boom")).template}" == "merge([...], [...])"
 }
 
+// Explains [700], whose item becomes a gap. The judge is given the number of calls so far.
+fn explain_by_call(judge: fn(Int) -> Outcome) -> Finding {
+  var calls = 0
+  generalize.explain(
+    row([700]),
+    hundreds,
+    _ => {
+      calls += 1
+      judge(calls)
+    },
+    Options { gaps: true },
+  )
+}
+
+// This search has no limit to look for, so its last calls are the mixes.
+test "a gap gets the required number of different mixes, and invalid ones don't count" {
+  trials = explain_by_call(_ => :failed("boom")).trials
+  mixes = Set.of(trials.last_items(50).map(trial => trial.input))
+  expect mixes.size == 50 and mixes.has(row([]))
+
+  before = trials.size + 1 - 50
+  finding =
+    explain_by_call(call => if before < call <= before + 300 { :invalid } else { :failed("boom") })
+  expect finding.trials.size == trials.size + 300
+
+  none_valid = explain_by_call(call => if before < call { :invalid } else { :failed("boom") })
+  expect none_valid.template.shape() == "[...]"
+
+  // The call before them is the last of the required trials.
+  one_short = explain_by_call(call => if before <= call { :invalid } else { :failed("boom") })
+  expect one_short.template.shape() == "[..., ?a, ...]"
+}
+
 // What an argument of a call is like. In the original, each list has an item and each flag is on.
 type Argument = list(Bool) | flag(Bool)
 type Arguments = List<Argument> where 2 <= it.size <= 3
