@@ -25,6 +25,8 @@ None.
 12. A finding says that it was cut short just when the search wanted another call. Otherwise it's
     the finding that I'd get without `max_calls`. Either way, the calls that it made are the first
     of those that it would make without the option, in the same order.
+13. The time and memory of a search depend on the groups that it tries, and not on how high
+    `max_groups` is set.
 
 ## Other rules that a user would notice
 - A replacement that the generator repeats counts again, and the test is run again, but only once
@@ -81,6 +83,7 @@ None.
 - A tag that could be misread, such as `?a`, `7`, `...` or `,`, is printed in single quotes.
 - A reason, a kind or a predicate's name that holds a control character, such as a line break, a tab
   or a mark that turns the text's direction, is printed quoted and escaped, as a text in a tree is.
+- A group with a place that has just been tied isn't tried, but still counts toward `max_groups`.
 - The parts that are left to tie are those that can't be anything by themselves. Their value is
   listed as not fully searched even if they go on to get a tie or conditions, since a group that
   wasn't tried might have done better. After a withdrawal that undoes those, they're counted afresh.

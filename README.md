@@ -83,7 +83,7 @@ these:
 | `support()` | The trials that fit the template and failed as the original did |
 | `limits` | For each rule of the template, the nearest input that was seen to pass and would fit without that rule, if there was one. For a bound, it's the one whose value lies nearest to the bound |
 | `unconfirmed` | The rules that no trial showed to matter, as when a part has no generator or no valid replacement, or a node only holds the parts that matter |
-| `not_fully_searched` | Each value whose places were left to tie in more groups than `max_groups`, so a tie may have been missed. The report lists these under "Not fully searched:". Raise `max_groups` to try the rest: n places have 2ⁿ − n − 2 groups |
+| `not_fully_searched` | Each value whose places were left to tie in more groups than `max_groups`, so a tie may have been missed. The report lists these under "Not fully searched:". Raise `max_groups` to try the rest: n places have 2ⁿ − n − 2 groups. Only those that are tried cost any time or memory |
 | `was_cut_short` | Whether the search stopped because it wanted more calls than `max_calls` |
 | `trials` | Each input that was tested after the original, with its outcome |
 

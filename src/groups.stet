@@ -1,35 +1,69 @@
-// Lists the ways to tie equal parts together.
+// Goes through the ways to tie equal parts together. There can be far too many to list.
+//
+// A group has two or more of the items, which are sorted. The smallest groups come first, and those
+// of one size are sorted too. The group of all the items is left out, since the search tries that
+// whatever the limit is.
 
-// Returns up to `limit` groups of two or more of the items, smallest first. The group of all the
-// items is left out, since the search tries that whatever the limit is.
-internal fn smaller_groups<T: Copy + Owned>(items: [T], limit: Size) -> List<List<T>> {
-  var groups = List<List<T>>()
-  for size in 2..items.size {
-    var picks = List.filled_by(size, index => index)
-    loop {
-      if groups.size == limit { return groups }
-      groups.push(picks.map(pick => items[pick]))
-      if not advance(edit picks, items.size) { break }
+// Returns the first group after this one that only has free items, if it's within the limit. The
+// groups that are passed over count toward the limit. To get the first, pass an empty one.
+internal fn next_group<T: Copy + Owned + Ordered>(
+  after: [T],
+  items: [T],
+  free: [T],
+  limit: Size,
+) -> List<T>? {
+  group = try next_among(after, free)
+  if is_within_limit(group, items, limit) { group } else { none }
+}
+
+fn next_among<T: Copy + Owned + Ordered>(after: [T], free: [T]) -> List<T>? {
+  for kept in reverse 0..after.size {
+    later = free[free.partition_point(item => item <= after[kept])..]
+    if kept + later.size >= after.size and after[..kept].all(item => free.has(item)) {
+      return after[..kept] + later[..after.size - kept]
     }
   }
 
-  groups
+  size = max(after.size + 1, 2)
+  if size <= free.size { copy free[..size] } else { none }
 }
 
-// Whether `smaller_groups` would leave out some of the groups of this many items.
+// Whether some of the items are one of the first `limit` groups.
+internal fn is_within_limit<T: Equal>(group: [T], items: [T], limit: Size) -> Bool {
+  2 <= group.size < items.size and groups_before(group, items) is some(count) and count < limit
+}
+
+// Returns none if there are more than any limit.
+fn groups_before<T: Equal>(group: [T], items: [T]) -> Size? {
+  var count: Size = 0
+  for size in 2..group.size { count = try Size.of(count + try choose(items.size, size)) }
+
+  // Those of the same size start as this one does, and then have an item that it passes over.
+  var done = 0
+  for index, item in items {
+    if done == group.size { break }
+    if item == group[done] {
+      done += 1
+    } else {
+      count = try Size.of(count + try choose(items.size - index - 1, group.size - done - 1))
+    }
+  }
+
+  count
+}
+
+// Returns the number of ways to pick `size` of `count` items, or none if it's more than any limit.
+fn choose(count: Int, size: Int) -> Size? {
+  var ways: Size = 1
+  for done in 0..min(size, count - size) {
+    ways = try Size.of(try Int.of(i128(ways) * (count - done) / (done + 1)))
+  }
+
+  ways
+}
+
+// Whether a limit leaves out some of the groups of this many items.
 internal fn has_more_groups(count: Size, limit: Size) -> Bool {
   // The groups are the subsets, less the empty one, the single items and the whole.
   count > 62 or (1 << count) - count - 2 > limit
-}
-
-// Moves rising indexes below `count` on to their next combination, and says whether there was one.
-fn advance(edit picks: [Int], count: Size) -> Bool {
-  for moved in reverse 0..picks.size {
-    if picks[moved] == count - picks.size + moved { continue }
-    picks[moved] += 1
-    for later in moved + 1..picks.size { picks[later] = picks[later - 1] + 1 }
-    return true
-  }
-
-  false
 }

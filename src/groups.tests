@@ -1,3 +1,11 @@
+import random
+
+fn smaller_groups(items: [Int], limit: Size) -> List<List<Int>> {
+  var groups = List<List<Int>>()
+  while next_group(groups.last() else [], items, items, limit) is some(group) { groups.push(group) }
+  groups
+}
+
 test "groups come smallest first, up to the limit" {
   expect smaller_groups([1, 2, 3], 9) == [[1, 2], [1, 3], [2, 3]]
   expect smaller_groups([1, 2, 3], 2) == [[1, 2], [1, 3]]
@@ -20,4 +28,35 @@ test "there are more groups just when the limit cuts the list short" {
 
 test "the groups of many items outnumber any limit" {
   expect has_more_groups(each(57, 62, 63, 64, 1000), 1 << 56)
+}
+
+type Count = Int where 0 <= it <= 8
+type Limit = Int where 0 <= it <= 256
+
+test "the groups whose items have been tied are passed over, and count toward the limit" (
+  count: Count,
+  limit: Limit,
+  seed: Int,
+) {
+  items: List<Int> = List.filled_by(count, index => index)
+  listed = List
+    .filled_by(1 << count, bits => items.filter(item => ((bits >> item) & 1) == 1))
+    .filter(group => 2 <= group.size < count)
+    .sorted_by(group => (group.size, group[..]))
+
+  var rng = random.new(seed), free = copy items, last = List<Int>()
+  for group in listed.first_items(limit) {
+    if group.any(item => not free.has(item)) { continue }
+    expect next_group(last, items, free, limit) == group
+    last = group
+    if rng.chance(0.05) { free.retain(item => not group.has(item)) }
+  }
+
+  expect next_group(last, items, free, limit) is none
+}
+
+test "a large group of many items is past any limit" {
+  items: List<Int> = List.filled_by(1000, index => index)
+  expect is_within_limit(items[994..], items, 1 << 56)
+  expect not is_within_limit(items[..each(8, 500, 999)], items, 1 << 56)
 }

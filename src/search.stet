@@ -8,7 +8,7 @@ import ./budget { OutOfCalls }
 import ./condition { Condition, conditions_for }
 import ./evidence { Bearing, Evidence, Outcome }
 import ./gap { Filling, Gap, Run, emptied, filled, item_kind }
-import ./groups { has_more_groups, smaller_groups }
+import ./groups { has_more_groups, is_within_limit, next_group }
 import ./options { Options }
 import ./supply { Probe, Supply, edge_cases }
 import ./template { Template, Wildcard }
@@ -134,12 +134,54 @@ fn Search.try_groupings<E>(
 
   left = @still_exact(part.places)
   if has_more_groups(left.size, @options.max_groups) { @not_fully_searched.push_unique(part.value) }
-  for group in smaller_groups(left, @options.max_groups) {
-    if @still_exact(group) == group { @try_places(group, conditions, run_test) }
-  }
+  if left.size > 2 { @try_smaller_groups(left, conditions, run_test) }
 
   rest = @still_exact(part.places)
   if rest.size > 1 { @try_places(rest, conditions, run_test) }
+}
+
+// This spends no time on the groups that can't lead to a call, however high `max_groups` is.
+fn Search.try_smaller_groups<E>(
+  edit self,
+  places: [Place],
+  conditions: [Condition],
+  run_test: fn(Tree) -> Outcome fails E,
+) fails E {
+  // With too few draws, a group stays as it is. Only one that a trial has ruled out goes on to have
+  // its bounds tried.
+  if not @has_draws_for(@evidence.original.part(places[0]), conditions) {
+    for group in @contradicted_groups(places) { @try_places(group, conditions, run_test) }
+    return
+  }
+
+  var group = List<Place>()
+  while not @must_restart {
+    group = next_group(group, places, @still_exact(places), @options.max_groups) else break
+    @try_places(group, conditions, run_test)
+  }
+}
+
+// Whether any of the conditions could admit enough of a part's replacements. A bound may yet move.
+fn Search.has_draws_for(self, part: Tree, conditions: [Condition]) -> Bool {
+  values = @supply.replacements(part)
+  conditions.any(condition => {
+    is_bound = bound_of(condition) is not none
+    values.count(value => is_bound or condition.holds(value)) >= @options.required
+  })
+}
+
+// Returns each group of these places that was changed by a pass or another failure, in the order to
+// try them.
+fn Search.contradicted_groups(self, places: [Place]) -> List<List<Place>> {
+  var groups = Set<List<Place>>()
+  for trial in @evidence.trials {
+    if trial.outcome.bearing(@evidence.failure) != :contradicts { continue }
+    groups.add(places.filter(place => trial.input.at(place) != @evidence.original.at(place)))
+  }
+
+  groups.keys()
+    .filter(group => is_within_limit(group, places, @options.max_groups))
+    .sorted_by(group => (group.size, group[..]))
 }
 
 fn Search.still_exact(self, places: [Place]) -> List<Place> {
