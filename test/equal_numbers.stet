@@ -1,0 +1,22 @@
+// Checks that a search of many equal numbers settles down, when they share a limit on their sum.
+import generalize { Options, Tree }
+import ./support/timing { check, hundreds, row, timed }
+
+// Thirty different numbers take about 50,000 calls. This stops a search that wouldn't end soon.
+const max_calls = 150_000
+
+fn sum_of(list: Tree) -> Int {
+  list.children.sum(item => item.as_number() else panic("only numbers are drawn"))
+}
+
+fn check_search(numbers: [Int], seed: Int, is_bad: fn(Int) -> Bool) {
+  run = timed(row(numbers), hundreds, input => is_bad(sum_of(input)), Options { seed, max_calls })
+  search = "{numbers.size} numbers with the seed {seed}"
+  check(not run.finding.was_cut_short, "at most {max_calls} calls for {search}")
+  check(run.took < 30s, "under half a minute for {search}")
+}
+
+fn main() {
+  check_search(List.filled(25, 50), 0, sum => sum >= 625)
+  for seed in [0, 1] { check_search(List.filled(30, 50), seed, sum => sum >= 750) }
+}
