@@ -1,5 +1,6 @@
 // Checks that a search of many equal numbers settles down, when they share a limit on their sum.
 import generalize { Options, Tree }
+import random
 import ./support/timing { check, hundreds, row, timed }
 
 // Thirty different numbers take about 50,000 calls. This stops a search that wouldn't end soon.
@@ -16,7 +17,22 @@ fn check_search(numbers: [Int], seed: Int, is_bad: fn(Int) -> Bool) {
   check(run.took < 30s, "under half a minute for {search}")
 }
 
+// Draws a list of one or two repeated values, whose sum has a lower limit, an upper one or both.
+fn check_drawn_search(seed: Int) {
+  var rng = random.new(seed)
+  values = List.filled_by(rng.between(1, 2), _ => rng.between(-70, 70))
+  numbers = List.filled_by(rng.between(20, 35), index => values[index % values.size])
+  least = numbers.sum() - rng.between(300, 1200)
+  most = numbers.sum() + rng.between(300, 1200)
+  check_search(numbers, seed, sum => match seed % 3 {
+    0 => least <= sum
+    1 => sum <= most
+    else => least <= sum <= most
+  })
+}
+
 fn main() {
+  for seed in 0..18 { check_drawn_search(seed) }
   check_search(List.filled(25, 50), 0, sum => sum >= 625)
   for seed in [0, 1] { check_search(List.filled(30, 50), seed, sum => sum >= 750) }
 }
