@@ -107,6 +107,11 @@ alone or beside the other wildcards. So if your test fails from 10 up, both 90 a
 least 10". The stretch that a bound gains gets `required` valid trials of its own, or all of its
 valid draws if there are fewer.
 
+Equal parts have so many places and groups that some can miss a rare pass by luck. So once their
+trials have led to a withdrawal three times, the search reuses the passes that it has seen. A
+wildcard is first tried with what ruled it out in an equal part's places, and a bound is also tried
+in the input that stopped the last one.
+
 **A bound is only as exact as the draws.** If the generator only gives multiples of 25, that test
 gets "at least 25". And a few passing values inside a long stretch can be missed.
 
@@ -124,6 +129,8 @@ takes no time:
 | has 100, and each has a bound that moves | 56,000 | 2 s | 160 MB |
 | has 400, and all can be anything | 100,000 | 11 s | 2 GB |
 | has 400, and each has a bound that moves | 230,000 | 60 s | 2.2 GB |
+| has 30 equal ones, and a limit on their sum | 15,000 | 0.4 s | 30 MB |
+| has 100 equal ones, and a limit on their sum | 51,000 | 8 s | 210 MB |
 | has 20 equal ones, and every change is invalid | 350,000 | 2 s | 300 MB |
 
 ## Gaps

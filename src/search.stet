@@ -1,6 +1,6 @@
 // Proposes wildcards, largest parts first, and runs the trials that decide each one.
 
-part gap_search
+part gap_search, precedents
 
 import random
 import ./bound { Bound, bound_of, bounds_wider_than }
@@ -46,6 +46,10 @@ type Search {
   runs: Map<Gap, List<Run>> = Map(),
   // Whether a wildcard or a gap has been withdrawn, so that earlier ones are due another try.
   must_restart: Bool = false,
+  // How often the trials of a part with several places have led to a withdrawal.
+  withdrawals_among_equals: Size = 0,
+  precedents: List<Precedent> = [],
+  last_stops: Map<Bound, Tree> = Map(),
   not_fully_searched: List<Tree> = [],
 }
 
@@ -86,6 +90,7 @@ fn Search.add_wildcards<E>(edit self, parts: [Part], run_test: fn(Tree) -> Outco
     fails E {
   for part in parts {
     @generalize(part, run_test)
+    if @must_restart and part.places.size > 1 { @withdrawals_among_equals += 1 }
     if @must_restart { return }
   }
 }
@@ -200,10 +205,13 @@ fn Search.try_places<E>(
   kind = @evidence.original.part(places[0]).kind
   for condition in conditions {
     if @must_restart { return }
-    match @propose(Wildcard { kind, places: copy places, condition }, run_test) {
+    wildcard = Wildcard { kind, places: copy places, condition }
+    if @is_refuted_by_precedent(wildcard, run_test) { continue }
+    match @propose(wildcard, run_test) {
       :holds => return
       :undecided(stage) if condition is :anything => @hopeless[places] = stage
-      :undecided(_) | :refuted => {}
+      :undecided(_) => {}
+      :refuted => @set_precedent(wildcard)
     }
   }
 }
@@ -279,8 +287,8 @@ fn Search.propose_bound<E>(
 }
 
 // Returns the farthest of these values that a wildcard's bound can move to. Each is tried alone,
-// with the earlier bounds where they moved to, and in the nearest input that's known to stop this
-// one.
+// with the earlier bounds where they moved to, in the nearest input that's known to stop this one
+// and, once the search is wary, in the last that stopped any.
 fn Search.move_bound<E>(
   edit self,
   wildcard: Wildcard,
@@ -294,10 +302,12 @@ fn Search.move_bound<E>(
     .filter_map(input => (try bound.reach(input.part(wildcard.places[0])), input))
 
   var settings = [copy @evidence.original, @at_bounds(@evidence.template())].list()
+  if @at_last_stop(bound, @evidence.template()) is some(input) { settings.push(input) }
   var stop: i128? = none
   if stops.min_by(((reach, _)) => reach) is some((reach, input)) {
     stop = reach
     settings.push(input)
+    @set_last_stop(bound, input)
   }
 
   var shuffled = values
@@ -308,6 +318,7 @@ fn Search.move_bound<E>(
       if @must_restart or bearing == :contradicts { break }
       answer = @try_combination(unbounded, input, run_test)
       if answer != :neither { bearing = answer }
+      if answer == :contradicts { @set_last_stop(bound, input) }
     }
 
     bearing
