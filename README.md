@@ -171,10 +171,12 @@ its list. Invalid inputs come on top, and can cost a gap a few thousand.
 | has 100 that stay, with 101 gaps | 21,000 | 0.6 s | 140 MB |
 | has 100, and all become one gap | 64,000 | 1 s | 330 MB |
 | has 200 with a bound each, and 201 gaps | 137,000 | 16 s | 1.7 GB |
+| starts with the 100 of another list, with 100 ties and one gap | 24,000 | 6 s | 170 MB |
 | has 300, and all become one gap | 315,000 | 12 s | 3.9 GB |
 
 **Many ties among gaps are slow.** Without ties, `fits` takes time in proportion to the input's
-size. With them, it may have to try each combination of their values. One tie takes 10 ms on a list
+size. Ties are quick too if each has a place that can only be lined up in one way, as in a list with
+one gap. Otherwise, it may have to try each combination of their values. One tie takes 10 ms on a list
 of 1,000, but for two, a list of 1,000 that nearly fits in many ways took 3 s, and 18 s for
 `broken_rules`. A search and its report took 0.4 s with 10 ties in one list, and 8 s with 15. With
 20, it was stopped after 40 s.

@@ -1,6 +1,6 @@
 // Decides whether an input can be lined up with a template that has gaps.
 
-part proofs/pattern
+part tie_values, proofs/pattern
 
 import ./gap { Gap }
 import ./lining_up {
@@ -97,8 +97,10 @@ internal fn Matcher.accepts(self, root: Pattern, input: Tree) -> Bool {
     return true
   }
 
+  reading = @matching_reading(root, input) else return false
   parts = input.distinct_parts()
-  @can_tie_each(root, input, parts) and @can_tie(root, input, parts, 0, [])
+  @is_complete(reading, parts)
+    or (@can_tie_each(root, input, parts) and @can_tie(root, input, parts, 0, []))
 }
 
 fn Matcher.is_tied(self, index: Size) -> Bool {
@@ -289,11 +291,14 @@ fn Matcher.matches_too_few(self, list: Pattern, input: Tree, values: [Tree?]) ->
   ends[0]
 }
 
+fn Matcher.has_room(self, list: Pattern, spot: Spot) -> Bool {
+  spot.has_gap
+    or (@demand is :all_but(:no_gap(place, index)) and index == spot.index and place == list.place)
+}
+
 // Whether an item may be left over at a spot in a list.
 fn Matcher.can_skip(self, list: Pattern, spot: Spot, item: Tree) -> Bool {
-  has_room = spot.has_gap
-    or (@demand is :all_but(:no_gap(place, index)) and index == spot.index and place == list.place)
-  has_room
+  @has_room(list, spot)
     and (list.takes_kind_of(item)
       or (@demand is :all_but(:item_kind(place)) and place == list.place))
 }

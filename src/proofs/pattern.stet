@@ -69,6 +69,51 @@ spec fn is_looser(loose: [Tree?], tight: [Tree?]) -> Bool {
   }
 }
 
+// Whether some values settle every tie, and agree with one of the readings.
+spec fn Matcher.leaves_open(self, readings: [Reading], all: [Tree?]) -> Bool {
+  (every index in 0..@wildcards.size {
+    if needs_one_value(@terms(), @demand, index) { all.get(index) is some(some(_)) }
+  }) and any reading in readings { is_looser(reading, all) }
+}
+
+spec fn Matcher.has_room_after(self, list: Pattern, done: Int) -> Bool {
+  any later in 0..list.spots.size { later > done and @has_room(list, list.spots[later]) }
+}
+
+// A child leaves an item for each one after it, and no more unless a later spot has room.
+proof fn placing_the_next(
+  matcher: Matcher,
+  list: Pattern,
+  done: Int,
+  input: Tree,
+  at: Int,
+  values: [Tree?],
+  is_excused: Bool,
+) {
+  spec site = matcher.site(list)
+  spec latest = input.children.size - (list.children.size - done)
+
+  require 0 <= done <= list.children.size
+
+  claim if matcher.knows(list)
+      and next_lines_up(input, at, site, done, matcher.demand, values, is_excused) {
+    at <= latest and (at == latest or matcher.has_room_after(list, done))
+  }
+
+  decreases list.children.size - done
+
+  if done < list.children.size {
+    prove every next: Int {
+      if matcher.knows(list)
+          and next_lines_up(input, next, site, done + 1, matcher.demand, values, is_excused) {
+        next <= latest + 1 and (next == latest + 1 or matcher.has_room_after(list, done + 1))
+      }
+    } by {
+      placing_the_next(matcher, list, done + 1, input, next, values, is_excused)
+    }
+  }
+}
+
 // Values that don't line up can't be made to by settling more ties.
 proof fn dead_end(matcher: Matcher, root: Pattern, input: Tree, values: [Tree?]) {
   claim every all: List<Tree?> {

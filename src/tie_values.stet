@@ -1,0 +1,169 @@
+// Reads the ties' values off an input, in the lists that can only be lined up in a few ways. That's
+// far quicker than trying each of the input's parts for each tie.
+
+part of pattern
+
+// What one way of lining up gives each wildcard. It's none unless that's a tie that has been read.
+type Reading = List<Tree?>
+
+// Returns a reading that an input matches, with any ties that weren't read left open.
+fn Matcher.matching_reading(self, root: Pattern, input: Tree) -> Reading? {
+  claim if @knows(root) {
+    match result {
+      some(reading) => lines_up(input, @site(root), @demand, reading, false)
+      none => @is_dead_end(root, input, [])
+    }
+  }
+
+  readings = @read_ties(root, input, [List.filled(@wildcards.size, none)], can_fork: true)
+  prove every all: List<Tree?> {
+    if @knows(root) and @is_solution(root, input, all) { @leaves_open(readings, all) }
+  }
+
+  different = if readings.size > 1 { Set.of(readings).keys() } else { readings }
+  for reading in different {
+    if @matches_so_far(root, input, reading) { return reading }
+  }
+
+  none
+}
+
+// Whether a reading has one of these parts for each tie, and nothing else.
+fn Matcher.is_complete(self, reading: [Tree?], parts: [Tree]) -> Bool {
+  for index, value in reading {
+    if (value is some(tied) and not parts.has(tied)) or (value is none) == @is_tied(index) {
+      return false
+    }
+  }
+
+  reading.size == @wildcards.size
+}
+
+// Adds the ties in one part of a template to each reading, and drops those that don't agree with
+// it.
+// allow(may-not-terminate): Each call is for a child of the pattern, or for a list's next child.
+fn Matcher.read_ties(
+  self,
+  pattern: Pattern,
+  value: read Tree?,
+  take readings: List<Reading>,
+  can_fork: Bool,
+) -> List<Reading> {
+  claim if @knows(pattern) {
+    every all: List<Tree?>, is_excused: Bool {
+      if lines_up(value, @site(pattern), @demand, all, is_excused)
+          and @leaves_open(old readings, all) {
+        @leaves_open(result, all)
+      }
+    }
+  }
+
+  if pattern.wildcard is some(index) {
+    return if @is_tied(index) and value is some(tree) {
+      @with_value(readings, index, tree)
+    } else {
+      readings
+    }
+  }
+
+  if pattern.has_gaps and value is some(list) {
+    // Two spots can share the spare items in several ways. Only one list may fork like that, or the
+    // readings would multiply.
+    spare = list.children.size - pattern.children.size
+    most_spots = if can_fork and readings.size == 1 { 2 } else { 1 }
+    has_few_ways = spare == 0
+      or (spare > 0 and pattern.spots.count(spot => @has_room(pattern, spot)) <= most_spots)
+    return if has_few_ways {
+      @read_items(pattern, 0, list, 0, readings, can_fork)
+    } else {
+      readings
+    }
+  }
+
+  var so_far = readings
+  for index, child in pattern.children {
+    so_far = @read_ties(child, child_of(value, index), so_far, can_fork)
+  }
+
+  so_far
+}
+
+// Reads the items from `from` on, once `done` of a list's children have been placed.
+fn Matcher.read_items(
+  self,
+  list: Pattern,
+  done: Size,
+  input: Tree,
+  from: Size,
+  take readings: List<Reading>,
+  can_fork: Bool,
+) -> List<Reading> {
+  claim if @knows(list) {
+    every all: List<Tree?>, is_excused: Bool {
+      if rest_lines_up(input, from, @site(list), done, @demand, all, is_excused)
+          and @leaves_open(old readings, all) {
+        @leaves_open(result, all)
+      }
+    }
+  }
+
+  if done >= list.children.size or readings.is_empty() { return readings }
+  (child, items) = (list.children[done], input.children)
+  latest = items.size - (list.children.size - done)
+  has_room = @has_room(list, list.spots[done])
+  prove every all: List<Tree?>, is_excused: Bool, at: Int {
+    if @knows(list) and next_lines_up(input, at, @site(list), done, @demand, all, is_excused) {
+      at <= latest and (at == latest or @has_room_after(list, done))
+    }
+  } by {
+    placing_the_next(self, list, done, input, at, all, is_excused)
+  }
+
+  if not (has_room
+      and from < latest
+      and list.spots[done + 1..].any(spot => @has_room(list, spot))) {
+    // The last spot with room takes all of the spare items that are left.
+    at = if has_room { latest } else { from }
+    more = @read_ties(child, items[at].value, readings, can_fork)
+    return @read_items(list, done + 1, input, at + 1, more, can_fork)
+  }
+
+  var forks = List<Reading>()
+  for at in from..latest + 1 {
+    invariant if @knows(list) {
+      every all: List<Tree?>, is_excused: Bool, start: Int {
+        if from <= start < at
+            and next_lines_up(input, start, @site(list), done, @demand, all, is_excused)
+            and @leaves_open(readings, all) {
+          @leaves_open(forks, all)
+        }
+      }
+    }
+
+    more = @read_ties(child, items[at].value, readings, false)
+    forks.append(@read_items(list, done + 1, input, at + 1, more, false))
+  }
+
+  forks
+}
+
+fn Matcher.with_value(
+  self,
+  take readings: List<Reading>,
+  index: Size,
+  value: Tree,
+) -> List<Reading> {
+  claim every all: List<Tree?> {
+    if @leaves_open(old readings, all) and all.get(index) == some(some(value)) {
+      @leaves_open(result, all)
+    }
+  }
+
+  var agreeing = readings
+  agreeing.retain(reading => reading[index] is none or reading[index] == value)
+  for edit reading in agreeing {
+    if reading[index] is none { reading[index] = value }
+  }
+
+  agreeing
+}
