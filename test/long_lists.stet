@@ -1,0 +1,26 @@
+// Checks that `gaps` costs little for a list that only has to be long.
+import generalize { Options }
+import ./support/timing { check, hundreds, row, timed }
+
+fn time_search(numbers: [Int], gaps: Bool) -> Duration {
+  run = timed(
+    row(numbers),
+    (kind, edit rng) => {
+      if kind != "row" { return hundreds(kind, edit rng) }
+      row(List.filled_by(rng.between(0, 2 * numbers.size), _ => rng.between(-100, 100)))
+    },
+    input => input.children.size >= numbers.size,
+    Options { gaps },
+  )
+
+  template = "?a where ?a is any row that is at least {numbers.size} long"
+  check("{run.finding.template}" == template and run.finding.limits.size == 1, template)
+  run.took
+}
+
+fn check_list(numbers: [Int]) {
+  (off, on) = (time_search(numbers, gaps: false), time_search(numbers, gaps: true))
+  check(on <= off * 3, "at most three times {off} for {numbers.size} items, and not {on}")
+}
+
+fn main() { check_list(List.filled(2048, 0)) }
