@@ -1,5 +1,6 @@
 // Checks that `gaps` costs little for a list that only has to be long.
 import generalize { Options }
+import random
 import ./support/timing { check, hundreds, row, timed }
 
 fn time_search(numbers: [Int], gaps: Bool) -> Duration {
@@ -23,4 +24,12 @@ fn check_list(numbers: [Int]) {
   check(on <= off * 3, "at most three times {off} for {numbers.size} items, and not {on}")
 }
 
-fn main() { check_list(List.filled(2048, 0)) }
+fn main() {
+  // Their items may be like the generator's, or be few of those, or seldom be drawn at all.
+  var rng = random.new(0)
+  for spread in [100, 1, 100_000] {
+    check_list(List.filled_by(rng.between(600, 1200), _ => rng.between(-spread, spread)))
+  }
+
+  check_list(List.filled(2048, 0))
+}
