@@ -79,7 +79,7 @@ None.
   the template's items may be the ones that have gone. A list with no gap goes place by place.
 - The search for a limit tries the `required` nearest inputs that break the rule, and then gives up.
   The nearest has the fewest changed nodes, and then the least change in numbers and texts' lengths.
-  With `gaps` off, lists are compared place by place for that.
+  With `gaps` off, lists are compared place by place for that, however short they are.
 - A tag that could be misread, such as `?a`, `7`, `...` or `,`, is printed in single quotes.
 - A reason, a kind or a predicate's name that holds a control character, such as a line break, a tab
   or a mark that turns the text's direction, is printed quoted and escaped, as a text in a tree is.

@@ -145,7 +145,10 @@ a gap only needs its kind and enough items, and each spot in it with no gap is a
 [put(0, 0), del(0), put(0, 0), get(0)] passes: nothing may come between the parts at [1] and [2]
 ```
 One input may be the limit of several rules, and `broken_rules` goes by a lining up that breaks the
-fewest. For nearness, an item that's added or removed changes only its own nodes.
+fewest. For nearness, an item that's added or removed changes only its own nodes. **Lists of 256 items
+or more get a simpler measure.** The items that two lists share at their start and end are left out,
+and if both still have 256 or more, those are compared place by place. So a limit or another failure
+that's shown for such a list may not be the very nearest.
 
 Each of `template.gaps` has a `kind`, the place of its `list` in the original, and a `start` and an
 `end`. It takes the place of the original's items from `start` up to, but not including, `end`. If

@@ -9,35 +9,40 @@ internal type Distance = (Int, i128)
 // Lined up, an item that's added or removed changes only its own nodes.
 internal type Pairing = by_place | lined_up
 
+// Lining two lists up takes the product of their lengths. So if they both differ over this many
+// items or more, those are paired place by place.
+const too_long_to_line_up = 256
+
 // allow(may-not-terminate): It's only called again on the trees' children.
 internal fn distance(a: Tree, b: Tree, pairing: Pairing = :by_place) -> Distance {
-  var nodes = if a.kind == b.kind and a.label == b.label { 0 } else { 1 }
+  own: Distance = (if a.kind == b.kind and a.label == b.label { 0 } else { 1 }, label_gap(a, b))
   if pairing == :lined_up and a.label is :list and b.label is :list {
-    return plus((nodes, 0), edit_distance(a.children, b.children))
+    return plus(own, edit_distance(a.children, b.children))
   }
 
-  var moved = label_gap(a, b)
-  paired = min(a.children.size, b.children.size)
-  for index in 0..paired {
-    (child_nodes, child_moved) = distance(a.children[index], b.children[index], pairing)
-    nodes += child_nodes
-    moved += child_moved
-  }
+  plus(own, place_by_place(a.children, b.children, pairing))
+}
 
-  for extra in a.children[paired..] { nodes += extra.node_count() }
-  for extra in b.children[paired..] { nodes += extra.node_count() }
-  (nodes, moved)
+// The pairing is for the lists inside these children.
+fn place_by_place(a: [Frozen<Tree>], b: [Frozen<Tree>], pairing: Pairing) -> Distance {
+  var total: Distance = (0, 0)
+  paired = min(a.size, b.size)
+  for index in 0..paired { total = plus(total, distance(a[index], b[index], pairing)) }
+  for extra in a[paired..] { total.0 += extra.node_count() }
+  for extra in b[paired..] { total.0 += extra.node_count() }
+  total
 }
 
 fn plus(a: Distance, b: Distance) -> Distance { (a.0 + b.0, a.1 + b.1) }
 
 // Returns the least that it takes to turn one list into another, by changing, adding and removing
-// items.
+// items, unless they're too long to line up.
 fn edit_distance(first: [Frozen<Tree>], second: [Frozen<Tree>]) -> Distance {
   // Most trials change one stretch of a list, and the table only has to cover that.
   var a = first, b = second
   while not a.is_empty() and a.first() == b.first() { (a, b) = (a[1..], b[1..]) }
   while not a.is_empty() and a.last() == b.last() { (a, b) = (a[..a.size - 1], b[..b.size - 1]) }
+  if min(a.size, b.size) >= too_long_to_line_up { return place_by_place(a, b, :lined_up) }
 
   // The distance from the items of `a` so far to each start of `b`.
   var row: List<Distance> = [(0, 0)]

@@ -39,6 +39,20 @@ test "lists are lined up in the way that changes the least" (first: Rows, second
   expect lined_up(a, b) == (changed, i128(moved))
 }
 
+test "lists that both differ over 256 items are compared there place by place" {
+  (size, shared) = (each(255, 256), List.filled(each(0, 1000), -1))
+  a = row(shared + List.filled_by(size, index => index) + shared)
+  b = row(shared + List.filled_by(size, index => index + 1) + shared)
+  expect lined_up(a, b) == if size == 255 { (2, 0) } else { (256, 256) }
+}
+
+test "a run that's added to a long list changes only its own nodes" {
+  numbers: List<Int> = List.filled_by(1000, index => index)
+  (at, length) = (each(0, 500, 1000), each(1, 300))
+  longer = numbers[..at] + List.filled(length, -1) + numbers[at..]
+  expect lined_up(row(numbers), row(longer)) == (length, 0)
+}
+
 test "the nearest values come without repeats" {
   expect nearest([9, 4, -1, 4, 3].map(int), int(5), 3) == [4, 3, 9].map(int)
 }
