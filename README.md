@@ -172,17 +172,19 @@ its list. Invalid inputs come on top, and can cost a gap a few thousand.
 | A list of numbers, with `gaps` on, that | Calls | Time | Memory |
 |-|-:|-:|-:|
 | has 100 that stay, with 101 gaps | 21,000 | 0.6 s | 140 MB |
-| has 100, and all become one gap | 64,000 | 1 s | 330 MB |
+| has 100, and all become one gap | 74,000 | 1.3 s | 380 MB |
 | has 200 with a bound each, and 201 gaps | 137,000 | 16 s | 1.7 GB |
 | starts with the 100 of another list, with 100 ties and one gap | 24,000 | 6 s | 170 MB |
-| has 300, and all become one gap | 315,000 | 12 s | 3.9 GB |
+| has 300, and all become one gap | 346,000 | 16 s | 4.4 GB |
+| has 400 that stay, and one gap after them | 1,600 | 33 s | 20 MB |
+| only has to be 2,048 long, with rows of up to 4,096 drawn | 58 | 4.5 s | 730 MB |
 
-**Many ties among gaps are slow.** Without ties, `fits` takes time in proportion to the input's
-size. Ties are quick too if each has a place that can only be lined up in one way, as in a list with
-one gap. Otherwise, it may have to try each combination of their values. One tie takes 10 ms on a list
-of 1,000, but for two, a list of 1,000 that nearly fits in many ways took 3 s, and 18 s for
-`broken_rules`. A search and its report took 0.4 s with 10 ties in one list, and 8 s with 15. With
-20, it was stopped after 40 s.
+**Many ties among many gaps are slow.** Without ties, `fits` takes time in proportion to the input's
+size. Ties are quick too if each has a place that's in no list with more than one gap. Otherwise, it
+may have to try each combination of their values. One tie takes 10 ms on a list of 1,000, but for
+two, a list of 1,000 that nearly fits in many ways took 3 s, and 18 s for `broken_rules`. A search
+and its report took 0.4 s with 10 ties in one list, and 8 s with 15. With 20, it was stopped after
+40 s.
 
 ## Stopping early
 If your test is slow, say how many calls you can afford, as in `Options { max_calls: 200 }`. Every
@@ -274,4 +276,5 @@ Most of these are tested on generated searches, against a separate model or a pl
 
 The report's wording, how gaps are printed, the runs that a gap is tried with, the options' budgets,
 the refusals, the order in which values are tried, what a search keeps when it's cut short and how
-soon it then returns are tested by examples.
+soon it then returns are tested by examples. The scripts in test/ time searches with a high
+`max_groups`, equal numbers that share a sum, many ties beside one gap, and long lists.
