@@ -119,9 +119,9 @@ fn Matcher.read_items(
     placing_the_next(self, list, done, input, at, all, is_excused)
   }
 
-  if not (has_room
-      and from < latest
-      and list.spots[done + 1..].any(spot => @has_room(list, spot))) {
+  has_choice =
+    has_room and from < latest and list.spots[done + 1..].any(spot => @has_room(list, spot))
+  if not has_choice {
     // The last spot with room takes all of the spare items that are left.
     at = if has_room { latest } else { from }
     more = @read_ties(child, items[at].value, readings, can_fork)
@@ -147,6 +147,7 @@ fn Matcher.read_items(
   forks
 }
 
+// Gives a tie this value in each reading, and drops those that already have another for it.
 fn Matcher.with_value(
   self,
   take readings: List<Reading>,

@@ -111,5 +111,6 @@ proof fn nothing_kept_between(site: Site, done: Int) {
 
   kept = kept_in(site)
 
+  // Each child was either kept or became a gap, and none that was kept lies in between.
   prove every index in 0..site.part.children.size { became_a_gap(site, index) or kept.has(index) }
 }
