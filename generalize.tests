@@ -776,3 +776,21 @@ test "a test can stop the search by failing" {
 
   expect calls == 3
 }
+
+test "a generator can stop the search by failing" {
+  var draws = 0, calls = 0
+  expect explain(
+    row([4, 9]),
+    (kind, edit rng) => {
+      draws += 1
+      if draws == 3 { fail OutOfTime {} }
+      hundreds(kind, edit rng)
+    },
+    _ => {
+      calls += 1
+      :failed("boom")
+    },
+  ) fails OutOfTime {}
+
+  expect draws == 3 and calls == 1
+}

@@ -7,6 +7,9 @@ import ./tree { Place, Tree }
 
 pub fn int(number: Int) -> Tree { Tree.number("int", number) }
 
+// A word that's made of this many a's.
+pub fn word(size: Size) -> Tree { Tree.string("word", "a".repeat(size)) }
+
 pub fn pair(left: Tree, right: Tree) -> Tree { Tree.node("pair", "pair", [left, right]) }
 
 // A row of numbers. No test has a generator of rows, so only the numbers can be replaced.

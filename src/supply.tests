@@ -1,6 +1,4 @@
-import ./samples { int, pair, row }
-
-fn word(size: Size) -> Tree { Tree.string("word", "a".repeat(size)) }
+import ./samples { int, pair, row, word }
 
 // Returns the edge cases that are tried if every value is valid.
 fn first_edge_cases(values: [Tree], part: Tree) -> List<Tree> {

@@ -35,6 +35,18 @@ test "a pass or another failure stops a bound, but an invalid input doesn't" {
   expect_bound(with_a_gap(:invalid), "at least 10", 9)
 }
 
+test "a range isn't a bound, so its part stays as it is" {
+  finding = generalize.explain(
+    int(15),
+    hundreds,
+    input => fails_if(10 <= number_in(input) <= 20),
+    Options { seed: each(0..20) },
+  )
+
+  expect "{finding.template}" == "15"
+  expect finding.limits is [limit] and number_in(limit.input) is 9 | 21
+}
+
 test "two bounds only move as far as they can together" {
   finding =
     generalize.explain(row([90, 90]), hundreds, input => fails_if(numbers_in(input).sum() >= 100))

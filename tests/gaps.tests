@@ -1,7 +1,7 @@
 // Examples of searches with gaps, as a user of the package would see them.
-import generalize { Finding, Gap, Options, Outcome, Tree }
+import generalize { Finding, Gap, Options, Outcome, Predicate, Tree }
 import random
-import /src/samples { fails_if, hundreds, int, numbers_in, pair, row }
+import /src/samples { fails_if, hundreds, int, number_in, numbers_in, pair, row, word }
 
 const with_gaps = Options { gaps: true }
 
@@ -96,6 +96,35 @@ test "a list inside a list has gaps too" {
   expect "{finding.template}" == "[..., [..., ?a, ...], ...] where ?a is any int that is negative"
   expect finding.template.gaps.map(gap => "{gap.kind} {gap.list} {gap.start}")
     == ["row [] 0", "int [0] 0", "int [0] 1", "row [] 1"]
+}
+
+test "a list of texts has gaps too" {
+  finding = generalize.explain(
+    Tree.list("row", [Tree.string("word", "hi"), word(0)]),
+    (kind, edit rng) => if kind == "word" { word(rng.below(10)) } else { none },
+    input => fails_if(input.children.any(item => item.label == :text(""))),
+    Options { seed: each(0..20), gaps: true },
+  )
+
+  expect "{finding.template}" == `[..., "", ...]`
+}
+
+test "a list whose items have different kinds is searched as it is with gaps off" {
+  (original, seed) = (Tree.list("row", [int(7), Tree.string("word", "hi")]), each(0..20))
+  on = generalize.explain(original, hundreds, _ => :failed("boom"), Options { seed, gaps: true })
+  off = generalize.explain(original, hundreds, _ => :failed("boom"), Options { seed })
+  expect "{on.template}" == `[?a, "hi"] where ?a is any int`
+  expect on.trials == off.trials and on.report() == off.report()
+}
+
+fn is_multiple_of_3(tree: Tree) -> Bool { number_in(tree) % 3 == 0 }
+
+test "a caller's condition can stand between gaps" {
+  predicate = Predicate { kind: "int", name: "a multiple of 3", holds: is_multiple_of_3 }
+  options = Options { predicates: [predicate], seed: each(0..20), gaps: true }
+  template = explain_row([1, 9], n => fails_if(n.any(number => number % 3 == 0)), options).template
+  expect "{template}" == "[..., ?a, ...] where ?a is any int that is a multiple of 3"
+  expect template.fits(row([0])) and not template.fits(row([1, 2]))
 }
 
 test "of two gaps that only hold alone, the left one is kept" {

@@ -52,6 +52,22 @@ test "one call only tests the original" {
     """
 }
 
+test "max_calls doesn't limit the calls of the generator" {
+  var draws = Map<Text, Int>()
+  finding = generalize.explain(
+    row([4, 9]),
+    (kind, edit rng) => {
+      draws.increment(kind)
+      hundreds(kind, edit rng)
+    },
+    _ => :failed("boom"),
+    Options { max_calls: 1 },
+  )
+
+  expect draws == Map.of_pairs([("row", 2000), ("int", 2000)])
+  expect "{finding.template}" == "[4, 9]"
+}
+
 test "an original that doesn't fail is refused, even with one call" {
   expect watch([4, 9], _ => :passed, Options { max_calls: 1 }) fails NotAFailure.passed
   expect watch([4, 9], _ => :invalid, Options { max_calls: 1 }) fails NotAFailure.invalid

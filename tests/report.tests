@@ -1,6 +1,29 @@
-// Checks what a report says on generated searches.
+// Checks what a report says.
 import generalize { Options, Predicate, Tree }
-import /src/samples { number_in, numbers_in, row, small_ints }
+import /src/samples { fails_if, hundreds, number_in, numbers_in, row, small_ints }
+
+test "a report with gaps has their support, and the rule of their list" {
+  finding = generalize.explain(
+    row([4, 9, -1, 7]),
+    hundreds,
+    input => fails_if(numbers_in(input).any(number => number < 0)),
+    Options { gaps: true },
+  )
+
+  expect finding.trials.size + 1 == 1628
+  expect finding.report() == """
+    [..., ?a, ...] where ?a is any int that is negative
+    Fails with: boom
+    Supported by 1,625 trials of 1,528 different inputs, such as:
+      [-69, -1, -57]
+      [30, -1]
+      [-53, 56, -1]
+    Limits:
+      [4, 9, 0, 7] passes: ?a must be negative
+    Not shown to matter:
+      the root must be a list of 1 or more
+    """
+}
 
 fn is_overdrawn(tree: Tree) -> Bool { number_in(tree) < 0 }
 
