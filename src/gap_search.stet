@@ -49,9 +49,9 @@ fn Search.propose_gap<E>(edit self, gap: Gap, run_test: fn(Tree) -> Outcome fail
 
   // The mixes can only rule something out, so they mustn't change what the later trials draw.
   before_mixes = @rng
-  is_refuted = @is_refuted_by_a_mix_of_gaps(wider, run_test)
+  verdict = @try_gap_mixes(wider, run_test)
   @rng = before_mixes
-  if not is_refuted { _ = @evidence.accept_gap(gap) }
+  if verdict == :holds { _ = @evidence.accept_gap(gap) }
 }
 
 // Whether items can be added beside the one that a gap would cover, and the original still fails
@@ -84,8 +84,8 @@ fn Search.try_gap_alone<E>(edit self, gap: Gap, run_test: fn(Tree) -> Outcome fa
     for length in 1..=short_run {
       if runs.size >= @options.required and runs.any(run => run.size == length) { continue }
 
-      // As for wildcards together, every other run is made of items that have been valid.
-      items = if attempt % 2 == 1 and not confirmed.is_empty() { confirmed[..] } else { drawn[..] }
+      keeps_to_confirmed = pool_for(attempt) == :confirmed and not confirmed.is_empty()
+      items = if keeps_to_confirmed { confirmed[..] } else { drawn[..] }
       run: Run = if length == 1 { [draw] } else { random_run(items, length, edit @rng) }
       if invalid.has(run) { continue }
       match @try_run(gap, run, run_test) {
@@ -140,69 +140,71 @@ fn Search.try_gaps_together<E>(
   template: Template,
   run_test: fn(Tree) -> Outcome fails E,
 ) -> Verdict fails E {
-  var support = 0
-  for attempt in 0..@options.draws() {
-    // Many gaps make a long list, which may be invalid, so some inputs only have the shorter runs.
-    (only_confirmed, longest) = (attempt % 2 == 1, attempt % short_run + 1)
-    replaced = @random_input(template.wildcards, only_confirmed)
-    fillings = template.gaps.map(gap => @random_filling(gap, longest, only_confirmed))
-    match @try_input(filled(replaced, fillings), run_test) {
-      :supports => support += 1
-      :neither => {}
-      :contradicts => {
-        @isolate_cause(template, replaced, fillings, run_test)
-        return :refuted
-      }
-    }
-
-    if support == @options.required { return :holds }
-  }
-
-  :undecided(:together)
+  gather_support(@options.required, @options.draws(), attempt => {
+    replaced = @random_input(template.wildcards, pool_for(attempt))
+    fillings = template.gaps.map(gap => @random_filling(gap, attempt))
+    @try_filled(template, Filled.of(replaced, fillings), run_test)
+  })
 }
 
 // Empties only some of a template's gaps, and replaces only some of its wildcards. A gap that
 // covers an item lets in a shorter list than the original's, and filling every gap would never try
 // that.
-fn Search.is_refuted_by_a_mix_of_gaps<E>(
+fn Search.try_gap_mixes<E>(
   edit self,
   template: Template,
   run_test: fn(Tree) -> Outcome fails E,
-) -> Bool fails E {
-  if template.gaps.all(gap => gap.start == gap.end) { return false }
-  var tried = Set.of([template.original]), support = 0
-  for attempt in 0..@options.draws() {
-    (only_confirmed, longest) = (attempt % 2 == 1, attempt % short_run + 1)
-    replaced = @random_input(template.wildcards.filter(_ => @rng.chance(0.5)), only_confirmed)
-    var fillings = List<Filling>()
-    for gap in template.gaps {
-      if @rng.chance(0.5) {
-        fillings.push(@random_filling(gap, longest, only_confirmed))
-      } else if gap.start < gap.end {
-        fillings.push(Filling { gap, run: [] })
-      }
-    }
-
-    input = filled(replaced, fillings)
-    if not tried.add(input) { continue }
-    match @try_input(input, run_test) {
-      :supports => support += 1
-      :neither => {}
-      :contradicts => {
-        @isolate_cause(template, replaced, fillings, run_test)
-        return true
-      }
-    }
-
-    if support == @options.required { break }
-  }
-
-  false
+) -> Verdict fails E {
+  if template.gaps.all(gap => gap.start == gap.end) { return :holds }
+  var tried = Set.of([template.original])
+  challenge(@options.required, @options.draws(), attempt => {
+    mix = @random_mix(template, attempt)
+    if tried.add(mix.input) { @try_filled(template, mix, run_test) } else { :neither }
+  })
 }
 
-fn Search.random_filling(edit self, gap: Gap, longest: Size, only_confirmed: Bool) -> Filling {
+fn Search.random_mix(edit self, template: Template, attempt: Size) -> Filled {
+  replaced = @random_input(template.wildcards.filter(_ => @rng.chance(0.5)), pool_for(attempt))
+  var fillings = List<Filling>()
+  for gap in template.gaps {
+    if @rng.chance(0.5) {
+      fillings.push(@random_filling(gap, attempt))
+    } else if gap.start < gap.end {
+      fillings.push(Filling { gap, run: [] })
+    }
+  }
+
+  Filled.of(replaced, fillings)
+}
+
+// An input with runs in its gaps. What it was made from is kept, so that each change can be undone.
+data Filled { input: Tree, replaced: Tree, fillings: List<Filling> }
+
+fn Filled.of(take replaced: Tree, take fillings: List<Filling>) -> Filled {
+  Filled { input: filled(replaced, fillings), replaced, fillings }
+}
+
+// Tries an input that changes several of a template's gaps and wildcards, any of which could be to
+// blame.
+fn Search.try_filled<E>(
+  edit self,
+  template: Template,
+  trial: Filled,
+  run_test: fn(Tree) -> Outcome fails E,
+) -> Bearing fails E {
+  bearing = @try_input(trial.input, run_test)
+  if bearing == :contradicts {
+    @isolate_cause(template, trial.replaced, trial.fillings, run_test)
+  }
+
+  bearing
+}
+
+fn Search.random_filling(edit self, gap: Gap, attempt: Size) -> Filling {
+  // Many gaps make a long list, which may be invalid, so some attempts only have the shorter runs.
+  longest = attempt % short_run + 1
   length = 1 + @rng.below(longest)
-  if not only_confirmed {
+  if pool_for(attempt) == :drawn {
     return Filling { gap, run: random_run(@supply.draws(gap.kind), length, edit @rng) }
   }
 

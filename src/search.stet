@@ -13,6 +13,7 @@ import ./options { Options }
 import ./supply { Probe, Supply, edge_cases }
 import ./template { Template, Wildcard }
 import ./tree { Place, Tree }
+import ./verdict { Verdict, challenge, gather_support }
 
 // A part of the original, with every place where it occurs.
 data Part { value: Tree, places: List<Place> }
@@ -28,11 +29,17 @@ data Choices {
 // The values that have been tried alone for a wildcard, and haven't ruled it out.
 data Answers { confirmed: List<Tree> = [], invalid: Set<Tree> = Set() }
 
-// A wildcard is undecided if its replacements ran out before enough of them were valid.
-type Verdict = holds | refuted | undecided(Stage)
-
 // A wildcard is tried alone, and then together with those found so far.
 type Stage = alone | together
+
+// A random input takes its values from all that were drawn, or from those that gave support alone.
+type Pool = drawn | confirmed
+
+// Many random values at once are seldom all valid, so every other attempt keeps to the confirmed
+// ones. The rest reach the values that are only valid in combination.
+fn pool_for(attempt: Size) -> Pool {
+  if attempt % 2 == 0 { :drawn } else { :confirmed }
+}
 
 type Search {
   evidence: Evidence,
@@ -209,8 +216,7 @@ fn Search.try_places<E>(
     if @is_refuted_by_precedent(wildcard, run_test) { continue }
     match @propose(wildcard, run_test) {
       :holds => return
-      :undecided(stage) if condition is :anything => @hopeless[places] = stage
-      :undecided(_) => {}
+      :undecided => {}
       :refuted => @set_precedent(wildcard)
     }
   }
@@ -226,6 +232,7 @@ fn Search.propose<E>(
   if @is_ruled_out(wildcard) { return :refuted }
 
   alone = @try_alone(wildcard, run_test)
+  if alone == :undecided { @give_up_on(wildcard, :alone) }
   if alone != :holds { return alone }
 
   // The conditions were ranked before any bound had moved, so one may yet be wider than this.
@@ -238,7 +245,13 @@ fn Search.propose<E>(
   }
 
   @choices[wildcard.places] = choices
-  @try_to_accept(wildcard, run_test)
+  together = @try_to_accept(wildcard, run_test)
+  if together == :undecided { @give_up_on(wildcard, :together) }
+  together
+}
+
+fn Search.give_up_on(edit self, wildcard: Wildcard, stage: Stage) {
+  if wildcard.condition is :anything { @hopeless[wildcard.places] = stage }
 }
 
 fn Search.is_ruled_out(self, wildcard: Wildcard) -> Bool {
@@ -344,7 +357,7 @@ fn Search.try_to_accept<E>(
   wider = @evidence.template().widened(wildcard)
   if wider.wildcards.size > 1 {
     if @is_refuted_when_equal(wildcard, wider, run_test) { return :refuted }
-    if @is_refuted_by_a_mix(wildcard, wider, run_test) { return :refuted }
+    if @try_mixes(wildcard, wider, run_test) == :refuted { return :refuted }
     together = @try_together(wider, run_test)
     if together != :holds { return together }
     if @is_refuted_at_the_bounds(wider, run_test) { return :refuted }
@@ -361,7 +374,7 @@ fn Search.try_alone<E>(
 ) -> Verdict fails E {
   part = @evidence.original.part(wildcard.places[0])
   all = @supply.replacements(part).filter(value => wildcard.admits(value))
-  if all.size < @options.required { return :undecided(:alone) }
+  if all.size < @options.required { return :undecided }
 
   // These are tried first, and on top of the required number, so they never crowd out a fresh draw.
   look_alikes = @supply.look_alikes(part, @options.required).filter(value => wildcard.admits(value))
@@ -369,32 +382,23 @@ fn Search.try_alone<E>(
 
   var answers = Answers {}
   for probe in probes {
-    var valid = 0
-    for value in probe.values {
-      if not answers.confirmed.has(value) {
-        if @try_value(wildcard, value, edit answers, run_test) == :contradicts { return :refuted }
-      }
+    verdict = challenge(probe.count, probe.values.size, index => {
+      if answers.confirmed.has(probe.values[index]) { return :supports }
+      @try_value(wildcard, probe.values[index], edit answers, run_test)
+    })
 
-      if not answers.invalid.has(value) { valid += 1 }
-      if valid == probe.count { break }
-    }
+    if verdict == :refuted { return :refuted }
   }
 
-  var support = 0
-  for value in all {
-    match @try_value(wildcard, value, edit answers, run_test) {
-      :supports => support += 1
-      :neither => {}
-      :contradicts => return :refuted
-    }
+  verdict = gather_support(@options.required, all.size, index => {
+    @try_value(wildcard, all[index], edit answers, run_test)
+  })
 
-    if support == @options.required {
-      @choices[wildcard.places] = Choices { all, confirmed: answers.confirmed }
-      return :holds
-    }
+  if verdict == :holds {
+    @choices[wildcard.places] = Choices { all, confirmed: answers.confirmed }
   }
 
-  :undecided(:alone)
+  verdict
 }
 
 // Tries one value for a wildcard alone, unless it has already been seen to be invalid there.
@@ -443,29 +447,20 @@ fn Search.is_refuted_when_equal<E>(
 
 // Replaces the newest wildcard and only some of the others. A replacement is never the original's
 // value, so replacing all of them would try just one setting of several flags, over and over.
-fn Search.is_refuted_by_a_mix<E>(
+fn Search.try_mixes<E>(
   edit self,
   newest: Wildcard,
   template: Template,
   run_test: fn(Tree) -> Outcome fails E,
-) -> Bool fails E {
+) -> Verdict fails E {
   earlier = @evidence.template().wildcards
-  var tried = Set<Tree>(), support = 0
-  for _ in 0..@options.draws() {
+  var tried = Set<Tree>()
+  challenge(@options.required, @options.draws(), _ => {
     picked = earlier.filter(_ => @rng.chance(0.5))
-    if not 0 < picked.size < earlier.size { continue }
-    input = @random_input(picked + [copy newest], only_confirmed: true)
-    if not tried.add(input) { continue }
-    match @try_combination(template, input, run_test) {
-      :supports => support += 1
-      :neither => {}
-      :contradicts => return true
-    }
-
-    if support == @options.required { break }
-  }
-
-  false
+    if not 0 < picked.size < earlier.size { return :neither }
+    input = @random_input(picked + [copy newest], :confirmed)
+    if tried.add(input) { @try_combination(template, input, run_test) } else { :neither }
+  })
 }
 
 // Replaces all of a template's wildcards at once.
@@ -474,21 +469,10 @@ fn Search.try_together<E>(
   template: Template,
   run_test: fn(Tree) -> Outcome fails E,
 ) -> Verdict fails E {
-  var support = 0
-  for attempt in 0..@options.draws() {
-    // Many random values at once are seldom all valid, so every other input is made of values that
-    // were valid alone. The rest reach the values that are only valid in combination.
-    input = @random_input(template.wildcards, only_confirmed: attempt % 2 == 1)
-    match @try_combination(template, input, run_test) {
-      :supports => support += 1
-      :neither => {}
-      :contradicts => return :refuted
-    }
-
-    if support == @options.required { return :holds }
-  }
-
-  :undecided(:together)
+  gather_support(@options.required, @options.draws(), attempt => {
+    input = @random_input(template.wildcards, pool_for(attempt))
+    @try_combination(template, input, run_test)
+  })
 }
 
 // Holds each bound that has moved at its end, and takes the other wildcards through their values,
@@ -568,11 +552,11 @@ fn Search.try_input<E>(edit self, input: Tree, run_test: fn(Tree) -> Outcome fai
   outcome.bearing(@evidence.failure)
 }
 
-fn Search.random_input(edit self, wildcards: [Wildcard], only_confirmed: Bool) -> Tree {
+fn Search.random_input(edit self, wildcards: [Wildcard], pool: Pool) -> Tree {
   var input = @evidence.original
   for wildcard in wildcards {
     choices = @choices[wildcard.places]
-    values = if only_confirmed { choices.confirmed[..] } else { choices.all[..] }
+    values = if pool == :confirmed { choices.confirmed[..] } else { choices.all[..] }
     input = wildcard.filled(input, values[@rng.below(values.size)])
   }
 
