@@ -42,9 +42,15 @@ fn Search.propose_gap<E>(edit self, gap: Gap, run_test: fn(Tree) -> Outcome fail
   if not template.has_room_for(gap) { return }
   wider = template.with_gap(gap)
   if wider.gaps == template.gaps or @evidence.rules_out(wider) { return }
-  if gap.start < gap.end and not @can_spare_item(gap, wider, run_test) { return }
 
-  if not @runs.has(gap) { @runs[gap] = @try_gap_alone(gap, run_test) else [] }
+  // An item only goes if items can be added beside it, and the original still fails without it and
+  // those that already became gaps.
+  if gap.start < gap.end {
+    if not @held_beside(gap) { return }
+    if @try_input(filled(wider.original, emptied(wider.gaps)), run_test) != :supports { return }
+  }
+
+  if not @gap_verdicts.has(gap) { @gap_verdicts[gap] = @try_gap_alone(gap, run_test) }
   if not @held_alone(gap) or @try_gaps_together(wider, run_test) != :holds { return }
 
   // The mixes can only rule something out, so they mustn't change what the later trials draw.
@@ -54,29 +60,22 @@ fn Search.propose_gap<E>(edit self, gap: Gap, run_test: fn(Tree) -> Outcome fail
   if verdict == :holds { _ = @evidence.accept_gap(gap) }
 }
 
-// Whether items can be added beside the one that a gap would cover, and the original still fails
-// without it and those that already became gaps.
-fn Search.can_spare_item<E>(
-  edit self,
-  gap: Gap,
-  wider: Template,
-  run_test: fn(Tree) -> Outcome fails E,
-) -> Bool fails E {
+fn Search.held_alone(self, gap: Gap) -> Bool { @gap_verdicts.get(gap) == :holds }
+
+// Whether the spot just before or just after a gap's item held alone.
+fn Search.held_beside(self, gap: Gap) -> Bool {
   [gap.start, gap.end].any(spot => @held_alone(Gap { ..copy gap, start: spot, end: spot }))
-    and @try_input(filled(wider.original, emptied(wider.gaps)), run_test) == :supports
 }
 
-fn Search.held_alone(self, gap: Gap) -> Bool { @runs.get(gap) is some([_, ..]) }
-
-// Fills one gap, and leaves the rest of the original as it is. If it holds, returns the runs that
-// support it.
-fn Search.try_gap_alone<E>(edit self, gap: Gap, run_test: fn(Tree) -> Outcome fails E) -> List<Run>?
+// Fills one gap, and leaves the rest of the original as it is.
+fn Search.try_gap_alone<E>(edit self, gap: Gap, run_test: fn(Tree) -> Outcome fails E) -> Verdict
     fails E {
   // A failure may be undone by one of its own steps, and a random item is seldom one of those.
   for item in Set.of(@evidence.original.part(gap.list).children.map(child => child.value)) {
-    if @try_run(gap, [item], run_test) == :contradicts { return none }
+    if @try_run(gap, [item], run_test) == :contradicts { return :refuted }
   }
 
+  // Unlike `gather_support`, this goes on past the required number until it has each length.
   draws = copy @supply.draws(gap.kind)
   drawn = Set.of(draws).keys()
   var runs = List<Run>(), confirmed = List<Tree>(), invalid = Set<Run>()
@@ -94,31 +93,31 @@ fn Search.try_gap_alone<E>(edit self, gap: Gap, run_test: fn(Tree) -> Outcome fa
           runs.push(run)
         }
         :neither => _ = invalid.add(run)
-        :contradicts => return none
+        :contradicts => return :refuted
       }
     }
   }
 
-  if runs.size < @options.required { return none }
-  if @is_refuted_by_a_long_run(gap, confirmed, drawn, run_test) { none } else { runs }
+  if runs.size < @options.required { return :undecided }
+  if @try_long_run(gap, confirmed, drawn, run_test) == :refuted { return :refuted }
+  @runs[gap] = runs
+  :holds
 }
 
 // A long run only repeats an item once it has used them all, since a repeat may well be invalid.
-fn Search.is_refuted_by_a_long_run<E>(
+fn Search.try_long_run<E>(
   edit self,
   gap: Gap,
   confirmed: [Tree],
   drawn: [Tree],
   run_test: fn(Tree) -> Outcome fails E,
-) -> Bool fails E {
-  for attempt in 0..@options.required {
-    var items = Set.of(if attempt % 2 == 0 { confirmed } else { drawn }).keys()
+) -> Verdict fails E {
+  challenge(1, attempts: @options.required, attempt => {
+    // One valid run is enough, so this starts with the pool that's likelier to give one.
+    var items = Set.of(if pool_for(attempt + 1) == :confirmed { confirmed } else { drawn }).keys()
     @rng.shuffle(edit items)
-    bearing = @try_run(gap, List.filled_by(long_run, at => items[at % items.size]), run_test)
-    if bearing != :neither { return bearing == :contradicts }
-  }
-
-  false
+    @try_run(gap, List.filled_by(long_run, at => items[at % items.size]), run_test)
+  })
 }
 
 fn Search.try_run<E>(

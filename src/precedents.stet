@@ -29,19 +29,20 @@ fn Search.set_precedent(edit self, wildcard: Wildcard) {
   @precedents.push(Precedent { part, condition, value: input.part(wildcard.places[0]), setting })
 }
 
-fn Search.is_refuted_by_precedent<E>(
+fn Search.try_precedent<E>(
   edit self,
   wildcard: Wildcard,
   run_test: fn(Tree) -> Outcome fails E,
-) -> Bool fails E {
+) -> Verdict fails E {
   part = @evidence.original.part(wildcard.places[0])
   precedent =
-    @precedents.first_where(each => each.is_for(part, wildcard.condition)) else return false
+    @precedents.first_where(each => each.is_for(part, wildcard.condition)) else return :holds
 
   // The setting may rely on a wildcard that has since been withdrawn.
-  @evidence.template().fits(precedent.setting)
-    and (@is_ruled_out(wildcard)
-      or @try_input(wildcard.filled(precedent.setting, precedent.value), run_test) == :contradicts)
+  if not @evidence.template().fits(precedent.setting) { return :holds }
+  if @is_ruled_out(wildcard) { return :refuted }
+  input = wildcard.filled(precedent.setting, precedent.value)
+  if @try_input(input, run_test) == :contradicts { :refuted } else { :holds }
 }
 
 fn Search.set_last_stop(edit self, bound: Bound, input: Tree) {

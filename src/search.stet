@@ -1,4 +1,7 @@
 // Proposes wildcards, largest parts first, and runs the trials that decide each one.
+//
+// A method that takes `run_test` may call the caller's test, and any such call may withdraw a
+// wildcard or a gap that had been found. One that's named as a question never does either.
 
 part gap_search, precedents
 
@@ -49,7 +52,8 @@ type Search {
   choices: Map<List<Place>, Choices> = Map(),
   // These had too few valid replacements with no condition, and a condition would leave fewer.
   hopeless: Map<List<Place>, Stage> = Map(),
-  // The runs that supported each gap that was tried alone. There are none if it didn't hold.
+  // What came of each gap that was tried alone, and the runs that supported those that held.
+  gap_verdicts: Map<Gap, Verdict> = Map(),
   runs: Map<Gap, List<Run>> = Map(),
   // Whether a wildcard or a gap has been withdrawn, so that earlier ones are due another try.
   must_restart: Bool = false,
@@ -213,7 +217,7 @@ fn Search.try_places<E>(
   for condition in conditions {
     if @must_restart { return }
     wildcard = Wildcard { kind, places: copy places, condition }
-    if @is_refuted_by_precedent(wildcard, run_test) { continue }
+    if @try_precedent(wildcard, run_test) == :refuted { continue }
     match @propose(wildcard, run_test) {
       :holds => return
       :undecided => {}
@@ -356,11 +360,11 @@ fn Search.try_to_accept<E>(
 ) -> Verdict fails E {
   wider = @evidence.template().widened(wildcard)
   if wider.wildcards.size > 1 {
-    if @is_refuted_when_equal(wildcard, wider, run_test) { return :refuted }
+    if @try_equal_values(wildcard, wider, run_test) == :refuted { return :refuted }
     if @try_mixes(wildcard, wider, run_test) == :refuted { return :refuted }
     together = @try_together(wider, run_test)
     if together != :holds { return together }
-    if @is_refuted_at_the_bounds(wider, run_test) { return :refuted }
+    if @try_at_the_bounds(wider, run_test) == :refuted { return :refuted }
   }
 
   if @evidence.accept(wildcard) { :holds } else { :refuted }
@@ -418,12 +422,12 @@ fn Search.try_value<E>(
 
 // Gives the newest wildcard the same value as each earlier one in turn. A failure may need two
 // parts to differ, and their conditions may shut out each other's originals and still overlap.
-fn Search.is_refuted_when_equal<E>(
+fn Search.try_equal_values<E>(
   edit self,
   newest: Wildcard,
   template: Template,
   run_test: fn(Tree) -> Outcome fails E,
-) -> Bool fails E {
+) -> Verdict fails E {
   choices = @choices[newest.places]
   values = Set.of(choices.confirmed + choices.all)
   var untried = copy @evidence.template().wildcards, calls = 0
@@ -433,16 +437,17 @@ fn Search.is_refuted_when_equal<E>(
       match @try_combination(template, input, run_test) {
         :supports => untried.retain(wildcard => wildcard.places != other.places)
         :neither => {}
-        :contradicts => return true
+        :contradicts => return :refuted
       }
 
-      // There can be many pairs, and if they're the keys of a map, every one will be invalid.
+      // Unlike `challenge`, this counts the invalid calls too. There can be many pairs, and if
+      // they're the keys of a map, every one will be invalid.
       calls += 1
-      if calls == @options.required { return false }
+      if calls == @options.required { return :holds }
     }
   }
 
-  false
+  :holds
 }
 
 // Replaces the newest wildcard and only some of the others. A replacement is never the original's
@@ -477,27 +482,23 @@ fn Search.try_together<E>(
 
 // Holds each bound that has moved at its end, and takes the other wildcards through their values,
 // edge cases first. Such a bound has no slack left, and a random input seldom lands right on it.
-fn Search.is_refuted_at_the_bounds<E>(
+fn Search.try_at_the_bounds<E>(
   edit self,
   template: Template,
   run_test: fn(Tree) -> Outcome fails E,
-) -> Bool fails E {
+) -> Verdict fails E {
   corner = @at_bounds(template)
-  if corner == template.original { return false }
+  if corner == template.original { return :holds }
   others = template.wildcards.filter(wildcard => @choices[wildcard.places].at_bound is none)
   var tried = Set<Tree>()
-  for index in 0..@options.required {
+  challenge(@options.required, attempts: @options.required, attempt => {
     var input = corner
     for other in others {
-      input = other.filled(input, @choices[other.places].confirmed[index])
+      input = other.filled(input, @choices[other.places].confirmed[attempt])
     }
 
-    if tried.add(input) and @try_combination(template, input, run_test) == :contradicts {
-      return true
-    }
-  }
-
-  false
+    if tried.add(input) { @try_combination(template, input, run_test) } else { :neither }
+  })
 }
 
 // Tries an input that replaces several of a template's wildcards, any of which could be to blame.
