@@ -1,12 +1,16 @@
-// Tries a wildcard first where a similar one went wrong. Equal parts have many places and groups,
-// so some would otherwise miss a rare pass by luck, and each would be withdrawn in its turn.
+// Remembers where wildcards and bounds went wrong, so that a similar one can be tried there first.
+// Equal parts have many places and groups, so some would otherwise miss a rare pass by luck, and
+// each would be withdrawn in its turn.
 
-part of search
+import ./bound { Bound }
+import ./condition { Condition }
+import ./evidence { Evidence }
+import ./parts { Part }
+import ./template { Wildcard }
+import ./tree { Tree }
 
-// Any search may have a late pass or two, so it keeps no precedents until it has had this many.
+// Any search may have a late pass or two, so nothing is kept until it has had this many.
 const withdrawals_until_wary = 3
-
-fn Search.is_wary(self) -> Bool { @withdrawals_among_equals >= withdrawals_until_wary }
 
 // An input that ruled out a wildcard beside others, split into that wildcard's value and the rest.
 data Precedent { part: Tree, condition: Condition, value: Tree, setting: Tree }
@@ -15,50 +19,48 @@ fn Precedent.is_for(self, part: Tree, condition: Condition) -> Bool {
   @condition == condition and @part == part
 }
 
+internal type Precedents {
+  withdrawals_among_equals: Size = 0,
+  latest: List<Precedent> = [],
+  last_stops: Map<Bound, Tree> = Map(),
+}
+
+internal fn Precedents.new() -> Precedents { Precedents {} }
+
+// Notes that a part's trials led to a withdrawal, which only counts if it has several places.
+internal fn Precedents.note_withdrawal(edit self, part: Part) {
+  if part.places.size > 1 { @withdrawals_among_equals += 1 }
+}
+
+fn Precedents.is_wary(self) -> Bool { @withdrawals_among_equals >= withdrawals_until_wary }
+
 // Keeps the latest input that ruled a wildcard out, for the other places that hold the same part.
-fn Search.set_precedent(edit self, wildcard: Wildcard) {
+internal fn Precedents.note_refuted(edit self, wildcard: Wildcard, evidence: Evidence) {
   if not @is_wary() { return }
-  against = @evidence.inputs_against(@evidence.template().widened(wildcard))
+  against = evidence.inputs_against(evidence.template().widened(wildcard))
   input = against.last() else return
-  (part, condition) = (@evidence.original.part(wildcard.places[0]), wildcard.condition)
+  (part, condition) = (evidence.original.part(wildcard.places[0]), wildcard.condition)
 
   // A pass that needs no other wildcard is soon found again.
   setting = wildcard.filled(input, part)
-  if setting == @evidence.original { return }
-  @precedents.retain(each => not each.is_for(part, condition))
-  @precedents.push(Precedent { part, condition, value: input.part(wildcard.places[0]), setting })
+  if setting == evidence.original { return }
+  @latest.retain(each => not each.is_for(part, condition))
+  @latest.push(Precedent { part, condition, value: input.part(wildcard.places[0]), setting })
 }
 
-fn Search.try_precedent<E>(
-  edit self,
-  wildcard: Wildcard,
-  run_test: fn(Tree) -> Outcome fails E,
-) -> Verdict fails E {
-  part = @evidence.original.part(wildcard.places[0])
-  precedent =
-    @precedents.first_where(each => each.is_for(part, wildcard.condition)) else return :holds
+// Returns what ruled out a wildcard like this one, with the value moved to this one's places.
+internal fn Precedents.input_for(self, wildcard: Wildcard, evidence: Evidence) -> Tree? {
+  part = evidence.original.part(wildcard.places[0])
+  precedent = try @latest.first_where(each => each.is_for(part, wildcard.condition))
 
   // The setting may rely on a wildcard that has since been withdrawn.
-  if not @evidence.template().fits(precedent.setting) { return :holds }
-  if @is_ruled_out(wildcard) { return :refuted }
-  input = wildcard.filled(precedent.setting, precedent.value)
-  if @try_input(input, run_test) == :contradicts { :refuted } else { :holds }
+  if not evidence.template().fits(precedent.setting) { return none }
+  wildcard.filled(precedent.setting, precedent.value)
 }
 
-fn Search.set_last_stop(edit self, bound: Bound, input: Tree) {
+// Keeps an input that stopped a bound, for the next bound of that sort.
+internal fn Precedents.note_stop(edit self, bound: Bound, input: Tree) {
   if @is_wary() { @last_stops[bound] = input }
 }
 
-// Returns the input that last stopped a bound of this sort, brought back inside the template. An
-// earlier bound has taken the slack there, so the next one mustn't take it again.
-fn Search.at_last_stop(self, bound: Bound, template: Template) -> Tree? {
-  stop = try @last_stops.get(bound)
-  var input = @at_bounds(template)
-  for wildcard in template.wildcards {
-    if @choices[wildcard.places].at_bound is none and wildcard.accepts(stop) {
-      input = wildcard.filled(input, stop.part(wildcard.places[0]))
-    }
-  }
-
-  input
-}
+internal fn Precedents.last_stop(self, bound: Bound) -> read Tree? { @last_stops.get(bound) }

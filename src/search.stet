@@ -3,7 +3,7 @@
 // A method that takes `run_test` may call the caller's test, and any such call may withdraw a
 // wildcard or a gap that had been found. One that's named as a question never does either.
 
-part gap_search, precedents
+part gap_search
 
 import random
 import ./bound { Bound, bound_of, bounds_wider_than }
@@ -13,13 +13,12 @@ import ./evidence { Bearing, Evidence, Outcome }
 import ./gap { Filling, Gap, Run, emptied, filled, item_kind }
 import ./groups { has_more_groups, is_within_limit, next_group }
 import ./options { Options }
+import ./parts { Part, parts_of }
+import ./precedents { Precedents }
 import ./supply { Probe, Supply, edge_cases }
 import ./template { Template, Wildcard }
 import ./tree { Place, Tree }
 import ./verdict { Verdict, challenge, gather_support }
-
-// A part of the original, with every place where it occurs.
-data Part { value: Tree, places: List<Place> }
 
 // The replacements for a wildcard, and those of them that failed the same way when tried alone.
 data Choices {
@@ -57,10 +56,7 @@ type Search {
   runs: Map<Gap, List<Run>> = Map(),
   // Whether a wildcard or a gap has been withdrawn, so that earlier ones are due another try.
   must_restart: Bool = false,
-  // How often the trials of a part with several places have led to a withdrawal.
-  withdrawals_among_equals: Size = 0,
-  precedents: List<Precedent> = [],
-  last_stops: Map<Bound, Tree> = Map(),
+  precedents: Precedents = Precedents.new(),
   not_fully_searched: List<Tree> = [],
 }
 
@@ -101,21 +97,11 @@ fn Search.add_wildcards<E>(edit self, parts: [Part], run_test: fn(Tree) -> Outco
     fails E {
   for part in parts {
     @generalize(part, run_test)
-    if @must_restart and part.places.size > 1 { @withdrawals_among_equals += 1 }
-    if @must_restart { return }
+    if @must_restart {
+      @precedents.note_withdrawal(part)
+      return
+    }
   }
-}
-
-// The largest come first, so a part is always tried before anything inside it.
-fn parts_of(original: Tree) -> List<Part> {
-  var places_by_value = Map<Tree, List<Place>>()
-  for place in original.places() {
-    places_by_value.get_or_insert(original.part(place), []).push(place)
-  }
-
-  places_by_value
-    .map((value, places) => Part { value, places })
-    .sorted_by(part => -part.value.node_count())
 }
 
 // A wildcard only gets a condition if it can't do without one, whether alone or in a group.
@@ -221,9 +207,20 @@ fn Search.try_places<E>(
     match @propose(wildcard, run_test) {
       :holds => return
       :undecided => {}
-      :refuted => @set_precedent(wildcard)
+      :refuted => @precedents.note_refuted(wildcard, @evidence)
     }
   }
+}
+
+// Tries a wildcard with what ruled it out in an equal part's places, if anything did.
+fn Search.try_precedent<E>(
+  edit self,
+  wildcard: Wildcard,
+  run_test: fn(Tree) -> Outcome fails E,
+) -> Verdict fails E {
+  input = @precedents.input_for(wildcard, @evidence) else return :holds
+  if @is_ruled_out(wildcard) { return :refuted }
+  if @try_input(input, run_test) == :contradicts { :refuted } else { :holds }
 }
 
 // Tries a wildcard alone, then together with those found so far, and keeps it if it holds.
@@ -324,7 +321,7 @@ fn Search.move_bound<E>(
   if stops.min_by(((reach, _)) => reach) is some((reach, input)) {
     stop = reach
     settings.push(input)
-    @set_last_stop(bound, input)
+    @precedents.note_stop(bound, input)
   }
 
   var shuffled = values
@@ -335,7 +332,7 @@ fn Search.move_bound<E>(
       if @must_restart or bearing == :contradicts { break }
       answer = @try_combination(unbounded, input, run_test)
       if answer != :neither { bearing = answer }
-      if answer == :contradicts { @set_last_stop(bound, input) }
+      if answer == :contradicts { @precedents.note_stop(bound, input) }
     }
 
     bearing
@@ -347,6 +344,20 @@ fn Search.at_bounds(self, template: Template) -> Tree {
   var input = template.original
   for wildcard in template.wildcards {
     if @choices[wildcard.places].at_bound is some(value) { input = wildcard.filled(input, value) }
+  }
+
+  input
+}
+
+// Returns the input that last stopped a bound of this sort, brought back inside the template. An
+// earlier bound has taken the slack there, so the next one mustn't take it again.
+fn Search.at_last_stop(self, bound: Bound, template: Template) -> Tree? {
+  stop = try @precedents.last_stop(bound)
+  var input = @at_bounds(template)
+  for wildcard in template.wildcards {
+    if @choices[wildcard.places].at_bound is none and wildcard.accepts(stop) {
+      input = wildcard.filled(input, stop.part(wildcard.places[0]))
+    }
   }
 
   input
