@@ -4,9 +4,41 @@
 // of one size are sorted too. The group of all the items is left out, since the search tries that
 // whatever the limit is.
 
+// The groups that are left to go through, among the first `limit`.
+internal type Groups<T: Copy + Owned + Ordered> { items: List<T>, limit: Size, left: Left<T> }
+
+// A list has its next group last.
+type Left<T: Copy + Owned + Ordered> = all_after(List<T>) | listed(List<List<T>>)
+
+internal fn Groups.all(items: [T], limit: Size) -> Groups<T> {
+  Groups { items, limit, left: :all_after([]) }
+}
+
+// Goes through just these, which have to be different, as far as `all` would come to them.
+internal fn Groups.only(wanted: [List<T>], items: [T], limit: Size) -> Groups<T> {
+  var listed = wanted.filter(group => is_within_limit(group, items, limit))
+  listed.sort_by(group => (group.size, group[..]))
+  listed.reverse()
+  Groups { items, limit, left: :listed(listed) }
+}
+
+// Returns the next group that only has free items.
+internal fn Groups.next(edit self, free: [T]) -> List<T>? {
+  match edit @left {
+    :all_after(last) => {
+      last = try next_group(last, @items, free, @limit)
+      last
+    }
+    :listed(groups) => loop {
+      group = try groups.pop()
+      if group.all(item => free.has(item)) { return group }
+    }
+  }
+}
+
 // Returns the first group after this one that only has free items, if it's within the limit. The
 // groups that are passed over count toward the limit. To get the first, pass an empty one.
-internal fn next_group<T: Copy + Owned + Ordered>(
+fn next_group<T: Copy + Owned + Ordered>(
   after: [T],
   items: [T],
   free: [T],
@@ -29,7 +61,7 @@ fn next_among<T: Copy + Owned + Ordered>(after: [T], free: [T]) -> List<T>? {
 }
 
 // Whether some of the items are one of the first `limit` groups.
-internal fn is_within_limit<T: Equal>(group: [T], items: [T], limit: Size) -> Bool {
+fn is_within_limit<T: Equal>(group: [T], items: [T], limit: Size) -> Bool {
   2 <= group.size < items.size and groups_before(group, items) is some(count) and count < limit
 }
 

@@ -1,9 +1,13 @@
 import random
 
+fn go_through(take groups: Groups<Int>, free: [Int]) -> List<List<Int>> {
+  var met = List<List<Int>>()
+  while groups.next(free) is some(group) { met.push(group) }
+  met
+}
+
 fn smaller_groups(items: [Int], limit: Size) -> List<List<Int>> {
-  var groups = List<List<Int>>()
-  while next_group(groups.last() else [], items, items, limit) is some(group) { groups.push(group) }
-  groups
+  go_through(Groups.all(items, limit), items)
 }
 
 test "groups come smallest first, up to the limit" {
@@ -53,6 +57,19 @@ test "the groups whose items have been tied are passed over, and count toward th
   }
 
   expect next_group(last, items, free, limit) is none
+}
+
+test "a few wanted groups come in the same order as all of them do" (
+  count: Count,
+  limit: Limit,
+  seed: Int,
+) {
+  var rng = random.new(seed)
+  items: List<Int> = List.filled_by(count, index => index)
+  free = items.filter(_ => rng.chance(0.9))
+  wanted = Set.of(List.filled_by(20, _ => items.filter(_ => rng.chance(0.5)))).keys()
+  expect go_through(Groups.only(wanted, items, limit), free)
+    == go_through(Groups.all(items, limit), free).filter(group => wanted.has(group))
 }
 
 test "a large group of many items is past any limit" {

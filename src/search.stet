@@ -11,7 +11,7 @@ import ./budget { OutOfCalls }
 import ./condition { Condition, conditions_for }
 import ./evidence { Bearing, Evidence, Outcome }
 import ./gap { Filling, Gap, Run, emptied, filled, item_kind }
-import ./groups { has_more_groups, is_within_limit, next_group }
+import ./groups { Groups, has_more_groups }
 import ./options { Options }
 import ./parts { Part, parts_of }
 import ./precedents { Precedents }
@@ -142,24 +142,25 @@ fn Search.try_groupings<E>(
   if rest.size > 1 { @try_places(rest, conditions, run_test) }
 }
 
-// This spends no time on the groups that can't lead to a call, however high `max_groups` is.
 fn Search.try_smaller_groups<E>(
   edit self,
   places: [Place],
   conditions: [Condition],
   run_test: fn(Tree) -> Outcome fails E,
 ) fails E {
-  // With too few draws, a group stays as it is. Only one that a trial has ruled out goes on to have
-  // its bounds tried.
-  if not @has_draws_for(@evidence.original.part(places[0]), conditions) {
-    for group in @contradicted_groups(places) { @try_places(group, conditions, run_test) }
-    return
-  }
-
-  var group = List<Place>()
-  while not @must_restart {
-    group = next_group(group, places, @still_exact(places), @options.max_groups) else break
+  var groups = @groups_worth_trying(places, conditions)
+  while not @must_restart and groups.next(@still_exact(places)) is some(group) {
     @try_places(group, conditions, run_test)
+  }
+}
+
+// Leaves out the groups that can't lead to a call, so that a high `max_groups` costs no time. With
+// too few draws no group can hold, and only one that a trial has ruled out has its bounds tried.
+fn Search.groups_worth_trying(self, places: [Place], conditions: [Condition]) -> Groups<Place> {
+  if @has_draws_for(@evidence.original.part(places[0]), conditions) {
+    Groups.all(places, @options.max_groups)
+  } else {
+    Groups.only(@contradicted_groups(places).keys(), places, @options.max_groups)
   }
 }
 
@@ -172,18 +173,15 @@ fn Search.has_draws_for(self, part: Tree, conditions: [Condition]) -> Bool {
   })
 }
 
-// Returns each group of these places that was changed by a pass or another failure, in the order to
-// try them.
-fn Search.contradicted_groups(self, places: [Place]) -> List<List<Place>> {
+// Returns each group of these places that was changed by a pass or another failure.
+fn Search.contradicted_groups(self, places: [Place]) -> Set<List<Place>> {
   var groups = Set<List<Place>>()
   for trial in @evidence.trials {
     if trial.outcome.bearing(@evidence.failure) != :contradicts { continue }
     groups.add(places.filter(place => trial.input.at(place) != @evidence.original.at(place)))
   }
 
-  groups.keys()
-    .filter(group => is_within_limit(group, places, @options.max_groups))
-    .sorted_by(group => (group.size, group[..]))
+  groups
 }
 
 fn Search.still_exact(self, places: [Place]) -> List<Place> {
