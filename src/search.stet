@@ -235,15 +235,9 @@ fn Search.propose<E>(
   if alone != :holds { return alone }
 
   // The conditions were ranked before any bound had moved, so one may yet be wider than this.
-  choices = copy @choices[wildcard.places]
-  part = copy @evidence.original.part(wildcard.places[0])
-  for condition in bounds_wider_than(wildcard.condition, part, @supply.replacements(part)) {
-    rival = Wildcard { ..copy wildcard, condition }
-    if @propose_bound(rival, run_test) == :holds { return :holds }
-    if @must_restart { return :refuted }
-  }
+  if @propose_wider_bounds(wildcard, run_test) == :holds { return :holds }
+  if @must_restart { return :refuted }
 
-  @choices[wildcard.places] = choices
   together = @try_to_accept(wildcard, run_test)
   if together == :undecided { @give_up_on(wildcard, :together) }
   together
@@ -295,6 +289,26 @@ fn Search.propose_bound<E>(
     if verdict != :refuted { return verdict }
   }
 
+  :refuted
+}
+
+// Proposes each bound that would admit more draws than a wildcard that has held alone.
+fn Search.propose_wider_bounds<E>(
+  edit self,
+  wildcard: Wildcard,
+  run_test: fn(Tree) -> Outcome fails E,
+) -> Verdict fails E {
+  // A rival has the same places, so its choices overwrite the wildcard's. If no rival holds, the
+  // wildcard needs its own back, to be tried beside the others.
+  own_choices = copy @choices[wildcard.places]
+  part = copy @evidence.original.part(wildcard.places[0])
+  for condition in bounds_wider_than(wildcard.condition, part, @supply.replacements(part)) {
+    rival = Wildcard { ..copy wildcard, condition }
+    if @propose_bound(rival, run_test) == :holds { return :holds }
+    if @must_restart { break }
+  }
+
+  @choices[wildcard.places] = own_choices
   :refuted
 }
 
