@@ -176,29 +176,6 @@ fn Search.random_mix(edit self, template: Template, attempt: Size) -> Filled {
   Filled.of(replaced, fillings)
 }
 
-// An input with runs in its gaps. What it was made from is kept, so that each change can be undone.
-data Filled { input: Tree, replaced: Tree, fillings: List<Filling> }
-
-fn Filled.of(take replaced: Tree, take fillings: List<Filling>) -> Filled {
-  Filled { input: filled(replaced, fillings), replaced, fillings }
-}
-
-// Tries an input that changes several of a template's gaps and wildcards, any of which could be to
-// blame.
-fn Search.try_filled<E>(
-  edit self,
-  template: Template,
-  trial: Filled,
-  run_test: fn(Tree) -> Outcome fails E,
-) -> Bearing fails E {
-  bearing = @try_input(trial.input, run_test)
-  if bearing == :contradicts {
-    @isolate_cause(template, trial.replaced, trial.fillings, run_test)
-  }
-
-  bearing
-}
-
 fn Search.random_filling(edit self, gap: Gap, attempt: Size) -> Filling {
   // Many gaps make a long list, which may be invalid, so some attempts only have the shorter runs.
   longest = attempt % short_run + 1
