@@ -11,9 +11,11 @@ import ./src/finding
 import ./src/gap
 import ./src/limits
 import ./src/options as settings
+import ./src/rule
 import ./src/supply
 import ./src/template
 import ./src/tree
+import ./src/wildcard
 
 pub type Count = settings.Count
 pub type CallCount = settings.CallCount
@@ -27,10 +29,10 @@ pub type Options = settings.Options
 
 pub type Finding = finding.Finding
 pub type Template = template.Template
-pub type Wildcard = template.Wildcard
+pub type Wildcard = wildcard.Wildcard
 pub type Gap = gap.Gap
 pub type Condition = condition.Condition
-pub type Rule = template.Rule
+pub type Rule = rule.Rule
 pub type Limit = limits.Limit
 pub type Trial = evidence.Trial
 

@@ -1,8 +1,9 @@
 // Finds a way to line an input up with a template's gaps that breaks the fewest rules.
 
 import ./pattern { Pattern }
-import ./template { Rule, Wildcard, child_of }
-import ./tree { Tree }
+import ./rule { Rule }
+import ./tree { Tree, child_of }
+import ./wildcard { Wildcard }
 
 // The rules are frozen because each way of lining up a list starts from a copy of a shorter one's.
 type Broken = List<Frozen<Rule>>

@@ -4,8 +4,9 @@
 import ./gap { Gap }
 import ./lining_up { is_all_changed, is_fit, only_adds_to }
 import ./meaning { is_instance, replaces }
-import ./template { Template, Wildcard }
+import ./template { Template }
 import ./tree { Tree }
+import ./wildcard { Wildcard }
 
 // What the caller's test says of an input. Two failures are the same if their reasons are equal.
 pub type Outcome = passed | failed(Text) | invalid

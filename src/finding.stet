@@ -7,7 +7,8 @@ import ./limits { Limit, breaks_only_its_rule, nearest_limits, unconfirmed_rules
 import ./nearness { Pairing }
 import ./options { Options }
 import ./report
-import ./template { Rule, Template }
+import ./rule { Rule }
+import ./template { Template }
 import ./tree { Tree }
 
 pub type Finding {

@@ -6,8 +6,9 @@ import ./evidence { Evidence, Outcome, Trial }
 import ./gap { Filling, Gap, emptied, filled }
 import ./lining_up { only_lacks }
 import ./nearness { Pairing, distance, nearest }
+import ./rule { Rule }
 import ./supply { Supply }
-import ./template { Rule, Template }
+import ./template { Template }
 import ./tree { Tree, is_within }
 
 // An input that passed, and a rule that's all that keeps it from fitting the template.

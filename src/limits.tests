@@ -1,6 +1,6 @@
 import random
 import ./samples { int, int_gap, pair, row, with_gaps_at }
-import ./template { Wildcard }
+import ./wildcard { Wildcard }
 
 // Returns a supply that has just these values.
 fn supply_of(original: Tree, values: [Tree]) -> Supply {

@@ -3,9 +3,10 @@
 
 import ./gap { Gap }
 import ./meaning { breaks, is_instance, part_at, replaces, suits }
-import ./pattern { Demand }
-import ./template { Rule, Template, Wildcard }
+import ./rule { Demand, Rule }
+import ./template { Template }
 import ./tree { Tree }
+import ./wildcard { Wildcard }
 
 // Whether an input fits a template.
 internal spec fn is_fit(input: Tree, template: Template) -> Bool {

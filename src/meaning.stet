@@ -2,8 +2,9 @@
 // code that it's used to judge, so that one slip can't change both.
 
 import ./condition { Condition }
-import ./template { Rule, Wildcard }
+import ./rule { Rule }
 import ./tree { Tree }
+import ./wildcard { Wildcard }
 
 internal spec fn part_at(tree: Tree, place: [Size]) -> Tree? {
   if place.is_empty() { return tree }

@@ -8,8 +8,9 @@ import ./lining_up {
   is_part_of, item_at, keeps_node, kept_in, lines_up, needs_one_value, next_lines_up, node_count,
   rest_lines_up, settles, settles_ties, spot_after, too_few_line_up, wildcard_at,
 }
-import ./template { Rule, Wildcard, child_of }
-import ./tree { Place, Tree }
+import ./rule { Demand, Rule }
+import ./tree { Place, Tree, child_of }
+import ./wildcard { Wildcard }
 
 // A part of the original, with what a template has put there.
 internal data Pattern {
@@ -73,13 +74,6 @@ internal fn Pattern.is_kept_by(self, value: read Tree?) -> Bool {
 internal fn Pattern.takes_kind_of(self, item: Tree) -> Bool {
   @part.children.first() is some(first) and first.kind == item.kind
 }
-
-// What a lining up has to meet.
-internal type Demand =
-  | every_rule
-  | all_but(Rule)
-  // Every rule, with items in every gap and every wildcard replaced.
-  | all_changed
 
 // The code finds the gaps in a pattern, so only the claims read them here.
 internal data Matcher { wildcards: [Wildcard], gaps: [Gap], demand: Demand = :every_rule }

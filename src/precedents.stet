@@ -6,8 +6,8 @@ import ./bound { Bound }
 import ./condition { Condition }
 import ./evidence { Evidence }
 import ./parts { Part }
-import ./template { Wildcard }
 import ./tree { Tree }
+import ./wildcard { Wildcard }
 
 // Any search may have a late pass or two, so nothing is kept until it has had this many.
 const withdrawals_until_wary = 3

@@ -16,9 +16,10 @@ import ./options { Options }
 import ./parts { Part, parts_of }
 import ./precedents { Precedents }
 import ./supply { Probe, Supply, edge_cases }
-import ./template { Template, Wildcard }
+import ./template { Template }
 import ./tree { Place, Tree }
 import ./verdict { Verdict, challenge, gather_support }
+import ./wildcard { Wildcard }
 
 type Search {
   evidence: Evidence,

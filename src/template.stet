@@ -1,79 +1,21 @@
 // A template is the original failure with wildcards in place of some of its parts, and gaps in
 // some of its lists.
 
-part proofs/original, proofs/template
+part template/printing, proofs/original, proofs/template
 
 import ./blame { fewest_broken }
 import ./bound { Bound }
-import ./condition { Condition }
 import ./gap { Gap, item_kind }
 import ./lining_up {
   Site, Terms, became_a_gap, can_leave_over, can_line_up, child_site, has_gap_at, has_gaps,
   is_all_changed, is_fit, is_in_a_list, is_part_of, item_at, kept_in, lines_up, next_lines_up,
-  node_count, only_lacks, rest_lines_up, settles_ties, spot_after, wildcard_at,
+  node_count, only_lacks, rest_lines_up, spot_after,
 }
-import ./meaning {
-  breaks, child_at, differs_at, fills, is_instance, is_same_node, is_uneven, is_unsuited, keeps,
-  part_at, reaches, replaces, stands_at, suits,
-}
-import ./pattern { Demand, Matcher, Pattern, describes, pattern_of }
-import ./tree { Label, Place, Tree, format_node, is_within, on_one_line, overlap }
-
-// Stands for any value of a kind that meets a condition. If it has several places, they all hold
-// the same value.
-pub data Wildcard { kind: Text, places: List<Place>, condition: Condition = :anything }
-  where places.size > 0
-
-internal fn Wildcard.admits(self, value: Tree) -> Bool {
-  claim result == suits(value, self)
-
-  value.kind == @kind and @condition.holds(value)
-}
-
-// Whether what's in one of this wildcard's places meets its condition. With no condition, it only
-// asks for the kind that the nodes above it take, so it's excused once one of those has changed.
-internal fn Wildcard.is_suited_by(self, value: read Tree?, is_excused: Bool) -> Bool {
-  (is_excused and @condition is :anything) or (value is some(tree) and @admits(tree))
-}
-
-// Says what the wildcard stands for, as in "any int that is negative".
-Wildcard is Shown {
-  fn text(self) -> Text {
-    kind = on_one_line(@kind)
-    if @condition is :anything { "any {kind}" } else { "any {kind} that is {@condition}" }
-  }
-}
-
-// Whether an input has one and the same suitable value in all of this wildcard's places.
-internal fn Wildcard.accepts(self, input: Tree) -> Bool {
-  claim result == fills(input, self)
-
-  value = input.at(@places[0]) else return false
-  @admits(value) and @places.all(place => input.at(place) == value)
-}
-
-// Whether this wildcard ties several places together, and an input lacks one value in all of them.
-fn Wildcard.is_untied(self, input: Tree) -> Bool {
-  claim result == is_uneven(input, self)
-
-  if @places.size == 1 { return false }
-  value = input.at(@places[0]) else return true
-  @places.any(place => input.at(place) != value)
-}
-
-// Whether an input has something other than the original's part in each of this wildcard's places.
-internal fn Wildcard.is_replaced(self, input: Tree, original: Tree) -> Bool {
-  claim result == replaces(input, original, self)
-
-  @places.all(place => input.at(place) != original.at(place))
-}
-
-// Returns the input with a value in all of this wildcard's places.
-internal fn Wildcard.filled(self, take input: Tree, value: Tree) -> Tree {
-  var output = input
-  for place in @places { output = output.replaced(place, value) }
-  output
-}
+import ./meaning { breaks, child_at, differs_at, fills, is_same_node, is_unsuited, keeps, part_at }
+import ./pattern { Matcher, Pattern, describes, pattern_of }
+import ./rule { Demand, Rule }
+import ./tree { Label, Place, Tree, child_of, format_node, is_within, on_one_line, overlap }
+import ./wildcard { Wildcard }
 
 // The nodes that have to stay as they are. It's open wherever a wildcard stands.
 type Outline = open | fixed(Text, Label, List<Frozen<Outline>>)
@@ -123,12 +65,6 @@ fn Outline.find_mismatches(self, input: read Tree?, place: Place, edit found: Li
   for index, child in children {
     child.find_mismatches(child_of(input, index), copy place + [index], edit found)
   }
-}
-
-internal fn child_of(parent: read Tree?, index: Size) -> read Tree? {
-  claim result == child_at(parent, index)
-
-  (try (try parent).children.get(index)).value
 }
 
 fn Outline.opened(self, place: [Size]) -> Outline {
@@ -299,20 +235,6 @@ internal fn Template.is_free(self, place: Place) -> Bool {
   )
 }
 
-// One thing that a template asks of an input. A wildcard is given by its index in the template.
-pub type Rule =
-  // The node here keeps its kind, its label and its number of children. A list with gaps only needs
-  // enough of them.
-  | exact(Place)
-  // This wildcard's value has the right kind, and meets its condition.
-  | condition(Size)
-  // This wildcard has the same value in all of its places.
-  | equal(Size)
-  // The list here has gaps, but nothing is added after this many of the original's items.
-  | no_gap(Place, Size)
-  // The list here has gaps, and what's added to it has the kind of its own items.
-  | item_kind(Place)
-
 // Returns every rule that an input could break.
 internal fn Template.rules(self) -> List<Rule> {
   var rules = List<Rule>()
@@ -440,81 +362,4 @@ fn Template.mismatches(self, input: Tree) -> List<Place> {
   var found = List<Place>()
   outline.find_mismatches(input, [], edit found)
   found
-}
-
-// Puts one of this template's rules in words, as in "?a must be negative".
-pub fn Template.describe(self, rule: Rule) -> Text {
-  match rule {
-    :condition(index) => match @wildcards[index].condition {
-      :anything =>
-        "{wildcard_name(index)} must be of the kind {on_one_line(@wildcards[index].kind)}"
-      condition => "{wildcard_name(index)} must be {condition}"
-    }
-    :equal(index) => "each {wildcard_name(index)} must be the same"
-    :exact(place) => "{part_name(place)} must be {@describe_node(place)}"
-    :no_gap(list, 0) => "nothing may come before the part at {list + [0]}"
-    :no_gap(list, spot) if spot == @original.part(list).children.size =>
-      "nothing may come after the part at {list + [spot - 1]}"
-    :no_gap(list, spot) =>
-      "nothing may come between the parts at {list + [spot - 1]} and {list + [spot]}"
-    :item_kind(list) => {
-      kind = on_one_line(@original.part(list + [0]).kind)
-      "each item added to {part_name(list)} must be of the kind {kind}"
-    }
-  }
-}
-
-fn part_name(place: Place) -> Text {
-  if place.is_empty() { "the root" } else { "the part at {place}" }
-}
-
-fn Template.describe_node(self, place: Place) -> Text {
-  part = @original.part(place)
-  if not @has_gaps_in(place) { return format_node(part.label, part.children.map(_ => "_")) }
-  covered = @gaps.filter(gap => gap.list == place).sum(gap => gap.end - gap.start)
-  "a list of {part.children.size - covered} or more"
-}
-
-// Writes the template with a name for each wildcard, as in `div(?a, ?a)` or `[..., ?a]`.
-pub fn Template.shape(self) -> Text {
-  var names = Map<Place, Text>()
-  for index, wildcard in @wildcards {
-    for place in wildcard.places { names[place] = wildcard_name(index) }
-  }
-
-  @format_part(@original, [], names)
-}
-
-fn Template.format_part(self, part: Tree, place: Place, names: Map<Place, Text>) -> Text {
-  if names.get(place) is some(name) { return name }
-  var children = List<Text>()
-  for index in 0..=part.children.size {
-    if @gaps.any(gap => gap.start == index and gap.list == place) { children.push("...") }
-    if part.children.get(index) is some(child) and not @gaps.any(gap => gap.covers(place, index)) {
-      children.push(@format_part(child, copy place + [index], names))
-    }
-  }
-
-  format_node(part.label, children)
-}
-
-// The names run from ?a to ?z, and then from ?a2.
-fn wildcard_name(index: Size) -> Text {
-  letter = Char(u8('a' + index % 26))
-  if index < 26 { "?{letter}" } else { "?{letter}{index / 26 + 1}" }
-}
-
-// Two wildcards with one name would read as equal.
-pub proof fn wildcard_names_differ(a: Size, b: Size) {
-  require a != b
-  claim wildcard_name(a) != wildcard_name(b)
-}
-
-Template is Shown {
-  fn text(self) -> Text {
-    var meanings = List<Text>()
-    for index, wildcard in @wildcards { meanings.push("{wildcard_name(index)} is {wildcard}") }
-
-    if meanings.is_empty() { @shape() } else { "{@shape()} where {meanings.join(", ")}" }
-  }
 }

@@ -1,7 +1,7 @@
 // The form in which a caller gives us a value, and the paths that lead to its parts.
 
 import ./lining_up { is_part_of }
-import ./meaning { part_at }
+import ./meaning { child_at, part_at }
 
 // What a node holds, apart from its children.
 pub type Label = tag(Text) | number(Int) | text(Text) | list
@@ -41,6 +41,12 @@ pub fn Tree.at(self, place: [Size]) -> read Tree? {
 // Returns the part at a place that's known to exist.
 internal fn Tree.part(self, place: [Size]) -> read Tree {
   @at(place) else panic("a place comes from the tree that it's used on")
+}
+
+internal fn child_of(parent: read Tree?, index: Size) -> read Tree? {
+  claim result == child_at(parent, index)
+
+  (try (try parent).children.get(index)).value
 }
 
 internal fn Tree.node_count(self) -> Int { 1 + @children.sum(child => child.node_count()) }
