@@ -111,5 +111,8 @@ test "the broken rules are those of a lining up that breaks the fewest" (seed: I
 
     alone = ways.filter(way => way.size == 1 and broken.size == 1).flat_map(way => way.keys())
     expect Set.of(template.sole_obstacles(input)) == Set.of(alone)
+    for rule in template.rules() {
+      expect template.is_sole_obstacle(rule, input) == alone.has(rule)
+    }
   }
 }

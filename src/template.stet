@@ -1,7 +1,7 @@
 // A template is the original failure with wildcards in place of some of its parts, and gaps in
 // some of its lists.
 
-part template/printing, proofs/original, proofs/template
+part template/layout, template/printing, proofs/original
 
 import ./blame { fewest_broken }
 import ./bound { Bound }
@@ -11,78 +11,15 @@ import ./lining_up {
   is_all_changed, is_fit, is_in_a_list, is_part_of, item_at, kept_in, lines_up, next_lines_up,
   node_count, only_lacks, rest_lines_up, spot_after,
 }
-import ./meaning { breaks, child_at, differs_at, fills, is_same_node, is_unsuited, keeps, part_at }
+import ./meaning { breaks, fills, keeps, part_at }
+import ./outline {
+  Outline, adding_adds_its_places, closed_outlines, following_is_keeping, follows,
+  opening_adds_a_place, outline_of, outlines, places_of, same_places_inside,
+}
 import ./pattern { Matcher, Pattern, describes, pattern_of }
 import ./rule { Demand, Rule }
-import ./tree { Label, Place, Tree, child_of, format_node, is_within, on_one_line, overlap }
+import ./tree { Place, Tree, format_node, is_within, on_one_line, overlap }
 import ./wildcard { Wildcard }
-
-// The nodes that have to stay as they are. It's open wherever a wildcard stands.
-type Outline = open | fixed(Text, Label, List<Frozen<Outline>>)
-
-// Whether an input has each node that an outline fixes.
-spec fn follows(input: Tree, outline: Outline) -> Bool {
-  :fixed(kind, label, children) = outline else return true
-  input.kind == kind
-    and input.label == label
-    and input.children.size == children.size
-    and every index in 0..children.size { follows(input.children[index], children[index]) }
-}
-
-fn outline_of(tree: Tree) -> Outline {
-  claim every input: Tree { follows(input, result) == (input == tree) }
-  claim is_closed(result, tree)
-
-  :fixed(tree.kind, tree.label, tree.children.map(child => Frozen.of(outline_of(child))))
-}
-
-fn Outline.matches(self, input: Tree) -> Bool {
-  claim result == follows(input, self)
-
-  :fixed(kind, label, children) = self else return true
-  if input.label != label or input.kind != kind { return false }
-  if input.children.size != children.size { return false }
-  for index, child in children {
-    if not child.matches(input.children[index]) { return false }
-  }
-
-  true
-}
-
-// Adds each place where the input has another node than the outline, or has none.
-fn Outline.find_mismatches(self, input: read Tree?, place: Place, edit found: List<Place>) {
-  claim every target: Place {
-    found.has(target) == ((old found).has(target) or strays_at(input, self, place, target))
-  }
-
-  :fixed(kind, label, children) = self else return
-  is_kept = input is some(node)
-    and node.kind == kind
-    and node.label == label
-    and node.children.size == children.size
-  if not is_kept { found.push(place) }
-
-  for index, child in children {
-    child.find_mismatches(child_of(input, index), copy place + [index], edit found)
-  }
-}
-
-fn Outline.opened(self, place: [Size]) -> Outline {
-  claim every input: Tree {
-    if follows(input, self) { follows(input, result) }
-  }
-
-  claim is_opened(result, self, place)
-
-  [index, ..] = place else return :open
-  :fixed(kind, label, children) = self else return :open
-  var opened = copy children
-  opened[index] = Frozen.of(children[index].opened(place[1..]))
-  :fixed(kind, label, opened)
-}
-
-// With no gaps, there's only one way to line an input up, and an outline checks that quickly.
-type Layout = rigid(Outline) | elastic(Pattern)
 
 pub type Template {
   pub readonly original: Tree,
@@ -121,6 +58,8 @@ internal fn Template.exact(original: Tree) -> Template {
 
 // Returns this template with one more wildcard.
 internal fn Template.widened(self, wildcard: Wildcard) -> Template {
+  // Wildcards are found before gaps.
+  require @gaps.is_empty()
   require wildcard.accepts(@original)
 
   // Otherwise one wildcard's name would hide another's in the printed template.
@@ -129,7 +68,7 @@ internal fn Template.widened(self, wildcard: Wildcard) -> Template {
   claim result.gaps.is_empty()
   claim if @wildcards.is_empty() { identical(result.wildcards, [wildcard]) }
 
-  :rigid(current) = @layout else panic("wildcards are found before gaps")
+  :rigid(current) = @layout else never
   var outline = current
   spec open = places_of(@wildcards)
   for done, place in wildcard.places {
@@ -189,30 +128,14 @@ pub fn Template.fits(self, input: Tree) -> Bool {
   claim result == is_fit(input, self)
   claim if input == @original { result }
 
-  match @layout {
-    :rigid(outline) => {
-      proof following_is_keeping(input, outline, @original, [], @wildcards)
-      outline.matches(input) and @wildcards.all(wildcard => wildcard.accepts(input))
-    }
-    :elastic(pattern) => {
-      proof the_original_lines_up(@original, @wildcards, @gaps)
-      @matcher(:every_rule).accepts(pattern, input)
-    }
-  }
+  @meets(:every_rule, input)
 }
 
 // Whether an input fits with every wildcard replaced, and with items in every gap.
 internal fn Template.fits_all_changed(self, input: Tree) -> Bool {
   claim result == is_all_changed(input, self)
 
-  match @layout {
-    :rigid(_) => @wildcards.all(wildcard => wildcard.is_replaced(input, @original)) and @fits(input)
-    :elastic(pattern) => @matcher(:all_changed).accepts(pattern, input)
-  }
-}
-
-fn Template.matcher(self, take demand: Demand) -> Matcher {
-  Matcher { wildcards: @wildcards, gaps: @gaps, demand }
+  @meets(:all_changed, input)
 }
 
 // Whether a wildcard or a gap stands at this place, or above it.
@@ -257,109 +180,21 @@ internal fn Template.rules(self) -> List<Rule> {
   rules
 }
 
-// Says why an input doesn't fit, going by a way of lining it up that breaks the fewest rules. A
-// rule about a part is also broken if that part has gone.
-pub fn Template.broken_rules(self, input: Tree) -> List<Rule> {
-  claim if @gaps.is_empty() {
-    every rule: Rule {
-      result.has(rule) == breaks(input, @original, @wildcards, rule)
-    }
-  }
-
-  :elastic(pattern) = @layout else return @broken_in_place(input)
-  broken = Set.of(fewest_broken(pattern, @wildcards, input))
-  @rules().filter(rule => broken.has(rule))
-}
-
 // Returns each rule that's all that keeps an input from fitting. With gaps there can be several,
 // each for another way of lining the input up.
 internal fn Template.sole_obstacles(self, input: Tree) -> List<Rule> {
   claim every rule in result { only_lacks(input, self, rule) }
 
-  :elastic(pattern) = @layout else {
-    broken = @broken_in_place(input)
+  if @gaps.is_empty() {
+    broken = @broken_rules(input)
     return if broken.size == 1 { broken } else { [] }
   }
 
   if @fits(input) { return [] }
-  @rules().filter(rule => @matcher(:all_but(rule)).accepts(pattern, input))
+  @rules().filter(rule => @meets(:all_but(rule), input))
 }
 
 // Whether `sole_obstacles` would list a rule.
 internal fn Template.is_sole_obstacle(self, rule: Rule, input: Tree) -> Bool {
-  :elastic(pattern) = @layout else return @broken_in_place(input) == [rule]
-  not @fits(input) and @matcher(:all_but(rule)).accepts(pattern, input)
-}
-
-// Returns how far out a wildcard's bound would have to move for an input to fit, or none if no move
-// would do. That bound has to be all that keeps the input from fitting.
-internal fn Template.reach_needed(self, index: Size, bound: Bound, input: Tree) -> i128? {
-  wildcard = @wildcards[index]
-  :elastic(pattern) = @layout else {
-    value = try input.at(wildcard.places[0])
-    return if value.kind == wildcard.kind { bound.reach(value) } else { none }
-  }
-
-  outward = bound.outward(input.distinct_parts())
-  var moved = copy @wildcards
-  too_near = outward.partition_point(value => {
-    moved[index].condition = bound.at(value)
-    not Matcher { wildcards: moved, gaps: @gaps }.accepts(pattern, input)
-  })
-
-  bound.reach(try outward.get(too_near))
-}
-
-// Returns the rules that an input breaks, for a template with no gaps.
-fn Template.broken_in_place(self, input: Tree) -> List<Rule> {
-  claim every rule: Rule {
-    result.has(rule) == breaks(input, @original, @wildcards, rule)
-  }
-
-  mismatches = @mismatches(input)
-  var broken = mismatches.map(place => Rule.exact(place))
-  for index, wildcard in @wildcards {
-    invariant every rule: Rule {
-      broken.has(rule)
-        == (breaks(input, @original, @wildcards, rule) and match rule {
-          :exact(_) => true
-          :condition(at) | :equal(at) => at < index
-          :no_gap(_, _) | :item_kind(_) => false
-        })
-    }
-
-    is_suited = wildcard.places.all(place => {
-      wildcard.is_suited_by(input.at(place), lies_in_any(place, mismatches))
-    })
-
-    prove is_suited != is_unsuited(input, @original, @wildcards, wildcard)
-    if not is_suited { broken.push(:condition(index)) }
-    if wildcard.is_untied(input) { broken.push(:equal(index)) }
-  }
-
-  broken
-}
-
-fn lies_in_any(place: Place, outers: [Place]) -> Bool {
-  claim result == any depth in 0..=place.size { outers.has(place[..depth]) }
-
-  outers.any(outer => is_within(place, outer))
-}
-
-// Returns the outermost places where an input has changed a node that has to stay.
-fn Template.mismatches(self, input: Tree) -> List<Place> {
-  claim every place: Place {
-    result.has(place) == differs_at(input, @original, [], place, @wildcards)
-  }
-
-  :rigid(outline) = @layout else panic("a list with gaps has no one place for each item")
-  prove every place: Place {
-    strays_at(input, outline, [], place) == differs_at(input, @original, [], place, @wildcards)
-  } by {
-    straying_is_differing(input, outline, @original, [], place, @wildcards)
-  }
-
-  var found = List<Place>()
-  outline.find_mismatches(input, [], edit found)
-  found
+  not @fits(input) and @meets(:all_but(rule), input)
 }

@@ -1,9 +1,9 @@
 // Shows that a template's outline is open just where its wildcards stand.
 
-part of template
+part of outline
 
 // Whether an outline is that of the original's part at a place, with just these places opened.
-spec fn outlines(outline: Outline, part: Tree, place: [Size], open: [Place]) -> Bool {
+internal spec fn outlines(outline: Outline, part: Tree, place: [Size], open: [Place]) -> Bool {
   :fixed(kind, label, children) = outline else return open.has(place)
   not open.has(place)
     and kind == part.kind
@@ -14,7 +14,7 @@ spec fn outlines(outline: Outline, part: Tree, place: [Size], open: [Place]) -> 
     }
 }
 
-spec fn places_of(wildcards: [Wildcard]) -> [Place] {
+internal spec fn places_of(wildcards: [Wildcard]) -> [Place] {
   wildcards.flat_map(wildcard => wildcard.places)
 }
 
@@ -40,7 +40,7 @@ spec fn is_opened(after: Outline, before: Outline, place: [Size]) -> Bool {
     and every index in 0..children.size { index == place[0] or opened[index] == children[index] }
 }
 
-proof fn closed_outlines(outline: Outline, part: Tree, place: [Size]) {
+internal proof fn closed_outlines(outline: Outline, part: Tree, place: [Size]) {
   require is_closed(outline, part)
   claim outlines(outline, part, place, [])
 
@@ -54,7 +54,13 @@ proof fn closed_outlines(outline: Outline, part: Tree, place: [Size]) {
 }
 
 // Only the open places inside a part matter to its outline.
-proof fn same_places_inside(outline: Outline, part: Tree, place: [Size], a: [Place], b: [Place]) {
+internal proof fn same_places_inside(
+  outline: Outline,
+  part: Tree,
+  place: [Size],
+  a: [Place],
+  b: [Place],
+) {
   require outlines(outline, part, place, a)
   require every each in a {
     if place.is_prefix_of(each) { b.has(each) }
@@ -75,7 +81,7 @@ proof fn same_places_inside(outline: Outline, part: Tree, place: [Size], a: [Pla
   }
 }
 
-proof fn opening_adds_a_place(
+internal proof fn opening_adds_a_place(
   after: Outline,
   before: Outline,
   part: Tree,
@@ -115,7 +121,7 @@ proof fn opening_adds_a_place(
   }
 }
 
-proof fn following_is_keeping(
+internal proof fn following_is_keeping(
   value: Tree,
   outline: Outline,
   part: Tree,
@@ -141,7 +147,11 @@ proof fn following_is_keeping(
   }
 }
 
-proof fn adding_adds_its_places(before: [Wildcard], wildcard: Wildcard, after: [Wildcard]) {
+internal proof fn adding_adds_its_places(
+  before: [Wildcard],
+  wildcard: Wildcard,
+  after: [Wildcard],
+) {
   require is_permutation(after, before + [wildcard])
   claim every place in places_of(after) { (places_of(before) + wildcard.places).has(place) }
   claim every place in places_of(before) + wildcard.places { places_of(after).has(place) }
