@@ -1,6 +1,7 @@
-// Decides whether an input can be lined up with a template that has gaps.
+// Decides whether an input can be lined up with a template that has gaps. This file lines it up for
+// given values of the ties, and pattern/ties.stet looks for those values.
 
-part tie_values, proofs/pattern
+part pattern/ties, pattern/reading_off, proofs/pattern
 
 import ./gap { Gap }
 import ./lining_up {
@@ -78,153 +79,23 @@ internal fn Pattern.takes_kind_of(self, item: Tree) -> Bool {
 // The code finds the gaps in a pattern, so only the claims read them here.
 internal data Matcher { wildcards: [Wildcard], gaps: [Gap], demand: Demand = :every_rule }
 
-// Whether some one way of lining an input up meets the demand.
-internal fn Matcher.accepts(self, root: Pattern, input: Tree) -> Bool {
-  claim if @knows(root) and root.place.is_empty() {
-    result == can_line_up(input, root.part, @terms(), @demand)
-  }
-
-  if not @matches_so_far(root, input, []) { return false }
-  if @wildcards.all(wildcard => wildcard.places.size == 1) {
-    spec open: List<Tree?> = @wildcards.map(_ => none)
-    proof loosening(input, @site(root), @demand, open, [], false)
-    return true
-  }
-
-  reading = @matching_reading(root, input) else return false
-  parts = input.distinct_parts()
-  @is_complete(reading, parts)
-    or (@can_tie_each(root, input, parts) and @can_tie(root, input, parts, 0, []))
-}
-
-fn Matcher.is_tied(self, index: Size) -> Bool {
-  @wildcards[index].places.size > 1 and @demand != :all_but(:equal(index))
-}
-
-// Whether each tie can be met with the others left open. One that can't would otherwise be tried
-// with every choice of values for those before it.
-fn Matcher.can_tie_each(self, root: Pattern, input: Tree, parts: [Tree]) -> Bool {
-  claim if @knows(root) and are_parts_of(parts, input) and not result {
-    @is_dead_end(root, input, [])
-  }
-
-  var start: Size = 0
-  for index in 0..@wildcards.size {
-    if not @is_tied(index) { continue }
-    start = @find_value(root, input, parts, start, List.filled(index, none)) else return false
-  }
-
-  true
-}
-
-// Returns the index of a part that the next wildcard can take as its value.
-fn Matcher.find_value(
-  self,
-  root: Pattern,
-  input: Tree,
-  parts: [Tree],
-  start: Size,
-  values: [Tree?],
-) -> Size? {
-  claim if @knows(root)
-      and are_parts_of(parts, input)
-      and needs_one_value(@terms(), @demand, values.size)
-      and result is none {
-    @is_dead_end(root, input, values)
-  }
-
-  order = around(parts.size, start)
-  for at in order {
-    if @matches_so_far(root, input, values + [some(parts[at])]) { return at }
-  }
-
-  proof trying_every_part(self, root, input, parts, values)
-  none
-}
-
-// Tries each of the input's parts as the value of each tie in turn. Once the values are chosen,
-// each list can be lined up by itself.
-//
-// `values` has an entry for each wildcard so far, which is none if it isn't tied. The input has to
-// match with those, and with the later ties left open.
-// allow(may-not-terminate): Each call has one more value, and none is made once they're all there.
-fn Matcher.can_tie(
-  self,
-  root: Pattern,
-  input: Tree,
-  parts: [Tree],
-  start: Size,
-  values: [Tree?],
-) -> Bool {
-  spec is_ready = @knows(root) and are_parts_of(parts, input) and values.size <= @wildcards.size
-  spec is_settled = lines_up(input, @site(root), @demand, values, false)
-    and every index in 0..values.size {
-      settles(values[index], input, needs_one_value(@terms(), @demand, index))
-    }
-
-  claim if is_ready and is_settled and result {
-    any all: List<Tree?> { @is_solution(root, input, all) }
-  }
-
-  claim if is_ready and not result { @is_dead_end(root, input, values) }
-
-  if values.size >= @wildcards.size { return true }
-
-  if not @is_tied(values.size) {
-    proof loosening(input, @site(root), @demand, values + [none], values, false)
-    return @can_tie(root, input, parts, start, values + [none])
-  }
-
-  order = around(parts.size, start)
-  for tried, at in order {
-    invariant if is_ready {
-      every earlier in order[..tried] {
-        earlier < parts.size and @is_dead_end(root, input, values + [some(parts[earlier])])
-      }
-    }
-
-    more = values + [some(parts[at])]
-    if @matches_so_far(root, input, more) and @can_tie(root, input, parts, at, more) { return true }
-  }
-
-  proof trying_every_part(self, root, input, parts, values)
-  false
-}
-
-// Whether an input matches with these values for the first wildcards, and the later ties left open.
-fn Matcher.matches_so_far(self, root: Pattern, input: Tree, values: [Tree?]) -> Bool {
-  claim if @knows(root) and result { lines_up(input, @site(root), @demand, values, false) }
-  claim if @knows(root) and not result { @is_dead_end(root, input, values) }
-
-  proof dead_end(self, root, input, values)
-  @matches(root, input, values, false)
-}
-
-// Returns the indexes from `start` on, and then those before it. Ties and parts are both in reading
-// order, so a tie's value is usually soon after the last one's.
-fn around(count: Size, start: Size) -> List<Size> {
-  claim every at in 0..count { result.has(at) }
-
-  indexes = List.filled_by(count, at => Size(at))
-  indexes[start..] + indexes[..start]
-}
-
-// `is_excused` says that a node above this one has changed.
+// Whether a value can stand for a part of the template, given a reading of the ties. `is_excused`
+// says that a node above this one has changed.
 // allow(may-not-terminate): Each call is for a child of the pattern, or for a list's next child.
 fn Matcher.matches(
   self,
   pattern: Pattern,
   value: read Tree?,
-  values: [Tree?],
+  reading: Reading,
   is_excused: Bool,
 ) -> Bool {
   claim if @knows(pattern) {
-    result == lines_up(value, @site(pattern), @demand, values, is_excused)
+    result == lines_up(value, @site(pattern), @demand, reading, is_excused)
   }
 
   spec site = @site(pattern)
   if pattern.wildcard is some(index) {
-    if values.get(index) is some(some(tied)) and value != tied { return false }
+    if reading.get(index) is some(some(tied)) and value != tied { return false }
     if @demand is :all_changed and value == pattern.part { return false }
     return @wildcards[index].is_suited_by(value, is_excused)
       or @demand == :all_but(:condition(index))
@@ -238,29 +109,29 @@ fn Matcher.matches(
   excuses = is_excused or not is_kept
   if pattern.has_gaps and value is some(list) {
     return if list.children.size < pattern.children.size {
-      @matches_too_few(pattern, list, values)
+      @matches_too_few(pattern, list, reading)
     } else {
-      @earliest_start(pattern, 0, list, 0, values, excuses) == 0
+      @earliest_start(pattern, 0, list, 0, reading, excuses) == 0
     }
   }
 
   for index, child in pattern.children {
     invariant if @knows(pattern) {
       every done in 0..index {
-        lines_up(item_at(value, done), child_site(site, done), @demand, values, excuses)
+        lines_up(item_at(value, done), child_site(site, done), @demand, reading, excuses)
       }
     }
 
-    if not @matches(child, child_of(value, index), values, excuses) { return false }
+    if not @matches(child, child_of(value, index), reading, excuses) { return false }
   }
 
   true
 }
 
 // Whether every item can be lined up with one of a list's children, and the rest can do without.
-fn Matcher.matches_too_few(self, list: Pattern, input: Tree, values: [Tree?]) -> Bool {
+fn Matcher.matches_too_few(self, list: Pattern, input: Tree, reading: Reading) -> Bool {
   claim if @knows(list) {
-    result == too_few_line_up(input, 0, @site(list), 0, @demand, values)
+    result == too_few_line_up(input, 0, @site(list), 0, @demand, reading)
   }
 
   items = input.children
@@ -270,15 +141,15 @@ fn Matcher.matches_too_few(self, list: Pattern, input: Tree, values: [Tree?]) ->
   for done, child in reverse list.children {
     invariant if @knows(list) {
       every at in 0..ends.size {
-        ends[at] == too_few_line_up(input, at, @site(list), done, @demand, values)
+        ends[at] == too_few_line_up(input, at, @site(list), done, @demand, reading)
       }
     }
 
-    can_go = @matches(child, none, values, true)
+    can_go = @matches(child, none, reading, true)
     later = ends
     ends = List.filled_by(later.size, at => {
       (can_go and later[at])
-        or (at < items.size and later[at + 1] and @matches(child, items[at].value, values, true))
+        or (at < items.size and later[at + 1] and @matches(child, items[at].value, reading, true))
     })
   }
 
@@ -307,7 +178,7 @@ fn Matcher.earliest_start(
   done: Size,
   input: Tree,
   from: Size,
-  values: [Tree?],
+  reading: Reading,
   is_excused: Bool,
 ) -> Size? {
   spec site = @site(list)
@@ -315,10 +186,10 @@ fn Matcher.earliest_start(
   claim if result is some(start) { start >= from }
   claim if @knows(list) and done <= list.children.size {
     if result == from {
-      rest_lines_up(input, from, site, done, @demand, values, is_excused)
+      rest_lines_up(input, from, site, done, @demand, reading, is_excused)
     } else {
       every start in from..(result else (input.children.size + 1)) {
-        not rest_lines_up(input, start, site, done, @demand, values, is_excused)
+        not rest_lines_up(input, start, site, done, @demand, reading, is_excused)
       }
     }
   }
@@ -335,7 +206,7 @@ fn Matcher.earliest_start(
         index < items.size and can_add(items[index], site, spot_after(site, done), @demand)
       })
         and every index in first..next {
-          not next_lines_up(input, index, site, done, @demand, values, is_excused)
+          not next_lines_up(input, index, site, done, @demand, reading, is_excused)
         }
     }
 
@@ -347,8 +218,8 @@ fn Matcher.earliest_start(
     next = if done == list.children.size {
       items.size
     } else if at < items.size
-        and @matches(list.children[done], items[at].value, values, is_excused) {
-      (try @earliest_start(list, done + 1, input, at + 1, values, is_excused)) - 1
+        and @matches(list.children[done], items[at].value, reading, is_excused) {
+      (try @earliest_start(list, done + 1, input, at + 1, reading, is_excused)) - 1
     } else {
       at + 1
     }

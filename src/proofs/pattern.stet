@@ -51,10 +51,10 @@ spec fn Matcher.is_solution(self, root: Pattern, input: Tree, values: [Tree?]) -
     and lines_up(input, @site(root), @demand, values, false)
 }
 
-// Whether no solution has these values.
-spec fn Matcher.is_dead_end(self, root: Pattern, input: Tree, values: [Tree?]) -> Bool {
+// Whether no solution agrees with this reading.
+spec fn Matcher.is_dead_end(self, root: Pattern, input: Tree, reading: Reading) -> Bool {
   every all: List<Tree?> {
-    not (@is_solution(root, input, all) and is_looser(values, all))
+    not (@is_solution(root, input, all) and is_looser(reading, all))
   }
 }
 
@@ -114,14 +114,14 @@ proof fn placing_the_next(
   }
 }
 
-// Values that don't line up can't be made to by settling more ties.
-proof fn dead_end(matcher: Matcher, root: Pattern, input: Tree, values: [Tree?]) {
+// A reading that doesn't line up can't be made to by settling more ties.
+proof fn dead_end(matcher: Matcher, root: Pattern, input: Tree, reading: Reading) {
   claim every all: List<Tree?> {
-    if matcher.is_solution(root, input, all) and is_looser(values, all) {
-      lines_up(input, matcher.site(root), matcher.demand, values, false)
+    if matcher.is_solution(root, input, all) and is_looser(reading, all) {
+      lines_up(input, matcher.site(root), matcher.demand, reading, false)
     }
   } by {
-    loosening(input, matcher.site(root), matcher.demand, values, all, false)
+    loosening(input, matcher.site(root), matcher.demand, reading, all, false)
   }
 }
 
@@ -130,15 +130,15 @@ proof fn trying_every_part(
   root: Pattern,
   input: Tree,
   parts: [Tree],
-  values: [Tree?],
+  reading: Reading,
 ) {
   spec is_tied =
-    are_parts_of(parts, input) and needs_one_value(matcher.terms(), matcher.demand, values.size)
+    are_parts_of(parts, input) and needs_one_value(matcher.terms(), matcher.demand, reading.size)
   spec all_failed = every at in 0..parts.size {
-    matcher.is_dead_end(root, input, values + [some(parts[at])])
+    matcher.is_dead_end(root, input, reading + [some(parts[at])])
   }
 
-  claim if is_tied and all_failed { matcher.is_dead_end(root, input, values) }
+  claim if is_tied and all_failed { matcher.is_dead_end(root, input, reading) }
 }
 
 proof fn loosening(

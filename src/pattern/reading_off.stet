@@ -1,12 +1,15 @@
 // Reads the ties' values off an input, in the lists that can only be lined up in a few ways. That's
 // far quicker than trying each of the input's parts for each tie.
+//
+// A list with room at two spots can share its spare items between them in several ways. The reading
+// then forks, with a branch for each way. Forks mustn't multiply, so there's none inside a branch,
+// or while an earlier one has left several readings. A list that can't be read is passed over, and
+// its ties stay open.
 
 part of pattern
 
-// What one way of lining up gives each wildcard. It's none unless that's a tie that has been read.
-type Reading = List<Tree?>
-
-// Returns a reading that an input matches, with any ties that weren't read left open.
+// Returns the first reading that an input matches, with any ties that weren't read left open. Every
+// way of lining it up agrees with one of the readings, so if none matches, it doesn't line up.
 fn Matcher.matching_reading(self, root: Pattern, input: Tree) -> Reading? {
   claim if @knows(root) {
     match result {
@@ -15,7 +18,7 @@ fn Matcher.matching_reading(self, root: Pattern, input: Tree) -> Reading? {
     }
   }
 
-  readings = @read_ties(root, input, [List.filled(@wildcards.size, none)], can_fork: true)
+  readings = @read_ties(root, input, [List.filled(@wildcards.size, none)], is_in_a_fork: false)
   prove every all: List<Tree?> {
     if @knows(root) and @is_solution(root, input, all) { @leaves_open(readings, all) }
   }
@@ -28,17 +31,6 @@ fn Matcher.matching_reading(self, root: Pattern, input: Tree) -> Reading? {
   none
 }
 
-// Whether a reading has one of these parts for each tie, and nothing else.
-fn Matcher.is_complete(self, reading: [Tree?], parts: [Tree]) -> Bool {
-  for index, value in reading {
-    if (value is some(tied) and not parts.has(tied)) or (value is none) == @is_tied(index) {
-      return false
-    }
-  }
-
-  reading.size == @wildcards.size
-}
-
 // Adds the ties in one part of a template to each reading, and drops those that don't agree with
 // it.
 // allow(may-not-terminate): Each call is for a child of the pattern, or for a list's next child.
@@ -47,7 +39,7 @@ fn Matcher.read_ties(
   pattern: Pattern,
   value: read Tree?,
   take readings: List<Reading>,
-  can_fork: Bool,
+  is_in_a_fork: Bool,
 ) -> List<Reading> {
   claim if @knows(pattern) {
     every all: List<Tree?>, is_excused: Bool {
@@ -67,14 +59,13 @@ fn Matcher.read_ties(
   }
 
   if pattern.has_gaps and value is some(list) {
-    // Two spots can share the spare items in several ways. Only one list may fork like that, or the
-    // readings would multiply.
     spare = list.children.size - pattern.children.size
-    most_spots = if can_fork and readings.size == 1 { 2 } else { 1 }
+    can_fork = not is_in_a_fork and readings.size == 1
+    most_spots = if can_fork { 2 } else { 1 }
     has_few_ways = spare == 0
       or (spare > 0 and pattern.spots.count(spot => @has_room(pattern, spot)) <= most_spots)
     return if has_few_ways {
-      @read_items(pattern, 0, list, 0, readings, can_fork)
+      @read_items(pattern, 0, list, 0, readings, is_in_a_fork)
     } else {
       readings
     }
@@ -82,7 +73,7 @@ fn Matcher.read_ties(
 
   var so_far = readings
   for index, child in pattern.children {
-    so_far = @read_ties(child, child_of(value, index), so_far, can_fork)
+    so_far = @read_ties(child, child_of(value, index), so_far, is_in_a_fork)
   }
 
   so_far
@@ -96,7 +87,7 @@ fn Matcher.read_items(
   input: Tree,
   from: Size,
   take readings: List<Reading>,
-  can_fork: Bool,
+  is_in_a_fork: Bool,
 ) -> List<Reading> {
   claim if @knows(list) {
     every all: List<Tree?>, is_excused: Bool {
@@ -124,27 +115,27 @@ fn Matcher.read_items(
   if not has_choice {
     // The last spot with room takes all of the spare items that are left.
     at = if has_room { latest } else { from }
-    more = @read_ties(child, items[at].value, readings, can_fork)
-    return @read_items(list, done + 1, input, at + 1, more, can_fork)
+    more = @read_ties(child, items[at].value, readings, is_in_a_fork)
+    return @read_items(list, done + 1, input, at + 1, more, is_in_a_fork)
   }
 
-  var forks = List<Reading>()
+  var branches = List<Reading>()
   for at in from..latest + 1 {
     invariant if @knows(list) {
       every all: List<Tree?>, is_excused: Bool, start: Int {
         if from <= start < at
             and next_lines_up(input, start, @site(list), done, @demand, all, is_excused)
             and @leaves_open(readings, all) {
-          @leaves_open(forks, all)
+          @leaves_open(branches, all)
         }
       }
     }
 
-    more = @read_ties(child, items[at].value, readings, false)
-    forks.append(@read_items(list, done + 1, input, at + 1, more, false))
+    more = @read_ties(child, items[at].value, readings, is_in_a_fork: true)
+    branches.append(@read_items(list, done + 1, input, at + 1, more, is_in_a_fork: true))
   }
 
-  forks
+  branches
 }
 
 // Gives a tie this value in each reading, and drops those that already have another for it.
