@@ -1,16 +1,11 @@
-import ./src/samples { fails_if, hundreds, int, number_in, numbers_in, pair, row, small_ints }
-
-// Explains a row of numbers, by a test that looks at the numbers alone.
-fn explain_row(
-  numbers: [Int],
-  judge: fn([Int]) -> Outcome,
-  options: Options = Options {},
-) -> Finding {
-  explain(row(numbers), small_ints, input => judge(numbers_in(input)), options)
+import ./src/samples {
+  fails_if, hundreds, int, ints_between, is_overdrawn, number_in, numbers_in, pair, row,
+  rows_and_ints, small_ints,
 }
+import ./tests/searches { explain_number, explain_row }
 
 test "the parts that don't matter become wildcards" {
-  finding = explain_row([1, 7, 3], numbers => fails_if(numbers[1] == 7))
+  finding = explain_row([1, 7, 3], small_ints, numbers => fails_if(numbers[1] == 7))
   expect "{finding.template}" == "[?a, 7, ?b] where ?a is any int, ?b is any int"
   expect finding.failure == "boom"
   support = finding.support().map(trial => numbers_in(trial.input))
@@ -33,24 +28,30 @@ test "a part is tried before one inside it that has more children" {
 }
 
 test "two parts that can each go alone don't both become wildcards" {
-  finding = explain_row([7, 9], numbers => fails_if(numbers[0] == 7 or numbers[1] == 9))
+  finding = explain_row([7, 9], small_ints, numbers => fails_if(numbers[0] == 7 or numbers[1] == 9))
   expect finding.template.shape() == "[?a, 9]"
 }
 
 test "another failure doesn't count as the same one" {
-  finding = explain_row([7], numbers => :failed(if numbers[0] == 7 { "boom" } else { "bang" }))
+  finding =
+    explain_row([7], small_ints, numbers => :failed(if numbers[0] == 7 { "boom" } else { "bang" }))
   expect finding.template.shape() == "[7]"
 }
 
 test "two reasons have to be the same letter for letter" {
   other = each("boom!", "boo", "Boom", " boom", "")
-  finding = explain_row([7], numbers => :failed(if numbers[0] == 7 { "boom" } else { other }))
+  finding =
+    explain_row([7], small_ints, numbers => :failed(if numbers[0] == 7 { "boom" } else { other }))
   expect finding.template.shape() == "[7]"
 }
 
 test "invalid replacements don't stop a wildcard" {
-  finding =
-    explain_row([0], numbers => if numbers[0] % 4 == 0 { :failed("boom") } else { :invalid })
+  finding = explain_row([0], small_ints, numbers => if numbers[0] % 4 == 0 {
+    :failed("boom")
+  } else {
+    :invalid
+  })
+
   expect finding.template.shape() == "[?a]"
 
   // The two valid neighbors and the two extremes were tried on top of the 50.
@@ -85,13 +86,18 @@ test "a long search keeps every call of the test, invalid or not" {
 }
 
 test "invalid replacements don't make a wildcard" {
-  finding = explain_row([0], numbers => if numbers[0] == 0 { :failed("boom") } else { :invalid })
+  finding = explain_row([0], small_ints, numbers => if numbers[0] == 0 {
+    :failed("boom")
+  } else {
+    :invalid
+  })
+
   expect finding.template.shape() == "[0]"
   expect finding.trials.size == 40  // Each other number was tried once.
 }
 
 test "many parts that are each often invalid can still be replaced together" {
-  finding = explain_row(List.filled_by(12, index => index), numbers => {
+  finding = explain_row(List.filled_by(12, index => index), small_ints, numbers => {
     if numbers.any(number => number < 0) { :invalid } else { :failed("boom") }
   })
 
@@ -99,8 +105,12 @@ test "many parts that are each often invalid can still be replaced together" {
 }
 
 test "two parts that are never valid when both are replaced don't both become wildcards" {
-  finding =
-    explain_row([1, 2], n => if n[0] != 1 and n[1] != 2 { :invalid } else { :failed("boom") })
+  finding = explain_row([1, 2], small_ints, n => if n[0] != 1 and n[1] != 2 {
+    :invalid
+  } else {
+    :failed("boom")
+  })
+
   expect finding.template.shape() == "[?a, 2]"
   expect finding.unconfirmed.has(:exact([1]))
 }
@@ -109,7 +119,7 @@ test "two parts that are never valid when both are replaced don't both become wi
 test "invalid inputs don't stop parts from being replaced together, while any draws are left" {
   invalid_count = each(1950, 1951)
   var together = 0
-  finding = explain_row([1, 2], n => {
+  finding = explain_row([1, 2], small_ints, n => {
     if n[0] == 1 or n[1] == 2 { return :failed("boom") }
     together += 1
     if together <= invalid_count { :invalid } else { :failed("boom") }
@@ -120,7 +130,7 @@ test "invalid inputs don't stop parts from being replaced together, while any dr
 }
 
 test "a pass is found among values that are only valid in combination" {
-  finding = explain_row([1, 2], n => match (n[0] < 0, n[1] < 0) {
+  finding = explain_row([1, 2], small_ints, n => match (n[0] < 0, n[1] < 0) {
     (true, true) => :passed
     (false, false) => :failed("boom")
     else => :invalid
@@ -159,7 +169,7 @@ test "a flag can be a wildcard, though it has just one other value" {
 test "three flags aren't all wildcards if turning on just the last two passes" {
   finding = explain(
     row([0, 0, 0]),
-    (kind, edit rng) => if kind == "int" { int(rng.below(2)) } else { none },
+    (kind, edit rng) => ints_between(0, 1, kind, edit rng),
     input => fails_if(input != row([0, 1, 1])),
   )
 
@@ -171,7 +181,7 @@ test "invalid inputs don't use up the mixes that a wildcard is tried in" {
   passing = row([0, 1, 0, 1, 0, 1])
   finding = explain(
     row(List.filled(6, 0)),
-    (kind, edit rng) => if kind == "int" { int(rng.below(2)) } else { none },
+    (kind, edit rng) => ints_between(0, 1, kind, edit rng),
     input => {
       if input == passing { return :passed }
       flags = numbers_in(input)
@@ -194,28 +204,30 @@ test "a rare value is tried before a common one counts twice" {
 }
 
 test "the same seed gives the same trials, and another gives others" {
-  first = explain_row([1, 2], _ => :failed("boom"), Options { seed: 5 })
-  expect explain_row([1, 2], _ => :failed("boom"), Options { seed: 5 }).trials == first.trials
-  expect explain_row([1, 2], _ => :failed("boom"), Options { seed: 6 }).trials != first.trials
+  first = explain_row([1, 2], small_ints, _ => :failed("boom"), Options { seed: 5 })
+  expect explain_row([1, 2], small_ints, _ => :failed("boom"), Options { seed: 5 }).trials
+    == first.trials
+  expect explain_row([1, 2], small_ints, _ => :failed("boom"), Options { seed: 6 }).trials
+    != first.trials
 }
 
 test "every bit of the seed counts" {
   seed: Int = 1 <<% each(0..64)
-  expect explain_row([1], _ => :failed("boom"), Options { required: 10, seed }).trials
-    != explain_row([1], _ => :failed("boom"), Options { required: 10 }).trials
+  expect explain_row([1], small_ints, _ => :failed("boom"), Options { required: 10, seed }).trials
+    != explain_row([1], small_ints, _ => :failed("boom"), Options { required: 10 }).trials
 }
 
 test "parts that only fail when they're equal share a wildcard" {
-  finding = explain_row([0, 0], numbers => fails_if(numbers[0] == numbers[1]))
+  finding = explain_row([0, 0], small_ints, numbers => fails_if(numbers[0] == numbers[1]))
   expect "{finding.template}" == "[?a, ?a] where ?a is any int"
 }
 
 test "parts that just happen to be equal don't" {
-  expect explain_row([0, 0], _ => :failed("boom")).template.shape() == "[?a, ?b]"
+  expect explain_row([0, 0], small_ints, _ => :failed("boom")).template.shape() == "[?a, ?b]"
 }
 
 test "one value can play several roles" {
-  finding = explain_row(List.filled(7, 0), n => {
+  finding = explain_row(List.filled(7, 0), small_ints, n => {
     fails_if(n[0] == n[2] == n[6] and n[1] == n[5] and n[3] == 0)
   })
 
@@ -232,13 +244,19 @@ test "equal subtrees share a wildcard, even at different depths" {
 }
 
 test "parts that are only valid when they're equal share a wildcard" {
-  finding = explain_row([0, 0], n => if n[0] == n[1] { :failed("boom") } else { :invalid })
+  finding =
+    explain_row([0, 0], small_ints, n => if n[0] == n[1] { :failed("boom") } else { :invalid })
   expect finding.template.shape() == "[?a, ?a]"
 }
 
 test "all the equal parts are tried as one, however many groups they could form" {
   options = Options { max_groups: each(0, 256) }
-  finding = explain_row(List.filled(30, 0), numbers => fails_if(Set.of(numbers).size == 1), options)
+  finding = explain_row(
+    List.filled(30, 0),
+    small_ints,
+    numbers => fails_if(Set.of(numbers).size == 1),
+    options,
+  )
   expect finding.template.wildcards.map(wildcard => wildcard.places.size) == [30]
 }
 
@@ -248,6 +266,7 @@ test "as many groups are tried as the caller allows, and no more" {
   max_groups = pair_count - each(0, 1)
   finding = explain_row(
     List.filled(size, 0),
+    small_ints,
     n => fails_if(n[..size - 2].all(number => number == 0) and n[size - 2] == n[size - 1]),
     Options { required: 5, max_groups },
   )
@@ -300,8 +319,12 @@ test "the options have the defaults that the README gives" {
 }
 
 test "each wildcard is printed with a name of its own" {
-  finding =
-    explain_row(List.filled_by(60, index => index), _ => :failed("boom"), Options { required: 1 })
+  finding = explain_row(
+    List.filled_by(60, index => index),
+    small_ints,
+    _ => :failed("boom"),
+    Options { required: 1 },
+  )
 
   names =
     finding.template.shape().trim_chars(ascii_set("[]")).split_text(", ").map(name => "{name}")
@@ -313,34 +336,28 @@ test "a query's own variable isn't printed as a wildcard" {
   expect "{finding.template}" == "pair('?a', ?a) where ?a is any int"
 }
 
-// Returns the template for a single number, by a test that fails if `is_bad` says so.
-fn template_for(number: Int, is_bad: fn(Int) -> Bool) -> Text {
-  "{explain(int(number), small_ints, input => fails_if(is_bad(number_in(input)))).template}"
+fn expect_widest(number: Int, is_bad: fn(Int) -> Bool, template: Str) {
+  expect "{explain_number(number, small_ints, n => fails_if(is_bad(n))).template}" == template
 }
 
 test "a number gets the widest condition that holds" {
-  expect template_for(-5, n => n < 0) == "?a where ?a is any int that is negative"
-  expect template_for(-5, n => n <= 0) == "?a where ?a is any int that is not positive"
-  expect template_for(-5, n => n != 0) == "?a where ?a is any int that is nonzero"
-  expect template_for(1, n => n % 2 != 0) == "?a where ?a is any int that is odd"
-  expect template_for(2, n => n % 2 == 0) == "?a where ?a is any int that is even"
-  expect template_for(10, n => n >= 10) == "?a where ?a is any int that is at least 10"
-  expect template_for(3, n => n == 3) == "3"
+  expect_widest(-5, n => n < 0, "?a where ?a is any int that is negative")
+  expect_widest(-5, n => n <= 0, "?a where ?a is any int that is not positive")
+  expect_widest(-5, n => n != 0, "?a where ?a is any int that is nonzero")
+  expect_widest(1, n => n % 2 != 0, "?a where ?a is any int that is odd")
+  expect_widest(2, n => n % 2 == 0, "?a where ?a is any int that is even")
+  expect_widest(10, n => n >= 10, "?a where ?a is any int that is at least 10")
+  expect_widest(3, n => n == 3, "3")
 }
 
 test "equal parts can share a condition" {
-  finding = explain_row([1, 1], n => fails_if(n[0] == n[1] and n[0] > 0))
+  finding = explain_row([1, 1], small_ints, n => fails_if(n[0] == n[1] and n[0] > 0))
   expect "{finding.template}" == "[?a, ?a] where ?a is any int that is positive"
 }
 
 test "a condition can rescue a part that can't be anything alongside another" {
-  finding = explain_row([-1, -2], n => fails_if(n[0] < 0 or n[1] < 0))
+  finding = explain_row([-1, -2], small_ints, n => fails_if(n[0] < 0 or n[1] < 0))
   expect "{finding.template}" == "[?a, ?b] where ?a is any int, ?b is any int that is negative"
-}
-
-fn rows_and_ints(kind: Str, edit rng: random.Rng) -> Tree? {
-  if kind != "row" { return small_ints(kind, edit rng) }
-  row(List.filled_by(rng.below(6), _ => rng.between(-20, 20)))
 }
 
 test "a list can be any that's long enough" {
@@ -366,11 +383,10 @@ test "a caller can add a condition, which only sees its own kind" {
   expect "{finding.template}" == "pair(?a, 3) where ?a is any row that is unsorted"
 }
 
-fn is_overdrawn(tree: Tree) -> Bool { number_in(tree) < 0 }
-
 test "a caller's condition comes before a built-in one that admits as many draws" {
   predicate = Predicate { kind: "int", name: "overdrawn", holds: is_overdrawn }
-  finding = explain_row([-5], n => fails_if(n[0] < 0), Options { predicates: [predicate] })
+  finding =
+    explain_row([-5], small_ints, n => fails_if(n[0] < 0), Options { predicates: [predicate] })
   expect "{finding.template}" == "[?a] where ?a is any int that is overdrawn"
 }
 
@@ -458,6 +474,7 @@ test "two wildcards are tried as equals, though they can only share one value" {
 test "two wildcards are tried as equals at most the required number of times" {
   finding = explain_row(
     [100, 200],
+    small_ints,
     n => if n[0] == n[1] { :invalid } else { :failed("boom") },
     Options { required: 6 },
   )
@@ -470,7 +487,8 @@ test "two wildcards are tried as equals at most the required number of times" {
 // With so few trials, the first part often becomes a wildcard before 13 has been tried there.
 test "a pass that turns up late is blamed on the part that caused it" {
   options = Options { required: 8, seed: each(0..20) }
-  finding = explain_row(List.filled(8, 0), numbers => fails_if(numbers[0] != 13), options)
+  finding =
+    explain_row(List.filled(8, 0), small_ints, numbers => fails_if(numbers[0] != 13), options)
   for place in 1..8 {
     expect finding.template.wildcards.has(Wildcard { kind: "int", places: [[place]] })
   }
@@ -482,7 +500,7 @@ test "a pass that turns up late is blamed on the part that caused it" {
 // The first part is a wildcard until the test turns against it, while the third is being tried.
 test "a part that was only invalid beside a withdrawn wildcard gets another try" {
   var has_turned = false
-  finding = explain_row([1, 2, 3], n => {
+  finding = explain_row([1, 2, 3], small_ints, n => {
     if n[2] != 3 { has_turned = true }
     if n[0] != 1 and n[1] != 2 { :invalid } else { fails_if(n[0] == 1 or not has_turned) }
   })
@@ -493,7 +511,7 @@ test "a part that was only invalid beside a withdrawn wildcard gets another try"
 // For the second part, "at most 2" has no valid replacement, and is tried before "even".
 test "a part gets another try after a withdrawal, though one of its conditions ran out of draws" {
   var has_turned = false
-  finding = explain_row([1, 2, 3], n => {
+  finding = explain_row([1, 2, 3], small_ints, n => {
     if n[2] != 3 { has_turned = true }
     if n[1] < 2 { :invalid } else { fails_if(n[1] % 2 == 0 and (n[0] == 1 or not has_turned)) }
   })
@@ -503,7 +521,7 @@ test "a part gets another try after a withdrawal, though one of its conditions r
 
 test "an invalid input doesn't take the blame for a late pass" {
   var has_turned = false
-  finding = explain_row([1, 2, 3], n => {
+  finding = explain_row([1, 2, 3], small_ints, n => {
     if n[0] != 1 and n[1] != 2 and n[2] != 3 { has_turned = true }
     if n[0] == 1 and n[1] != 2 and n[2] != 3 {
       :invalid
@@ -517,7 +535,7 @@ test "an invalid input doesn't take the blame for a late pass" {
 
 test "a part that was invalid by itself isn't tried again after a withdrawal" {
   var has_turned = false
-  finding = explain_row([1, 2, 3], n => {
+  finding = explain_row([1, 2, 3], small_ints, n => {
     if n[2] != 3 { has_turned = true }
     if n[1] != 2 { :invalid } else { fails_if(n[0] == 1 or not has_turned) }
   })
@@ -531,6 +549,7 @@ test "parts that a withdrawal sets free aren't said to have run out of groups" {
   var has_turned = false
   finding = explain_row(
     [1, 0, 0, 0, 3],
+    small_ints,
     n => {
       if n[4] != 3 { has_turned = true }
       fails_if(n[0] == 1 or (n[1..4] == [0, 0, 0] and not has_turned))
@@ -545,6 +564,7 @@ test "a tie that outlasts a withdrawal is still said to have run out of groups" 
   var has_turned = false
   finding = explain_row(
     [0, 0, 0, 1, 3],
+    small_ints,
     n => {
       if n[4] != 3 { has_turned = true }
       fails_if(n[0] == n[1] == n[2] and (n[3] == 1 or not has_turned))
@@ -557,7 +577,11 @@ test "a tie that outlasts a withdrawal is still said to have run out of groups" 
 }
 
 test "each rule's limit is the nearest input that passes" {
-  finding = explain_row([-5, -5, 7], n => fails_if(n[0] == n[1] and n[0] < 0 and 5 <= n[2] <= 7))
+  finding = explain_row(
+    [-5, -5, 7],
+    small_ints,
+    n => fails_if(n[0] == n[1] and n[0] < 0 and 5 <= n[2] <= 7),
+  )
   expect finding.template.shape() == "[?a, ?a, 7]"
   expect finding.limits.map(limit => limit.rule) == [:exact([2]), :condition(0), :equal(0)]
   expect finding.limits[0].input == row([-5, -5, 8])
@@ -615,7 +639,7 @@ test "the search for a limit stops at the first pass" {
 }
 
 test "a part that only matters once another is replaced still has a limit" {
-  finding = explain_row([7, 9], numbers => fails_if(numbers[0] == 7 or numbers[1] == 9))
+  finding = explain_row([7, 9], small_ints, numbers => fails_if(numbers[0] == 7 or numbers[1] == 9))
   expect finding.limits.map(limit => limit.rule) == [:exact([1])]
 }
 
@@ -644,12 +668,14 @@ test "an operator isn't blamed for a pass that lost the operand that matters" {
 }
 
 test "a part with no generator or no valid replacement stays, but isn't said to matter" {
-  finding = explain_row([1, 2], n => if n[0] != 1 { :invalid } else { fails_if(n[1] == 2) })
+  finding =
+    explain_row([1, 2], small_ints, n => if n[0] != 1 { :invalid } else { fails_if(n[1] == 2) })
   expect finding.unconfirmed == [:exact([]), :exact([0])]
 }
 
 test "another failure shows that a part matters, but isn't a limit" {
-  finding = explain_row([7], numbers => :failed(if numbers[0] == 7 { "boom" } else { "bang" }))
+  finding =
+    explain_row([7], small_ints, numbers => :failed(if numbers[0] == 7 { "boom" } else { "bang" }))
   expect finding.limits.is_empty() and finding.unconfirmed == [:exact([])]
 }
 
@@ -715,7 +741,7 @@ test "a report shows the nearest input for each other reason, and not the first"
 }
 
 test "a report's examples are the last three inputs, which replaced every wildcard" {
-  finding = explain_row([100, 200], _ => :failed("boom"))
+  finding = explain_row([100, 200], small_ints, _ => :failed("boom"))
   last_three =
     Set.of(finding.trials.map(trial => trial.input)).keys().last_items(3).map(input => "{input}")
   expect finding.report().contains("such as:\n  {last_three.join("\n  ")}\nNot shown")

@@ -2,11 +2,8 @@
 import generalize { Finding, Options, Outcome, Predicate, Tree }
 import random
 import ./model { how_far_beyond }
+import ./searches { explain_number, explain_row, limits_of }
 import /src/samples { fails_if, hundreds, int, number_in, numbers_in, row }
-
-fn explain_number(original: Int, judge: fn(Int) -> Outcome) -> Finding {
-  generalize.explain(int(original), hundreds, input => judge(number_in(input)))
-}
 
 fn expect_bound(finding: Finding, condition: Str, limit: Int) {
   expect "{finding.template}" == "?a where ?a is any int that is {condition}"
@@ -15,18 +12,18 @@ fn expect_bound(finding: Finding, condition: Str, limit: Int) {
 
 test "a bound moves out to the threshold, however few draws lie beyond the original" {
   original = each(90, 99, 100)
-  expect_bound(explain_number(original, n => fails_if(n >= 10)), "at least 10", 9)
-  expect_bound(explain_number(-original, n => fails_if(n <= -10)), "at most -10", -9)
+  expect_bound(explain_number(original, hundreds, n => fails_if(n >= 10)), "at least 10", 9)
+  expect_bound(explain_number(-original, hundreds, n => fails_if(n <= -10)), "at most -10", -9)
 }
 
 test "a bound with a plain name moves too, and is printed by that name" {
-  expect_bound(explain_number(90, n => fails_if(n >= -5)), "at least -5", -6)
-  expect_bound(explain_number(90, n => fails_if(n >= 1)), "positive", 0)
+  expect_bound(explain_number(90, hundreds, n => fails_if(n >= -5)), "at least -5", -6)
+  expect_bound(explain_number(90, hundreds, n => fails_if(n >= 1)), "positive", 0)
 }
 
 // From 90, the test fails from 10 up, except for 40 to 50.
 fn with_a_gap(outcome: Outcome) -> Finding {
-  explain_number(90, n => if 40 <= n <= 50 { outcome } else { fails_if(n >= 10) })
+  explain_number(90, hundreds, n => if 40 <= n <= 50 { outcome } else { fails_if(n >= 10) })
 }
 
 test "a pass or another failure stops a bound, but an invalid input doesn't" {
@@ -36,20 +33,14 @@ test "a pass or another failure stops a bound, but an invalid input doesn't" {
 }
 
 test "a range isn't a bound, so its part stays as it is" {
-  finding = generalize.explain(
-    int(15),
-    hundreds,
-    input => fails_if(10 <= number_in(input) <= 20),
-    Options { seed: each(0..20) },
-  )
-
+  finding =
+    explain_number(15, hundreds, n => fails_if(10 <= n <= 20), Options { seed: each(0..20) })
   expect "{finding.template}" == "15"
   expect finding.limits is [limit] and number_in(limit.input) is 9 | 21
 }
 
 test "two bounds only move as far as they can together" {
-  finding =
-    generalize.explain(row([90, 90]), hundreds, input => fails_if(numbers_in(input).sum() >= 100))
+  finding = explain_row([90, 90], hundreds, n => fails_if(n.sum() >= 100))
 
   expect finding.template.shape() == "[?a, ?b]"
   expect finding.template.wildcards.map(each => each.condition) is [:at_least(a), :at_least(b)]
@@ -57,10 +48,9 @@ test "two bounds only move as far as they can together" {
 }
 
 test "a bound's limit is the pass whose value lies nearest to it" {
-  finding =
-    generalize.explain(row([90, 90]), hundreds, input => fails_if(numbers_in(input).sum() >= 100))
+  finding = explain_row([90, 90], hundreds, n => fails_if(n.sum() >= 100))
 
-  expect finding.limits.map(limit => "{limit.input}: {finding.template.describe(limit.rule)}")
+  expect limits_of(finding)
     == ["[9, 90]: ?a must be at least 10", "[10, 89]: ?b must be at least 90"]
 }
 
@@ -99,8 +89,8 @@ fn is_large(tree: Tree) -> Bool { number_in(tree) >= 50 }
 
 // Only -100 passes, so "odd" holds too, and admits more draws than "at least 91" does.
 test "a bound that moves past another condition comes before it" {
-  expect_bound(explain_number(91, n => fails_if(n >= -99)), "at least -99", -100)
-  expect_bound(explain_number(-91, n => fails_if(n <= 99)), "at most 99", 100)
+  expect_bound(explain_number(91, hundreds, n => fails_if(n >= -99)), "at least -99", -100)
+  expect_bound(explain_number(-91, hundreds, n => fails_if(n <= 99)), "at most 99", 100)
 
   threshold = each(49, 50)
   options = Options { predicates: [Predicate { kind: "int", name: "large", holds: is_large }] }
@@ -110,19 +100,12 @@ test "a bound that moves past another condition comes before it" {
 }
 
 test "a bound that can't move past another condition leaves it be" {
-  finding = explain_number(90, n => fails_if(n >= 40 or n % 2 == 0))
+  finding = explain_number(90, hundreds, n => fails_if(n >= 40 or n % 2 == 0))
   expect "{finding.template}" == "?a where ?a is any int that is even"
 }
 
 fn template_for(numbers: [Int], is_bad: fn([Int]) -> Bool, seed: Int = 0) -> Text {
-  finding = generalize.explain(
-    row(numbers),
-    hundreds,
-    input => fails_if(is_bad(numbers_in(input))),
-    Options { seed },
-  )
-
-  "{finding.template}"
+  "{explain_row(numbers, hundreds, n => fails_if(is_bad(n)), Options { seed }).template}"
 }
 
 test "equal parts move their bound as one" {

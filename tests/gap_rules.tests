@@ -7,16 +7,18 @@ import ./gap_model {
 }
 import ./model { all_rules, broken_among, how_far_beyond, part_at }
 import ./rules { expect_only_an_earlier_stop, expect_only_supplied_nodes }
-import /src/samples { fails_if, hundreds, int, numbers_in, pair, row }
-
-fn random_row(edit rng: random.Rng, longest: Int) -> Tree {
-  row(List.filled_by(rng.between(0, longest), _ => rng.between(-2, 2)))
-}
+import /src/samples { fails_if, hundreds, int, numbers_in, pair, random_row, row }
 
 fn random_original(edit rng: random.Rng) -> Tree {
   match rng.below(4) {
-    0 => pair(random_row(edit rng, 2), random_row(edit rng, 1))
-    1 => Tree.list("table", List.filled_by(rng.between(1, 2), _ => random_row(edit rng, 1)))
+    0 => pair(
+      random_row(edit rng, longest: 2, reach: 2),
+      random_row(edit rng, longest: 1, reach: 2),
+    )
+    1 => Tree.list(
+      "table",
+      List.filled_by(rng.between(1, 2), _ => random_row(edit rng, longest: 1, reach: 2)),
+    )
     else => row(List.filled_by(rng.between(1, 3), _ => rng.between(-1, 1)))
   }
 }
@@ -124,7 +126,12 @@ fn checked_search(
     original,
     (kind, edit draws) => {
       if kind is not "int" | "row" { return none }
-      value = if kind == "int" { int(draws.between(-2, 2)) } else { random_row(edit draws, 2) }
+      value = if kind == "int" {
+        int(draws.between(-2, 2))
+      } else {
+        random_row(edit draws, longest: 2, reach: 2)
+      }
+
       drawn.push(value)
       value
     },

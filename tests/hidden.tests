@@ -1,12 +1,8 @@
 // A search that never tried a passing input would meet every claim. So these tests hide passes
 // where a user would expect it to look, and expect the template to leave them out.
-import generalize { Options, Tree }
+import generalize { Options }
 import random
-import /src/samples { fails_if, int, number_in, row }
-
-fn ints_between(low: Int, high: Int, kind: Str, edit rng: random.Rng) -> Tree? {
-  if kind == "int" { int(rng.between(low, high)) } else { none }
-}
+import /src/samples { fails_if, int, ints_between, number_in, row }
 
 type Flag = Int where 0 <= it <= 1
 type Flags = List<Flag> where it.size <= 6

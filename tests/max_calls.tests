@@ -1,6 +1,6 @@
 // Searches with a limit on their calls, as a user of the package would see them.
 import generalize { Finding, NotAFailure, Options, Outcome, Trial }
-import /src/samples { fails_if, hundreds, int, numbers_in, row }
+import /src/samples { fails_if, fails_on_twins, has_negative, hundreds, int, numbers_in, row }
 
 // A finding, and every call that the test got on the way to it.
 data Watched { finding: Finding, calls: List<Trial> }
@@ -17,8 +17,6 @@ fn watch(numbers: [Int], judge: fn([Int]) -> Outcome, options: Options) -> Watch
 }
 
 fn always_fails(_numbers: [Int]) -> Outcome { :failed("boom") }
-
-fn fails_on_twins(numbers: [Int]) -> Outcome { fails_if(Set.of(numbers).size < numbers.size) }
 
 test "a search that needs no more than max_calls doesn't change" {
   gaps = each(false, true)
@@ -80,7 +78,7 @@ test "one call is enough if there's nothing else to try" {
 }
 
 fn needs_two_items(numbers: [Int]) -> Outcome {
-  if numbers.size == 2 { fails_if(numbers.any(number => number < 0)) } else { :invalid }
+  if numbers.size == 2 { fails_if(has_negative(numbers)) } else { :invalid }
 }
 
 test "a search that's cut short keeps its wildcards, and the limits among its trials" {

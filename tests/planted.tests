@@ -2,7 +2,7 @@
 // expect to get it back.
 import generalize { Condition, Options, Outcome, Predicate, Tree, Wildcard }
 import random
-import /src/samples { int, row }
+import /src/samples { int, row, rows_and_ints }
 
 type Role = free | stays | negative | one_short | first_tie | second_tie
 type Roles = List<Role> where it.size <= 8
@@ -95,10 +95,7 @@ test "a row's length has a limit just when the test looks at it" (
   roles = first_roles + [Role.stays]
   finding = generalize.explain(
     row(roles.map(_ => -1)),
-    (kind, edit rng) => {
-      if kind == "int" { return int(rng.between(-5, 5)) }
-      row(List.filled_by(rng.below(12), _ => rng.between(-5, 5)))
-    },
+    (kind, edit rng) => rows_and_ints(kind, edit rng, longest: 11, reach: 5),
     input => {
       extra = input.children.size - roles.size
       if extra < 0 or (length_matters and extra > 0) { :passed } else { outcome_for(input, roles) }

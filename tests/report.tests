@@ -1,15 +1,11 @@
 // Checks what a report says.
 import generalize { Options, Predicate, Tree }
-import /src/samples { fails_if, hundreds, number_in, numbers_in, row, small_ints }
+import ./searches { explain_row }
+import /src/samples { fails_if, has_negative, hundreds, is_overdrawn, numbers_in, row, small_ints }
 
 test "a report with gaps has their support, and the rule of their list" {
-  finding = generalize.explain(
-    row([4, 9, -1, 7]),
-    hundreds,
-    input => fails_if(numbers_in(input).any(number => number < 0)),
-    Options { gaps: true },
-  )
-
+  finding =
+    explain_row([4, 9, -1, 7], hundreds, n => fails_if(has_negative(n)), Options { gaps: true })
   expect finding.trials.size + 1 == 1628
   expect finding.report() == """
     [..., ?a, ...] where ?a is any int that is negative
@@ -24,8 +20,6 @@ test "a report with gaps has their support, and the rule of their list" {
       the root must be a list of 1 or more
     """
 }
-
-fn is_overdrawn(tree: Tree) -> Bool { number_in(tree) < 0 }
 
 // Returns a report that has each of the caller's words in every place where it can appear.
 fn report_with(kind: Str, name: Str, reason: Str, other_reason: Str) -> Text {
