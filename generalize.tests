@@ -2,7 +2,7 @@ import ./src/samples {
   fails_if, hundreds, int, ints_between, is_overdrawn, number_in, numbers_in, pair, row,
   rows_and_ints, small_ints,
 }
-import ./tests/searches { explain_number, explain_row }
+import ./tests/searches { explain_number, explain_row, watch }
 
 test "the parts that don't matter become wildcards" {
   finding = explain_row([1, 7, 3], small_ints, numbers => fails_if(numbers[1] == 7))
@@ -75,14 +75,10 @@ test "invalid replacements don't stop a wildcard, while any draws are left" {
 }
 
 test "a long search keeps every call of the test, invalid or not" {
-  var calls = List<Trial>()
-  finding = explain(row(List.filled(8, 0)), small_ints, input => {
-    outcome: Outcome = if calls.is_empty() { :failed("boom") } else { :invalid }
-    calls.push(Trial { input, outcome })
-    outcome
-  })
-
-  expect calls.size > 10_000 and finding.trials == calls[1..]
+  original = row(List.filled(8, 0))
+  watched =
+    watch(original, small_ints, input => if input == original { :failed("boom") } else { :invalid })
+  expect watched.calls.size > 10_000 and watched.finding.trials == watched.calls[1..]
 }
 
 test "invalid replacements don't make a wildcard" {

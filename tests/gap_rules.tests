@@ -1,13 +1,13 @@
 // Checks the rules in NOTES.md on generated searches with gaps. The originals are small, since the
 // model lists every way to line up each trial.
-import generalize { CallCount, Finding, Gap, Options, Outcome, Rule, Template, Tree, Trial }
+import generalize { CallCount, Finding, Gap, Options, Outcome, Rule, Template, Tree }
 import random
 import ./gap_model {
   LiningUp, broken_by, has_gap_at, has_gaps, how_far_lined_up, kept_in, linings_up, original_at,
 }
+import ./generated { Answer, expect_only_an_earlier_stop, watch_generated }
 import ./model { all_rules, broken_among, how_far_beyond, part_at }
-import ./rules { expect_only_an_earlier_stop, expect_only_supplied_nodes }
-import /src/samples { fails_if, hundreds, int, numbers_in, pair, random_row, row }
+import /src/samples { fails_if, hundreds, numbers_in, pair, random_row, row, rows_and_ints }
 
 fn random_original(edit rng: random.Rng) -> Tree {
   match rng.below(4) {
@@ -25,7 +25,7 @@ fn random_original(edit rng: random.Rng) -> Tree {
 
 // A test is a list of these. The first whose check says something else of an input than it does of
 // the original gives the outcome. If there's none, the input fails as the original does.
-data Clause { check: Check, outcome: Answer }
+data Clause { check: Check, answer: Answer }
 
 type Check =
   | has(Small)
@@ -41,7 +41,6 @@ type Check =
 type Small = Int where -2 <= it <= 2
 type Length = Int where 0 <= it <= 8
 type Odds = Int where 10 <= it <= 200
-type Answer = passes | is_invalid | fails_otherwise
 type Clauses = List<Clause> where it.size <= 3
 type Required = Int where 1 <= it <= 4
 
@@ -66,11 +65,8 @@ fn is_true_of(check: Check, numbers: [Int], edit rng: random.Rng) -> Bool {
 fn judge(clauses: [Clause], original: Tree, input: Tree, edit rng: random.Rng) -> Outcome {
   for clause in clauses {
     was = is_true_of(clause.check, all_numbers(original), edit rng)
-    if is_true_of(clause.check, all_numbers(input), edit rng) == was { continue }
-    return match clause.outcome {
-      :passes => :passed
-      :is_invalid => :invalid
-      :fails_otherwise => :failed("bang")
+    if is_true_of(clause.check, all_numbers(input), edit rng) != was {
+      return clause.answer.outcome()
     }
   }
 
@@ -92,8 +88,8 @@ test "the rules hold for gaps beside ties, bounds and spots that have none" {
   checks: List<Check> = [:has_twins, :has_below(0), :ends_below(0)]
   for seed in 0..90 {
     clauses = [
-      Clause { check: checks[seed % 3], outcome: :passes },
-      Clause { check: :at_random(200), outcome: :passes },
+      Clause { check: checks[seed % 3], answer: :passes },
+      Clause { check: :at_random(200), answer: :passes },
     ]
     finding = checked_search(seed, clauses, required: 3)
     if not finding.template.gaps.is_empty() {
@@ -120,33 +116,16 @@ fn checked_search(
   required: Required,
   max_calls: CallCount? = none,
 ) -> Finding {
-  var rng = random.new(seed), calls = List<Trial>(), drawn = List<Tree>()
+  var rng = random.new(seed)
   original = random_original(edit rng)
-  finding = generalize.explain(
+  finding = watch_generated(
     original,
-    (kind, edit draws) => {
-      if kind is not "int" | "row" { return none }
-      value = if kind == "int" {
-        int(draws.between(-2, 2))
-      } else {
-        random_row(edit draws, longest: 2, reach: 2)
-      }
-
-      drawn.push(value)
-      value
-    },
-    input => {
-      outcome =
-        judge(clauses[..if calls.is_empty() { 0 } else { clauses.size }], original, input, edit rng)
-      calls.push(Trial { input, outcome })
-      outcome
-    },
+    (kind, edit draws) => rows_and_ints(kind, edit draws, longest: 2, reach: 2),
+    input => judge(clauses, original, input, edit rng),
     Options { required, draws_per_replacement: 10, seed, gaps: true, max_calls },
-  )
+  ).finding
 
   template = finding.template
-  expect calls[0].input == original and finding.trials == calls[1..]
-  expect_only_supplied_nodes(finding, drawn)
   expect not fitting_ways(template, original).is_empty()
 
   valid = finding.trials.filter(trial => trial.outcome != :invalid)

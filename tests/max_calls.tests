@@ -1,42 +1,33 @@
 // Searches with a limit on their calls, as a user of the package would see them.
-import generalize { Finding, NotAFailure, Options, Outcome, Trial }
+import generalize { NotAFailure, Options, Outcome }
+import ./searches { Watched, watch }
 import /src/samples { fails_if, fails_on_twins, has_negative, hundreds, int, numbers_in, row }
 
-// A finding, and every call that the test got on the way to it.
-data Watched { finding: Finding, calls: List<Trial> }
-
-fn watch(numbers: [Int], judge: fn([Int]) -> Outcome, options: Options) -> Watched {
-  var calls = List<Trial>()
-  finding = generalize.explain(row(numbers), hundreds, input => {
-    outcome = judge(numbers_in(input))
-    calls.push(Trial { input, outcome })
-    outcome
-  }, options)
-
-  Watched { finding, calls }
+fn watch_row(numbers: [Int], judge: fn([Int]) -> Outcome, options: Options) -> Watched {
+  watch(row(numbers), hundreds, input => judge(numbers_in(input)), options)
 }
 
 fn always_fails(_numbers: [Int]) -> Outcome { :failed("boom") }
 
 test "a search that needs no more than max_calls doesn't change" {
   gaps = each(false, true)
-  full = watch([0, 0], fails_on_twins, Options { gaps })
+  full = watch_row([0, 0], fails_on_twins, Options { gaps })
   max_calls = each(full.calls.size, 1_000_000, Int.max_value())
-  finding = watch([0, 0], fails_on_twins, Options { gaps, max_calls }).finding
+  finding = watch_row([0, 0], fails_on_twins, Options { gaps, max_calls }).finding
   expect finding.trials == full.finding.trials and finding.report() == full.finding.report()
   expect not finding.was_cut_short and not full.finding.was_cut_short
 }
 
 test "a search that's one call short is cut short" {
   gaps = each(false, true)
-  full = watch([0, 0], fails_on_twins, Options { gaps })
+  full = watch_row([0, 0], fails_on_twins, Options { gaps })
   max_calls = full.calls.size - 1
-  cut = watch([0, 0], fails_on_twins, Options { gaps, max_calls })
+  cut = watch_row([0, 0], fails_on_twins, Options { gaps, max_calls })
   expect cut.calls == full.calls[..max_calls] and cut.finding.was_cut_short
 }
 
 test "one call only tests the original" {
-  cut = watch([4, 9], always_fails, Options { max_calls: 1 })
+  cut = watch_row([4, 9], always_fails, Options { max_calls: 1 })
   expect cut.calls.size == 1 and cut.finding.trials.is_empty() and cut.finding.was_cut_short
   expect cut.finding.report() == """
     [4, 9]
@@ -67,8 +58,8 @@ test "max_calls doesn't limit the calls of the generator" {
 }
 
 test "an original that doesn't fail is refused, even with one call" {
-  expect watch([4, 9], _ => :passed, Options { max_calls: 1 }) fails NotAFailure.passed
-  expect watch([4, 9], _ => :invalid, Options { max_calls: 1 }) fails NotAFailure.invalid
+  expect watch_row([4, 9], _ => :passed, Options { max_calls: 1 }) fails NotAFailure.passed
+  expect watch_row([4, 9], _ => :invalid, Options { max_calls: 1 }) fails NotAFailure.invalid
 }
 
 test "one call is enough if there's nothing else to try" {
@@ -82,8 +73,8 @@ fn needs_two_items(numbers: [Int]) -> Outcome {
 }
 
 test "a search that's cut short keeps its wildcards, and the limits among its trials" {
-  full = watch([4, -1], needs_two_items, Options { gaps: true })
-  cut = watch([4, -1], needs_two_items, Options { gaps: true, max_calls: 900 })
+  full = watch_row([4, -1], needs_two_items, Options { gaps: true })
+  cut = watch_row([4, -1], needs_two_items, Options { gaps: true, max_calls: 900 })
   expect full.calls.size > 12_000 and cut.calls == full.calls[..900]
   expect "{cut.finding.template}" == "[?a, ?b] where ?a is any int, ?b is any int that is negative"
 
@@ -94,7 +85,7 @@ test "a search that's cut short keeps its wildcards, and the limits among its tr
 
 test "a long list keeps the items that the search didn't come to" {
   numbers = List.filled_by(400, index => index + 1)
-  cut = watch(numbers, always_fails, Options { gaps: each(false, true), max_calls: 300 })
+  cut = watch_row(numbers, always_fails, Options { gaps: each(false, true), max_calls: 300 })
   expect cut.calls.size == 300 and cut.finding.was_cut_short
   expect cut.finding.template.shape() == "[?a, ?b, {numbers[2..].map(n => "{n}").join(", ")}]"
   expect cut.finding.report().ends_with("the search stopped at max_calls (300)")
@@ -103,10 +94,10 @@ test "a long list keeps the items that the search didn't come to" {
 // Stops a search at each of its calls in turn, and returns the shapes that it goes through.
 fn shapes_on_the_way(numbers: [Int], judge: fn([Int]) -> Outcome, gaps: Bool) -> List<Text> {
   options = Options { required: 10, gaps }
-  full = watch(numbers, judge, options)
+  full = watch_row(numbers, judge, options)
   var shapes = List<Text>()
   for max_calls in 1..=full.calls.size {
-    cut = watch(numbers, judge, Options { ..options, max_calls })
+    cut = watch_row(numbers, judge, Options { ..options, max_calls })
     expect cut.calls == full.calls[..max_calls]
     expect cut.finding.was_cut_short == (max_calls < full.calls.size)
     shapes.push(cut.finding.template.shape())
@@ -124,10 +115,10 @@ test "each wildcard and gap is kept from when it's found" {
 
 test "a wildcard that the last call completes is kept" {
   // With nothing else to try and no limit to look for, the whole search goes to this one wildcard.
-  needed = watch([4], always_fails, Options {}).calls.size
-  enough = watch([4], always_fails, Options { gaps: true, max_calls: needed }).finding
+  needed = watch_row([4], always_fails, Options {}).calls.size
+  enough = watch_row([4], always_fails, Options { gaps: true, max_calls: needed }).finding
   expect enough.was_cut_short and enough.template.shape() == "[?a]"
-  too_few = watch([4], always_fails, Options { gaps: true, max_calls: needed - 1 }).finding
+  too_few = watch_row([4], always_fails, Options { gaps: true, max_calls: needed - 1 }).finding
   expect too_few.template.shape() == "[4]"
 }
 
@@ -149,7 +140,7 @@ test "a wildcard that the last call rules out is withdrawn" {
 
 test "the line for max_calls comes after those for max_groups" {
   options = Options { max_groups: 2, max_calls: 5 }
-  expect watch([0, 0, 0], numbers => fails_if(numbers == [0, 0, 0]), options).finding
+  expect watch_row([0, 0, 0], numbers => fails_if(numbers == [0, 0, 0]), options).finding
     .report()
     .ends_with("""
       Not fully searched:

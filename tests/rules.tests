@@ -1,11 +1,13 @@
 // Checks the rules in NOTES.md on generated searches, as a user of the package would see them.
 import generalize {
-  CallCount, Finding, Label, Options, Outcome, Predicate, Rule, Template, Tree, Trial, Wildcard,
+  CallCount, Finding, Options, Outcome, Predicate, Rule, Template, Tree, Trial, Wildcard,
 }
 import random
+import ./generated { Answer, expect_only_an_earlier_stop, watch_generated }
 import ./model {
   all_places, all_rules, broken_among, broken_rules, how_far, how_far_beyond, part_at,
 }
+import ./searches { Watched }
 
 // A small tree over few values, so that many of its parts are equal.
 fn random_tree(kind: Str, edit rng: random.Rng, depth: Int) -> Tree {
@@ -51,7 +53,7 @@ fn all_predicates() -> List<Predicate> {
 
 // A test is a list of these. The first whose check is true of an input gives the outcome, and an
 // input that meets none of them fails as the original does.
-data Clause { check: Check, outcome: Answer }
+data Clause { check: Check, answer: Answer }
 
 type Check =
   | changed(u8)
@@ -66,7 +68,6 @@ type Check =
 type Small = Int where -2 <= it <= 2
 type Several = Int where 2 <= it <= 4
 type Odds = Int where 2 <= it <= 200
-type Answer = passes | is_invalid | fails_otherwise
 type Clauses = List<Clause> where it.size <= 5
 type Required = Int where 1 <= it <= 6
 
@@ -90,12 +91,7 @@ fn judge(clauses: [Clause], original: Tree, input: Tree, edit rng: random.Rng) -
       :at_random(odds) => rng.below(odds) == 0  // This makes the test flaky.
     }
 
-    if not is_met { continue }
-    return match clause.outcome {
-      :passes => :passed
-      :is_invalid => :invalid
-      :fails_otherwise => :failed("bang")
-    }
+    if is_met { return clause.answer.outcome() }
   }
 
   :failed("boom")
@@ -127,8 +123,8 @@ test "the rules hold for templates with a caller's predicate, a tie and several 
     (a, b) = (u8(seed % 5), u8(seed % 7))
     check: Check = if seed % 3 == 0 { :loses_a_predicate(a) } else { :splits_twins(a) }
     clauses = [
-      Clause { check, outcome: :passes },
-      Clause { check: :below(b, -1), outcome: :is_invalid },
+      Clause { check, answer: :passes },
+      Clause { check: :below(b, -1), answer: :is_invalid },
     ]
     wildcards.push(
       checked_search(seed, clauses, required: 3, has_predicates: true).template.wildcards
@@ -141,7 +137,7 @@ test "the rules hold for templates with a caller's predicate, a tie and several 
 
 test "the rules hold for parts that run out of draws beside one wildcard, or several" {
   set_time_limit(120s)
-  clause = Clause { check: :changes_several(each(2, 3, 4)), outcome: :is_invalid }
+  clause = Clause { check: :changes_several(each(2, 3, 4)), answer: :is_invalid }
   _ = checked_search(each(0..20), [clause], required: 3, has_predicates: false)
 }
 
@@ -157,24 +153,6 @@ test "the rules hold wherever a search is cut short" (
   })
 }
 
-// Runs a search with no limit, with just enough calls, with one too few and with some other number.
-pub fn expect_only_an_earlier_stop(seed: Int, search: fn(CallCount?) -> Finding) {
-  var rng = random.new(seed)
-  full = search(none)
-  needed = full.trials.size + 1
-  expect not full.was_cut_short
-  for max_calls in [needed, max(needed - 1, 1), rng.between(1, needed)] {
-    finding = search(max_calls)
-    expect finding.trials == full.trials[..max_calls - 1]
-    expect finding.was_cut_short == (max_calls < needed)
-    if finding.was_cut_short {
-      expect finding.report().ends_with("\n  the search stopped at max_calls ({max_calls})")
-    } else {
-      expect finding == full
-    }
-  }
-}
-
 const draws_per_replacement = 10
 
 // Explains a random tree, and checks each rule of what's found.
@@ -185,33 +163,18 @@ fn checked_search(
   has_predicates: Bool,
   max_calls: CallCount? = none,
 ) -> Finding {
-  var rng = random.new(seed), calls = List<Trial>(), drawn = List<Tree>()
+  var rng = random.new(seed)
   original = random_tree("term", edit rng, 3)
   predicates = if has_predicates { all_predicates() } else { [] }
-  finding = generalize.explain(
+  Watched { finding, drawn, .. } = watch_generated(
     original,
     // Pairs are never drawn for a term, half of the time, so that the search has to go inside.
-    (kind, edit draws) => {
-      value = random_tree(kind, edit draws, seed & 1)
-      drawn.push(value)
-      value
-    },
-    input => {
-      outcome = if calls.is_empty() {
-        Outcome.failed("boom")
-      } else {
-        judge(clauses, original, input, edit rng)
-      }
-
-      calls.push(Trial { input, outcome })
-      outcome
-    },
+    (kind, edit draws) => random_tree(kind, edit draws, seed & 1),
+    input => judge(clauses, original, input, edit rng),
     Options { required, draws_per_replacement, max_groups: 10, predicates, seed, max_calls },
   )
 
-  expect calls[0].input == original and finding.trials == calls[1..]
   expect finding.template.original == original
-  expect_only_supplied_nodes(finding, drawn)
   expect finding.failure == "boom" and finding.required == required
 
   expect broken_rules(finding.template, original).is_empty()
@@ -234,17 +197,6 @@ fn checked_search(
   expect_true_doubts(finding)
   expect_true_text(finding.template, support.last()?.input else original)
   finding
-}
-
-pub fn expect_only_supplied_nodes(finding: Finding, drawn: [Tree]) {
-  supplied = Set.of((drawn + [finding.template.original]).flat_map(nodes_of))
-  for trial in finding.trials { expect nodes_of(trial.input).all(node => supplied.has(node)) }
-}
-
-fn nodes_of(tree: Tree) -> List<(Text, Label)> {
-  var nodes = [(tree.kind, tree.label)].list()
-  for child in tree.children { nodes.append(nodes_of(child)) }
-  nodes
 }
 
 fn expect_enough_replacements(finding: Finding, support: [Trial]) {
