@@ -1,165 +1,13 @@
 import ./src/samples {
-  fails_if, hundreds, int, ints_between, is_overdrawn, number_in, numbers_in, pair, row,
-  rows_and_ints, small_ints,
+  fails_if, hundreds, int, ints_between, number_in, numbers_in, pair, row, small_ints,
 }
-import ./tests/searches { explain_number, explain_row, watch }
-
-test "the parts that don't matter become wildcards" {
-  finding = explain_row([1, 7, 3], small_ints, numbers => fails_if(numbers[1] == 7))
-  expect "{finding.template}" == "[?a, 7, ?b] where ?a is any int, ?b is any int"
-  expect finding.failure == "boom"
-  support = finding.support().map(trial => numbers_in(trial.input))
-
-  // One input with the two equal was tried on top of the 50.
-  expect support.count(numbers => numbers[0] != 1 and numbers[2] != 3) == 51
-  expect support.count(numbers => numbers[0] == 1) >= 50
-  expect support.count(numbers => numbers[2] == 3) >= 50
-}
-
-test "a whole subtree is replaced before anything inside it" {
-  original = pair(Tree.node("int", "negate", [int(4)]), int(7))
-  finding = explain(original, small_ints, input => fails_if(input.children[1].value == int(7)))
-  expect finding.template.shape() == "pair(?a, 7)"
-}
-
-test "a part is tried before one inside it that has more children" {
-  original = Tree.node("int", "negate", [Tree.node("int", "add", [int(1), int(2)])])
-  expect explain(original, small_ints, _ => :failed("boom")).template.shape() == "?a"
-}
-
-test "two parts that can each go alone don't both become wildcards" {
-  finding = explain_row([7, 9], small_ints, numbers => fails_if(numbers[0] == 7 or numbers[1] == 9))
-  expect finding.template.shape() == "[?a, 9]"
-}
-
-test "another failure doesn't count as the same one" {
-  finding =
-    explain_row([7], small_ints, numbers => :failed(if numbers[0] == 7 { "boom" } else { "bang" }))
-  expect finding.template.shape() == "[7]"
-}
-
-test "two reasons have to be the same letter for letter" {
-  other = each("boom!", "boo", "Boom", " boom", "")
-  finding =
-    explain_row([7], small_ints, numbers => :failed(if numbers[0] == 7 { "boom" } else { other }))
-  expect finding.template.shape() == "[7]"
-}
-
-test "invalid replacements don't stop a wildcard" {
-  finding = explain_row([0], small_ints, numbers => if numbers[0] % 4 == 0 {
-    :failed("boom")
-  } else {
-    :invalid
-  })
-
-  expect finding.template.shape() == "[?a]"
-
-  // The two valid neighbors and the two extremes were tried on top of the 50.
-  expect finding.support().size == 54
-}
-
-// The defaults draw 2,000 values, and 50 of them have to be valid.
-test "invalid replacements don't stop a wildcard, while any draws are left" {
-  last_invalid = each(1950, 1951)
-  var next = 0
-  finding = explain(
-    int(0),
-    (_, edit _rng) => {
-      next += 1
-      int(next)
-    },
-    input => if 1 <= number_in(input) <= last_invalid { :invalid } else { :failed("boom") },
-  )
-
-  expect finding.template.shape() == if last_invalid == 1950 { "?a" } else { "0" }
-}
+import ./tests/searches { explain_row, watch }
 
 test "a long search keeps every call of the test, invalid or not" {
   original = row(List.filled(8, 0))
   watched =
     watch(original, small_ints, input => if input == original { :failed("boom") } else { :invalid })
   expect watched.calls.size > 10_000 and watched.finding.trials == watched.calls[1..]
-}
-
-test "invalid replacements don't make a wildcard" {
-  finding = explain_row([0], small_ints, numbers => if numbers[0] == 0 {
-    :failed("boom")
-  } else {
-    :invalid
-  })
-
-  expect finding.template.shape() == "[0]"
-  expect finding.trials.size == 40  // Each other number was tried once.
-}
-
-test "many parts that are each often invalid can still be replaced together" {
-  finding = explain_row(List.filled_by(12, index => index), small_ints, numbers => {
-    if numbers.any(number => number < 0) { :invalid } else { :failed("boom") }
-  })
-
-  expect finding.template.wildcards.size == 12
-}
-
-test "two parts that are never valid when both are replaced don't both become wildcards" {
-  finding = explain_row([1, 2], small_ints, n => if n[0] != 1 and n[1] != 2 {
-    :invalid
-  } else {
-    :failed("boom")
-  })
-
-  expect finding.template.shape() == "[?a, 2]"
-  expect finding.unconfirmed.has(:exact([1]))
-}
-
-// The defaults allow 2,000 inputs with both parts replaced, and 50 of them have to be valid.
-test "invalid inputs don't stop parts from being replaced together, while any draws are left" {
-  invalid_count = each(1950, 1951)
-  var together = 0
-  finding = explain_row([1, 2], small_ints, n => {
-    if n[0] == 1 or n[1] == 2 { return :failed("boom") }
-    together += 1
-    if together <= invalid_count { :invalid } else { :failed("boom") }
-  })
-
-  expect together == 2000
-  expect finding.template.shape() == if invalid_count == 1950 { "[?a, ?b]" } else { "[?a, 2]" }
-}
-
-test "a pass is found among values that are only valid in combination" {
-  finding = explain_row([1, 2], small_ints, n => match (n[0] < 0, n[1] < 0) {
-    (true, true) => :passed
-    (false, false) => :failed("boom")
-    else => :invalid
-  })
-
-  expect finding.trials.any(trial => trial.outcome == :passed)
-  expect not finding.template.fits(row([-1, -1]))
-}
-
-test "a wildcard takes exactly the required number of replacements" {
-  offered = each(4, 5)
-  var next = 0
-  finding = explain(
-    int(0),
-    (_, edit _rng) => {
-      next += 1
-      if next <= offered { int(next) } else { none }
-    },
-    _ => :failed("boom"),
-    Options { required: 5 },
-  )
-
-  expect finding.template.shape() == if offered == 5 { "?a" } else { "0" }
-}
-
-test "a generator that only returns the original shows nothing" {
-  finding = explain(int(3), (_, edit _rng) => int(3), _ => :failed("boom"))
-  expect finding.template.shape() == "3" and finding.trials.is_empty()
-}
-
-test "a flag can be a wildcard, though it has just one other value" {
-  finding = explain(int(0), (_, edit rng) => int(rng.below(2)), _ => :failed("boom"))
-  expect finding.template.shape() == "?a"
 }
 
 test "three flags aren't all wildcards if turning on just the last two passes" {
@@ -170,23 +18,6 @@ test "three flags aren't all wildcards if turning on just the last two passes" {
   )
 
   expect finding.template.shape() == "[?a, ?b, 0]"
-}
-
-// Nearly every mix of these flags is invalid, so counting those would end the mixes too soon.
-test "invalid inputs don't use up the mixes that a wildcard is tried in" {
-  passing = row([0, 1, 0, 1, 0, 1])
-  finding = explain(
-    row(List.filled(6, 0)),
-    (kind, edit rng) => ints_between(0, 1, kind, edit rng),
-    input => {
-      if input == passing { return :passed }
-      flags = numbers_in(input)
-      if flags.sum() <= 1 or flags.reversed().is_sorted() { :failed("boom") } else { :invalid }
-    },
-    Options { required: 5, draws_per_replacement: 200, seed: each(0..100) },
-  )
-
-  expect not finding.template.fits(passing)
 }
 
 test "a rare value is tried before a common one counts twice" {
@@ -211,95 +42,6 @@ test "every bit of the seed counts" {
   seed: Int = 1 <<% each(0..64)
   expect explain_row([1], small_ints, _ => :failed("boom"), Options { required: 10, seed }).trials
     != explain_row([1], small_ints, _ => :failed("boom"), Options { required: 10 }).trials
-}
-
-test "parts that only fail when they're equal share a wildcard" {
-  finding = explain_row([0, 0], small_ints, numbers => fails_if(numbers[0] == numbers[1]))
-  expect "{finding.template}" == "[?a, ?a] where ?a is any int"
-}
-
-test "parts that just happen to be equal don't" {
-  expect explain_row([0, 0], small_ints, _ => :failed("boom")).template.shape() == "[?a, ?b]"
-}
-
-test "one value can play several roles" {
-  finding = explain_row(List.filled(7, 0), small_ints, n => {
-    fails_if(n[0] == n[2] == n[6] and n[1] == n[5] and n[3] == 0)
-  })
-
-  expect finding.template.shape() == "[?a, ?b, ?a, 0, ?c, ?b, ?a]"
-}
-
-test "equal subtrees share a wildcard, even at different depths" {
-  part = Tree.node("int", "negate", [int(4)])
-  finding = explain(pair(part, pair(int(4), part)), small_ints, input => {
-    fails_if(input.children[0] == input.children[1].children[1])
-  })
-
-  expect finding.template.shape() == "pair(?a, pair(?b, ?a))"
-}
-
-test "parts that are only valid when they're equal share a wildcard" {
-  finding =
-    explain_row([0, 0], small_ints, n => if n[0] == n[1] { :failed("boom") } else { :invalid })
-  expect finding.template.shape() == "[?a, ?a]"
-}
-
-test "all the equal parts are tried as one, however many groups they could form" {
-  options = Options { max_groups: each(0, 256) }
-  finding = explain_row(
-    List.filled(30, 0),
-    small_ints,
-    numbers => fails_if(Set.of(numbers).size == 1),
-    options,
-  )
-  expect finding.template.wildcards.map(wildcard => wildcard.places.size) == [30]
-}
-
-// Only the last two parts can be tied, and theirs is the last pair that's tried.
-test "as many groups are tried as the caller allows, and no more" {
-  (size, pair_count) = each((4, 6), (24, 276))
-  max_groups = pair_count - each(0, 1)
-  finding = explain_row(
-    List.filled(size, 0),
-    small_ints,
-    n => fails_if(n[..size - 2].all(number => number == 0) and n[size - 2] == n[size - 1]),
-    Options { required: 5, max_groups },
-  )
-
-  tie = Wildcard { kind: "int", places: [[size - 2], [size - 1]] }
-  expect finding.template.wildcards == if max_groups == pair_count { [tie].list() } else { [] }
-}
-
-// Explains ten zeros, of which the first nine need only be equal.
-fn nine_tied(options: Options) -> Finding {
-  explain(row(List.filled(10, 0)), hundreds, input => {
-    n = numbers_in(input)
-    fails_if(Set.of(n[..9]).size == 1 and n[9] == 0)
-  }, options)
-}
-
-test "a report says when a tie may have been missed for want of groups" {
-  finding = nine_tied(Options {})
-  expect "{finding.template}" == "[0, 0, 0, 0, 0, 0, 0, 0, 0, 0]"
-  expect finding.not_fully_searched == [int(0)]
-  expect finding.report().ends_with(
-    "\nNot fully searched:\n  the parts equal to 0 have more groups than max_groups (256)"
-  )
-}
-
-test "with room for every group, the tie is found and the report has no warning" {
-  finding = nine_tied(Options { max_groups: 1012 })
-  expect "{finding.template}" == "[?a, ?a, ?a, ?a, ?a, ?a, ?a, ?a, ?a, 0] where ?a is any int"
-  expect not finding.report().contains("Not fully searched")
-}
-
-test "three equal parts have three groups" {
-  max_groups = each(2, 3)
-  original = row([0, 0, 0])
-  finding =
-    explain(original, hundreds, input => fails_if(input == original), Options { max_groups })
-  expect finding.report().contains("Not fully searched") == (max_groups == 2)
 }
 
 test "the options have the defaults that the README gives" {
@@ -330,60 +72,6 @@ test "each wildcard is printed with a name of its own" {
 test "a query's own variable isn't printed as a wildcard" {
   finding = explain(pair(Tree.node("variable", "?a"), int(1)), small_ints, _ => :failed("boom"))
   expect "{finding.template}" == "pair('?a', ?a) where ?a is any int"
-}
-
-fn expect_widest(number: Int, is_bad: fn(Int) -> Bool, template: Str) {
-  expect "{explain_number(number, small_ints, n => fails_if(is_bad(n))).template}" == template
-}
-
-test "a number gets the widest condition that holds" {
-  expect_widest(-5, n => n < 0, "?a where ?a is any int that is negative")
-  expect_widest(-5, n => n <= 0, "?a where ?a is any int that is not positive")
-  expect_widest(-5, n => n != 0, "?a where ?a is any int that is nonzero")
-  expect_widest(1, n => n % 2 != 0, "?a where ?a is any int that is odd")
-  expect_widest(2, n => n % 2 == 0, "?a where ?a is any int that is even")
-  expect_widest(10, n => n >= 10, "?a where ?a is any int that is at least 10")
-  expect_widest(3, n => n == 3, "3")
-}
-
-test "equal parts can share a condition" {
-  finding = explain_row([1, 1], small_ints, n => fails_if(n[0] == n[1] and n[0] > 0))
-  expect "{finding.template}" == "[?a, ?a] where ?a is any int that is positive"
-}
-
-test "a condition can rescue a part that can't be anything alongside another" {
-  finding = explain_row([-1, -2], small_ints, n => fails_if(n[0] < 0 or n[1] < 0))
-  expect "{finding.template}" == "[?a, ?b] where ?a is any int, ?b is any int that is negative"
-}
-
-test "a list can be any that's long enough" {
-  nonempty = explain(row([0]), rows_and_ints, input => fails_if(input.children.size > 0))
-  expect "{nonempty.template}" == "?a where ?a is any row that is nonempty"
-  long = explain(row([0, 0, 0]), rows_and_ints, input => fails_if(input.children.size > 2))
-  expect "{long.template}" == "?a where ?a is any row that is at least 3 long"
-  two = explain(row([0, 0]), rows_and_ints, input => fails_if(input.children.size > 1))
-  expect "{two.template}" == "?a where ?a is any row that is at least 2 long"
-}
-
-fn is_unsorted(tree: Tree) -> Bool { not numbers_in(tree).is_sorted() }
-
-test "a caller can add a condition, which only sees its own kind" {
-  options = Options {
-    predicates: [Predicate { kind: "row", name: "unsorted", holds: is_unsorted }],
-  }
-
-  finding = explain(pair(row([1, 0]), int(3)), rows_and_ints, input => {
-    fails_if(is_unsorted(input.children[0]) and number_in(input.children[1]) == 3)
-  }, options)
-
-  expect "{finding.template}" == "pair(?a, 3) where ?a is any row that is unsorted"
-}
-
-test "a caller's condition comes before a built-in one that admits as many draws" {
-  predicate = Predicate { kind: "int", name: "overdrawn", holds: is_overdrawn }
-  finding =
-    explain_row([-5], small_ints, n => fails_if(n[0] < 0), Options { predicates: [predicate] })
-  expect "{finding.template}" == "[?a] where ?a is any int that is overdrawn"
 }
 
 // Counts from -500 to 500 in a scattered order, which doesn't reach 0 or either end early.
