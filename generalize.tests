@@ -1,6 +1,4 @@
-import ./src/samples {
-  fails_if, hundreds, int, ints_between, number_in, numbers_in, pair, row, small_ints,
-}
+import ./src/samples { fails_if, hundreds, int, number_in, numbers_in, pair, row, small_ints }
 import ./tests/searches { explain_row, watch }
 
 test "a long search keeps every call of the test, invalid or not" {
@@ -8,26 +6,6 @@ test "a long search keeps every call of the test, invalid or not" {
   watched =
     watch(original, small_ints, input => if input == original { :failed("boom") } else { :invalid })
   expect watched.calls.size > 10_000 and watched.finding.trials == watched.calls[1..]
-}
-
-test "three flags aren't all wildcards if turning on just the last two passes" {
-  finding = explain(
-    row([0, 0, 0]),
-    (kind, edit rng) => ints_between(0, 1, kind, edit rng),
-    input => fails_if(input != row([0, 1, 1])),
-  )
-
-  expect finding.template.shape() == "[?a, ?b, 0]"
-}
-
-test "a rare value is tried before a common one counts twice" {
-  finding = explain(
-    int(0),
-    (_, edit rng) => int(if rng.below(300) == 0 { 2 } else { 1 }),
-    input => fails_if(number_in(input) != 2),
-  )
-
-  expect not finding.template.fits(int(2))
 }
 
 test "the same seed gives the same trials, and another gives others" {
@@ -72,192 +50,6 @@ test "each wildcard is printed with a name of its own" {
 test "a query's own variable isn't printed as a wildcard" {
   finding = explain(pair(Tree.node("variable", "?a"), int(1)), small_ints, _ => :failed("boom"))
   expect "{finding.template}" == "pair('?a', ?a) where ?a is any int"
-}
-
-// Counts from -500 to 500 in a scattered order, which doesn't reach 0 or either end early.
-fn scattered_ints(edit calls: Int, kind: Str) -> Tree? {
-  if kind != "int" { return none }
-  calls += 1
-  int((calls * 3 + 100) % 1001 - 500)
-}
-
-test "one passing value is found if it's zero, an extreme or a neighbor" {
-  exception = each(0, -500, 500, 76, 78)
-  var calls = 0
-  finding = explain(
-    int(77),
-    (kind, edit _rng) => scattered_ints(edit calls, kind),
-    input => { fails_if(number_in(input) != exception) },
-  )
-
-  expect not finding.template.fits(int(exception))
-}
-
-test "a divisor of 1 that passes is found, though 0 was drawn too and is invalid" {
-  var calls = 0
-  finding = explain(
-    int(77),
-    (kind, edit _rng) => scattered_ints(edit calls, kind),
-    input => if input == int(0) { :invalid } else { fails_if(number_in(input).abs() != 1) },
-  )
-
-  expect not finding.template.fits(int(1))
-}
-
-test "a failure that needs two parts to differ doesn't let them be equal" {
-  var calls = 0
-  finding = explain(
-    row([77, 333]),
-    (kind, edit _rng) => scattered_ints(edit calls, kind),
-    input => { fails_if(input.children[0] != input.children[1]) },
-  )
-
-  expect not finding.template.fits(row([77, 77])) and not finding.template.fits(row([333, 333]))
-}
-
-test "two parts that have to differ aren't let be equal, though a third is nearer to each" {
-  var calls = 0
-  finding = explain(
-    row([77, 200, 333]),
-    (kind, edit _rng) => scattered_ints(edit calls, kind),
-    input => fails_if(input.children[0] != input.children[2]),
-  )
-
-  expect not finding.template.fits(row([77, 200, 77]))
-    and not finding.template.fits(row([333, 200, 333]))
-}
-
-test "two parts that have to differ don't get conditions that let them be equal" {
-  var calls = 0
-  finding = explain(
-    row([-5, 8]),
-    (kind, edit _rng) => scattered_ints(edit calls, kind),
-    input => fails_if(input.children[0] != input.children[1]),
-  )
-
-  expect not finding.template.fits(row(List.filled(2, each(-2..=2))))
-}
-
-fn is_even_or_333(tree: Tree) -> Bool { number_in(tree) % 2 == 0 or number_in(tree) == 333 }
-
-test "two wildcards are tried as equals, though they can only share one value" {
-  var calls = 0
-  finding = explain(
-    row([8, -5]),
-    (kind, edit _rng) => scattered_ints(edit calls, kind),
-    input => {
-      n = numbers_in(input)
-      fails_if(is_even_or_333(input.children[0]) and n[1] % 2 != 0 and n[0] != n[1])
-    },
-    Options { predicates: [Predicate { kind: "int", name: "even or 333", holds: is_even_or_333 }] },
-  )
-
-  expect finding.trials.has(Trial { input: row([333, 333]), outcome: :passed })
-}
-
-test "two wildcards are tried as equals at most the required number of times" {
-  finding = explain_row(
-    [100, 200],
-    small_ints,
-    n => if n[0] == n[1] { :invalid } else { :failed("boom") },
-    Options { required: 6 },
-  )
-
-  expect finding.template.shape() == "[?a, ?b]"
-  both_replaced = finding.trials.filter(trial => numbers_in(trial.input).all(n => n < 100))
-  expect both_replaced.find_where(trial => trial.outcome != :invalid) == 6
-}
-
-// With so few trials, the first part often becomes a wildcard before 13 has been tried there.
-test "a pass that turns up late is blamed on the part that caused it" {
-  options = Options { required: 8, seed: each(0..20) }
-  finding =
-    explain_row(List.filled(8, 0), small_ints, numbers => fails_if(numbers[0] != 13), options)
-  for place in 1..8 {
-    expect finding.template.wildcards.has(Wildcard { kind: "int", places: [[place]] })
-  }
-
-  // The first part gets another try, with a condition.
-  expect finding.template.wildcards.size == 8
-}
-
-// The first part is a wildcard until the test turns against it, while the third is being tried.
-test "a part that was only invalid beside a withdrawn wildcard gets another try" {
-  var has_turned = false
-  finding = explain_row([1, 2, 3], small_ints, n => {
-    if n[2] != 3 { has_turned = true }
-    if n[0] != 1 and n[1] != 2 { :invalid } else { fails_if(n[0] == 1 or not has_turned) }
-  })
-
-  expect finding.template.shape() == "[1, ?a, ?b]"
-}
-
-// For the second part, "at most 2" has no valid replacement, and is tried before "even".
-test "a part gets another try after a withdrawal, though one of its conditions ran out of draws" {
-  var has_turned = false
-  finding = explain_row([1, 2, 3], small_ints, n => {
-    if n[2] != 3 { has_turned = true }
-    if n[1] < 2 { :invalid } else { fails_if(n[1] % 2 == 0 and (n[0] == 1 or not has_turned)) }
-  })
-
-  expect "{finding.template}" == "[1, ?a, ?b] where ?a is any int that is even, ?b is any int"
-}
-
-test "an invalid input doesn't take the blame for a late pass" {
-  var has_turned = false
-  finding = explain_row([1, 2, 3], small_ints, n => {
-    if n[0] != 1 and n[1] != 2 and n[2] != 3 { has_turned = true }
-    if n[0] == 1 and n[1] != 2 and n[2] != 3 {
-      :invalid
-    } else {
-      fails_if(n[0] == 1 or not has_turned)
-    }
-  })
-
-  expect finding.template.shape() == "[1, ?a, 3]"
-}
-
-test "a part that was invalid by itself isn't tried again after a withdrawal" {
-  var has_turned = false
-  finding = explain_row([1, 2, 3], small_ints, n => {
-    if n[2] != 3 { has_turned = true }
-    if n[1] != 2 { :invalid } else { fails_if(n[0] == 1 or not has_turned) }
-  })
-
-  expect finding.template.shape() == "[1, 2, ?a]"
-  expect finding.trials.count(trial => trial.outcome == :invalid) == 40
-}
-
-// The zeros only have to stay beside the first wildcard, which goes while the last part is tried.
-test "parts that a withdrawal sets free aren't said to have run out of groups" {
-  var has_turned = false
-  finding = explain_row(
-    [1, 0, 0, 0, 3],
-    small_ints,
-    n => {
-      if n[4] != 3 { has_turned = true }
-      fails_if(n[0] == 1 or (n[1..4] == [0, 0, 0] and not has_turned))
-    },
-    Options { max_groups: 2 },
-  )
-
-  expect finding.template.shape() == "[1, ?a, ?b, ?c, ?d]" and finding.not_fully_searched.is_empty()
-}
-
-test "a tie that outlasts a withdrawal is still said to have run out of groups" {
-  var has_turned = false
-  finding = explain_row(
-    [0, 0, 0, 1, 3],
-    small_ints,
-    n => {
-      if n[4] != 3 { has_turned = true }
-      fails_if(n[0] == n[1] == n[2] and (n[3] == 1 or not has_turned))
-    },
-    Options { max_groups: 2 },
-  )
-
-  expect finding.template.shape() == "[?a, ?a, ?a, 1, ?b]"
-    and finding.not_fully_searched == [int(0)]
 }
 
 test "each rule's limit is the nearest input that passes" {

@@ -1,8 +1,123 @@
 // A search that never tried a passing input would meet every claim. So these tests hide passes
 // where a user would expect it to look, and expect the template to leave them out.
-import generalize { Options }
+import generalize { Options, Predicate, Tree, Trial }
 import random
-import /src/samples { fails_if, int, ints_between, number_in, row }
+import ./searches { explain_row }
+import /src/samples { fails_if, int, ints_between, number_in, numbers_in, row, small_ints }
+
+test "three flags aren't all wildcards if turning on just the last two passes" {
+  finding = generalize.explain(
+    row([0, 0, 0]),
+    (kind, edit rng) => ints_between(0, 1, kind, edit rng),
+    input => fails_if(input != row([0, 1, 1])),
+  )
+
+  expect finding.template.shape() == "[?a, ?b, 0]"
+}
+
+test "a rare value is tried before a common one counts twice" {
+  finding = generalize.explain(
+    int(0),
+    (_, edit rng) => int(if rng.below(300) == 0 { 2 } else { 1 }),
+    input => fails_if(number_in(input) != 2),
+  )
+
+  expect not finding.template.fits(int(2))
+}
+
+// Counts from -500 to 500 in a scattered order, which doesn't reach 0 or either end early.
+fn scattered_ints(edit calls: Int, kind: Str) -> Tree? {
+  if kind != "int" { return none }
+  calls += 1
+  int((calls * 3 + 100) % 1001 - 500)
+}
+
+test "one passing value is found if it's zero, an extreme or a neighbor" {
+  exception = each(0, -500, 500, 76, 78)
+  var calls = 0
+  finding = generalize.explain(
+    int(77),
+    (kind, edit _rng) => scattered_ints(edit calls, kind),
+    input => { fails_if(number_in(input) != exception) },
+  )
+
+  expect not finding.template.fits(int(exception))
+}
+
+test "a divisor of 1 that passes is found, though 0 was drawn too and is invalid" {
+  var calls = 0
+  finding = generalize.explain(
+    int(77),
+    (kind, edit _rng) => scattered_ints(edit calls, kind),
+    input => if input == int(0) { :invalid } else { fails_if(number_in(input).abs() != 1) },
+  )
+
+  expect not finding.template.fits(int(1))
+}
+
+test "a failure that needs two parts to differ doesn't let them be equal" {
+  var calls = 0
+  finding = generalize.explain(
+    row([77, 333]),
+    (kind, edit _rng) => scattered_ints(edit calls, kind),
+    input => { fails_if(input.children[0] != input.children[1]) },
+  )
+
+  expect not finding.template.fits(row([77, 77])) and not finding.template.fits(row([333, 333]))
+}
+
+test "two parts that have to differ aren't let be equal, though a third is nearer to each" {
+  var calls = 0
+  finding = generalize.explain(
+    row([77, 200, 333]),
+    (kind, edit _rng) => scattered_ints(edit calls, kind),
+    input => fails_if(input.children[0] != input.children[2]),
+  )
+
+  expect not finding.template.fits(row([77, 200, 77]))
+    and not finding.template.fits(row([333, 200, 333]))
+}
+
+test "two parts that have to differ don't get conditions that let them be equal" {
+  var calls = 0
+  finding = generalize.explain(
+    row([-5, 8]),
+    (kind, edit _rng) => scattered_ints(edit calls, kind),
+    input => fails_if(input.children[0] != input.children[1]),
+  )
+
+  expect not finding.template.fits(row(List.filled(2, each(-2..=2))))
+}
+
+fn is_even_or_333(tree: Tree) -> Bool { number_in(tree) % 2 == 0 or number_in(tree) == 333 }
+
+test "two wildcards are tried as equals, though they can only share one value" {
+  var calls = 0
+  finding = generalize.explain(
+    row([8, -5]),
+    (kind, edit _rng) => scattered_ints(edit calls, kind),
+    input => {
+      n = numbers_in(input)
+      fails_if(is_even_or_333(input.children[0]) and n[1] % 2 != 0 and n[0] != n[1])
+    },
+    Options { predicates: [Predicate { kind: "int", name: "even or 333", holds: is_even_or_333 }] },
+  )
+
+  expect finding.trials.has(Trial { input: row([333, 333]), outcome: :passed })
+}
+
+test "two wildcards are tried as equals at most the required number of times" {
+  finding = explain_row(
+    [100, 200],
+    small_ints,
+    n => if n[0] == n[1] { :invalid } else { :failed("boom") },
+    Options { required: 6 },
+  )
+
+  expect finding.template.shape() == "[?a, ?b]"
+  both_replaced = finding.trials.filter(trial => numbers_in(trial.input).all(n => n < 100))
+  expect both_replaced.find_where(trial => trial.outcome != :invalid) == 6
+}
 
 type Flag = Int where 0 <= it <= 1
 type Flags = List<Flag> where it.size <= 6
