@@ -1,7 +1,103 @@
 // Checks what a report says.
 import generalize { Options, Predicate, Tree }
 import ./searches { explain_row }
-import /src/samples { fails_if, has_negative, hundreds, is_overdrawn, numbers_in, row, small_ints }
+import /src/samples {
+  fails_if, has_negative, hundreds, int, is_overdrawn, number_in, numbers_in, pair, row, small_ints,
+}
+
+test "a report has the template, its support, its limits and what's still open" {
+  var calls = 0
+  finding = generalize.explain(
+    row([-1, 1]),
+    (kind, edit _rng) => {
+      if kind != "int" { return none }
+      calls += 1
+      int(calls % 7 - 3)
+    },
+    input => {
+      n = numbers_in(input)
+      if n[1] != 1 { :failed("bang") } else { fails_if(n[0] < 0) }
+    },
+    Options { required: 4 },
+  )
+
+  expect finding.report() == """
+    [?a, 1] where ?a is any int that is negative
+    Fails with: boom
+    Supported by 8 trials of 2 different inputs, such as:
+      [-2, 1]
+      [-3, 1]
+    Limits:
+      [0, 1] passes: ?a must be negative
+    Other failures:
+      [-1, 0] fails with: bang
+    Not shown to matter:
+      the root must be [_, _]
+    """
+}
+
+test "a report shows the nearest input for each other reason, and not the first" {
+  finding = generalize.explain(int(0), small_ints, input => match number_in(input) {
+    -2..=2 => :failed("boom")
+    -3 => :invalid
+    number => :failed(if number < 0 { "too low" } else { "too high" })
+  })
+
+  failures = finding.trials.filter(trial => trial.outcome is :failed("too low" | "too high"))
+  expect failures[..2].map(trial => trial.input) == [int(-20), int(20)]
+  expect finding.report()
+    == "0\nFails with: boom\nOther failures:\n  -4 fails with: too low\n  3 fails with: too high"
+}
+
+test "a report's examples are the last three inputs, which replaced every wildcard" {
+  finding = explain_row([100, 200], small_ints, _ => :failed("boom"))
+  last_three =
+    Set.of(finding.trials.map(trial => trial.input)).keys().last_items(3).map(input => "{input}")
+  expect finding.report().contains("such as:\n  {last_three.join("\n  ")}\nNot shown")
+  expect not last_three.any(text => text.contains("00"))
+}
+
+test "a report leaves out the sections that are empty" {
+  finding = generalize.explain(int(3), small_ints, input => fails_if(input == int(3)))
+  expect finding.report() == "3\nFails with: boom\nLimits:\n  4 passes: the root must be 3"
+}
+
+test "a reason of several lines is reported on one" {
+  finding = generalize.explain(int(3), hundreds, input => match number_in(input) {
+    3 => :failed("expected:\n  1\ngot:\n  2")
+    4 => :failed("panic\nat line 7")
+    else => :passed
+  })
+
+  expect finding.failure == "expected:\n  1\ngot:\n  2"
+  expect finding.report().lines().map(line => "{line}") == [
+    "3",
+    `Fails with: "expected:\n  1\ngot:\n  2"`,
+    "Limits:",
+    "  2 passes: the root must be 3",
+    "Other failures:",
+    `  4 fails with: "panic\nat line 7"`,
+  ]
+}
+
+test "each wildcard is printed with a name of its own" {
+  finding = explain_row(
+    List.filled_by(60, index => index),
+    small_ints,
+    _ => :failed("boom"),
+    Options { required: 1 },
+  )
+
+  names =
+    finding.template.shape().trim_chars(ascii_set("[]")).split_text(", ").map(name => "{name}")
+  expect finding.template.wildcards.size == 60 and Set.of(names).size == 60
+}
+
+test "a query's own variable isn't printed as a wildcard" {
+  finding =
+    generalize.explain(pair(Tree.node("variable", "?a"), int(1)), small_ints, _ => :failed("boom"))
+  expect "{finding.template}" == "pair('?a', ?a) where ?a is any int"
+}
 
 test "a report with gaps has their support, and the rule of their list" {
   finding =
