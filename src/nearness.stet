@@ -15,7 +15,8 @@ const too_long_to_line_up = 256
 
 // allow(may-not-terminate): It's only called again on the trees' children.
 internal fn distance(a: Tree, b: Tree, pairing: Pairing = :by_place) -> Distance {
-  own: Distance = (if a.kind == b.kind and a.label == b.label { 0 } else { 1 }, label_gap(a, b))
+  own: Distance =
+    (if a.kind == b.kind and a.label == b.label { 0 } else { 1 }, label_distance(a, b))
   if pairing == :lined_up and a.label is :list and b.label is :list {
     return plus(own, edit_distance(a.children, b.children))
   }
@@ -64,7 +65,7 @@ fn edit_distance(first: [Frozen<Tree>], second: [Frozen<Tree>]) -> Distance {
   row[b.size]
 }
 
-fn label_gap(a: Tree, b: Tree) -> i128 {
+fn label_distance(a: Tree, b: Tree) -> i128 {
   match (a.label, b.label) {
     (:number(from), :number(to)) => (i128(to) - from).abs()
     (:text(from), :text(to)) => (to.char_count() - from.char_count()).abs()

@@ -22,14 +22,14 @@ test "a bound with a plain name moves too, and is printed by that name" {
 }
 
 // From 90, the test fails from 10 up, except for 40 to 50.
-fn with_a_gap(outcome: Outcome) -> Finding {
+fn with_an_exception(outcome: Outcome) -> Finding {
   explain_number(90, hundreds, n => if 40 <= n <= 50 { outcome } else { fails_if(n >= 10) })
 }
 
 test "a pass or another failure stops a bound, but an invalid input doesn't" {
-  expect_bound(with_a_gap(:passed), "at least 51", 50)
-  expect with_a_gap(:failed("bang")).template.wildcards[0].condition == :at_least(51)
-  expect_bound(with_a_gap(:invalid), "at least 10", 9)
+  expect_bound(with_an_exception(:passed), "at least 51", 50)
+  expect with_an_exception(:failed("bang")).template.wildcards[0].condition == :at_least(51)
+  expect_bound(with_an_exception(:invalid), "at least 10", 9)
 }
 
 test "a range isn't a bound, so its part stays as it is" {
@@ -147,7 +147,7 @@ test "a condition stands if a wider bound only holds alone" {
 }
 
 test "the whole stretch is sampled, though the generator counts in order" {
-  (sign, gap) = (each(1, -1), each(200, 700))
+  (sign, passing) = (each(1, -1), each(200, 700))
   var calls = 0
   finding = generalize.explain(
     int(900),
@@ -155,10 +155,10 @@ test "the whole stretch is sampled, though the generator counts in order" {
       calls += 1
       int(sign * (calls - 1000))
     },
-    input => fails_if(number_in(input) >= 10 and not gap <= number_in(input) < gap + 100),
+    input => fails_if(number_in(input) >= 10 and not passing <= number_in(input) < passing + 100),
   )
 
-  expect_bound(finding, "at least {gap + 100}", gap + 99)
+  expect_bound(finding, "at least {passing + 100}", passing + 99)
 }
 
 test "a bound can reach either end of the numbers" {
@@ -191,7 +191,8 @@ type Lead = Int where 0 <= it <= 150
 type Spread = Int where 100 <= it <= 5000
 type Rarity = Int where 1 <= it <= 4
 
-// The original may lie beyond every draw, and a wide generator leaves gaps around the threshold.
+// The original may lie beyond every draw, and a wide generator may skip the numbers around the
+// threshold.
 test "a bound is the last valid draw that fails, and has support for what it gained" (
   threshold: Threshold,
   lead: Lead,

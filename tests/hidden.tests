@@ -137,19 +137,19 @@ test "any one setting of up to six flags that passes is left out" (flags: Flags,
 
 type Number = Int where -500 <= it <= 500
 type Numbers = List<Number> where it.size <= 3
-type Gap = Int where 1 <= it <= 500
+type Difference = Int where 1 <= it <= 500
 
 test "two numbers that have to differ are never let be the same drawn value" (
   first: Number,
   between: Numbers,
-  gap: Gap,
+  difference: Difference,
   seed: Int,
 ) {
   set_time_limit(120s)
   middle: List<Int> = between.map(number => Int(number))
   var drawn = Set<Int>()
   finding = generalize.explain(
-    row([Int(first)] + middle + [first + gap]),
+    row([Int(first)] + middle + [first + difference]),
     (kind, edit rng) => {
       value = try ints_between(-1000, 1000, kind, edit rng)
       drawn.add(number_in(value))
