@@ -1,28 +1,13 @@
-// Times a long list's search that's cut short. This is a script because a test's clock isn't real.
-import generalize { Options, Tree }
-
-data TooSlow { gaps: Bool, took: Duration }
-data WrongEnding { gaps: Bool }
+// Checks that a long list's search returns soon once it's cut short.
+import generalize { Options }
+import ./support/timing { check, hundreds, row, timed }
 
 fn main() {
-  original = Tree.list("row", List.filled_by(400, index => Tree.number("int", index + 1)))
+  original = row(List.filled_by(400, index => index + 1))
   for gaps in [false, true] {
-    start = Clock.monotonic()
-    report = generalize
-      .explain(
-        original,
-        (kind, edit rng) => if kind == "int" {
-          Tree.number(kind, rng.between(-100, 100))
-        } else {
-          none
-        },
-        _ => :failed("boom"),
-        Options { gaps, max_calls: 300 },
-      )
-      .report()
-
-    took = Clock.monotonic() - start
-    if took >= 2s { fail TooSlow { gaps, took } }
-    if not report.ends_with("the search stopped at max_calls (300)") { fail WrongEnding { gaps } }
+    run = timed(original, hundreds, _ => true, Options { gaps, max_calls: 300 })
+    search = "a search with gaps: {gaps}"
+    check(run.took < 2s, "under 2 s for {search}, and not {run.took}")
+    check(run.report.ends_with("the search stopped at max_calls (300)"), "a stop for {search}")
   }
 }
