@@ -1,13 +1,20 @@
 # generalize
 
-Even a small counterexample leaves you guessing which details matter. This Stet package turns one
-failing value into a template that shows which parts can be anything, which must be equal and which
-must stay exactly as they are. It comes with the trials that support it, and with nearby inputs that
-pass and so mark its limits.
+When a test fails on some input, even a small one leaves you guessing which details matter. This
+Stet package turns that one failing value into a template. The template shows which parts can be
+anything, which must be equal and which must stay exactly as they are. It comes with the trials that
+support it, and with nearby inputs that pass.
 
-Add it with `stet add DIR you/generalize`, where DIR is this folder. Then give `explain` the failing
-value as a tree, a generator for each kind of node, and your test.
-
+## Try it
+The package has one main function, `explain`. You give it the failing value as a tree, a generator
+of replacements and your test. To try it, make a program in some other folder, and add the package
+to it. DIR is the path of this folder.
+```sh
+stet new try tool empty
+cd try
+stet add DIR you/generalize
+```
+Put this in src/main.stet:
 ```stet
 import random
 import you/generalize { Outcome, Tree }
@@ -32,6 +39,7 @@ fn main() {
   Console.print(finding.report())
 }
 ```
+Then `stet run` prints this report:
 ```
 larger(?a, ?a) where ?a is any int that is negative
 Fails with: wrong answer
@@ -45,18 +53,24 @@ Limits:
 Not shown to matter:
   the root must be larger(_, _)
 ```
-[demo/main.stet](demo/main.stet) is a longer example. It finds that a simplifier goes wrong on any
-expression divided by itself.
+The first line is the template. Its `?a` is a *wildcard*, which stands for any value of a kind. This
+one has a *condition*, since it must be negative, and it's a *tie*, since its two places must be
+equal. A condition with a threshold, such as "negative" or "at least 10", is a *bound*. Each thing
+that a template asks of an input is a *rule*, and an input *fits* if it meets them all. A *trial* is
+a call of your test, and a rule's *limit* is a trial that passed and broke only that rule.
+
+For a longer example, run `stet run demo/main.stet` in this folder. It finds that a simplifier goes
+wrong on any expression divided by itself.
 
 ## What you supply
-- **A tree,** made with `Tree.node(kind, tag, children)`, `Tree.list(kind, items)`,
-  `Tree.number(kind, n)` and `Tree.string(kind, text)`. A part is only replaced by another of its
-  kind. Your test reads a tree's `kind`, `label` and `children`, or calls `at(place)`, where a place
-  lists the child to take at each level.
-- **A generator,** which returns a random tree of the kind that it's asked for, or none if it has
+- **The failing value is a tree.** You make it with `Tree.node(kind, tag, children)`,
+  `Tree.list(kind, items)`, `Tree.number(kind, n)` and `Tree.string(kind, text)`. A part is only
+  replaced by another of its kind. Your test reads a tree's `kind`, `label` and `children`, or calls
+  `at(place)`, where a place lists the child to take at each level.
+- **The generator** returns a random tree of the kind that it's asked for, or none if it has
   none. The search only uses nodes from the generator and from the original, so have the generator
   produce edge cases, such as 0, now and then.
-- **A test,** which returns `:passed`, `:failed(reason)` or `:invalid`. Two failures are the same if
+- **The test** returns `:passed`, `:failed(reason)` or `:invalid`. Two failures are the same if
   their reasons are equal, so keep the input's own values out of the reason. If the code under test
   can panic, call it inside `tasks.isolated`, and turn the panic into a reason.
 
@@ -76,6 +90,8 @@ these:
 | `max_calls` | none | How many times your test may be called, which is at least 1. A search that wants more is [cut short](#stopping-early) |
 
 ## What you get
+`explain` returns a `Finding`.
+
 | In a `Finding` | What it is |
 |-|-|
 | `report()` | A summary like the one above |
@@ -87,55 +103,10 @@ these:
 | `was_cut_short` | Whether the search stopped because it wanted more calls than `max_calls` |
 | `trials` | Each input that was tested after the original, with its outcome |
 
-A template rests on samples, so an input that wasn't tried may fit it and still pass. It says
-nothing about invalid inputs, and it may not be the only template that holds, or the widest. A limit
-shows that a rule can't just be dropped, and not that every input that breaks it passes.
-
-## How it searches
-It takes the largest parts first. Each is replaced alone, and then beside the wildcards found so
-far: with the same value as one of them, with some of them replaced, and with all of them replaced.
-
-Equal parts that can't go by themselves are tried in groups that share one value, smallest group
-first. What's left is tried with a condition, widest first: negative, positive, not negative, not
-positive, nonzero, even, odd, any number, nonempty, at least or at most the original's value, or at
-least its length. A wildcard has at most one condition.
-
-A bound is "at least", "at most", "at least N long", or a plain name for one, such as "positive". It
-moves outward from the original through the drawn values, skipping the invalid ones, and only to a
-value that failed the same way. It stops where the next valid one passes or fails in another way,
-alone or beside the other wildcards. So if your test fails from 10 up, both 90 and 100 give "at
-least 10". The stretch that a bound gains gets `required` valid trials of its own, or all of its
-valid draws if there are fewer.
-
-Equal parts have so many places and groups that some can miss a rare pass by luck. So once their
-trials have led to a withdrawal three times, the search reuses the passes that it has seen. A
-wildcard is first tried with what ruled it out in an equal part's places, and a bound is also tried
-in the input that stopped the last one.
-
-**A bound is only as exact as the draws.** If the generator only gives multiples of 25, that test
-gets "at least 25". And a few passing values inside a long stretch can be missed.
-
-Shrink a counterexample first. With the defaults, a wildcard costs up to about 250 valid calls of
-your test, and about twice that if its bound moves. A bound that has to be drawn back pays that
-again each time. A part that matters costs a few, and a node that only holds such parts about 50.
-Invalid inputs come on top, and can cost a part or group a few thousand calls. Every trial is kept,
-so memory grows with the square of the original's size, and time faster still. With a test that
-takes no time:
-
-| A list of numbers that | Calls | Time | Memory |
-|-|-:|-:|-:|
-| has 100, and all can be anything | 24,000 | 0.6 s | 140 MB |
-| is the same, but half of the draws are invalid | 94,000 | 1.2 s | 260 MB |
-| has 100, and each has a bound that moves | 56,000 | 2 s | 160 MB |
-| has 400, and all can be anything | 100,000 | 11 s | 2 GB |
-| has 400, and each has a bound that moves | 230,000 | 60 s | 2.2 GB |
-| has 30 equal ones, and a limit on their sum | 15,000 | 0.4 s | 30 MB |
-| has 100 equal ones, and a limit on their sum | 51,000 | 8 s | 210 MB |
-| has 20 equal ones, and every change is invalid | 350,000 | 2 s | 300 MB |
-
-## Gaps
+### Gaps
 With `gaps: true`, a template also says where a list can have other items. A gap prints as `...`,
-and stands for zero or more values of the kind of the list's items. For a stale cache, you might get:
+and stands for zero or more values of the kind of the list's items. For a stale cache, you might
+get:
 ```
 [..., put(?a, ?b), ..., del(?a), get(?a), ...] where ?a is any key, ?b is any int
 ```
@@ -145,52 +116,17 @@ a gap only needs its kind and enough items, and each spot in it with no gap is a
 [put(0, 0), del(0), put(0, 0), get(0)] passes: nothing may come between the parts at [1] and [2]
 ```
 One input may be the limit of several rules, and `broken_rules` goes by a lining up that breaks the
-fewest. For nearness, an item that's added or removed changes only its own nodes. **Lists of 256 items
-or more get a simpler measure.** The items that two lists share at their start and end are left out,
-and if both still have 256 or more, those are compared place by place. So a limit or another failure
-that's shown for such a list may not be the very nearest.
+fewest. For nearness, an item that's added or removed changes only its own nodes.
 
 Each of `template.gaps` has a `kind`, the place of its `list` in the original, and a `start` and an
 `end`. It takes the place of the original's items from `start` up to, but not including, `end`. If
 the two are equal, it lies just before the item at `start`, or at the list's end.
 
-Gaps are found after the wildcards, from left to right, in every list outside them that has items,
-all of one kind.
-- A gap needs `required` valid trials that add runs of one, two and three drawn items there. A run
-  of 20 and each of the list's own items are tried on top of those, and can only rule it out.
-- The template needs as many with items in every gap and every wildcard replaced.
-- A wildcard with no condition and no tie becomes a gap itself, if that gap holds and the original
-  still fails the same way without it and those that have already gone.
-- When an item is to become a gap, and for each gap that's tried while such a gap stands, up to
-  `required` different valid inputs that would fit are tried too. Each has a random choice of which
-  gaps are empty and which wildcards are replaced. These come on top of the required trials, and can
-  only rule something out. **A pass that needs one choice among very many can still be missed.**
-
-A gap costs about 100 valid calls, or 150 with those choices, and one more for each different item of
-its list. Invalid inputs come on top, and can cost a gap a few thousand.
-
-| A list of numbers, with `gaps` on, that | Calls | Time | Memory |
-|-|-:|-:|-:|
-| has 100 that stay, with 101 gaps | 21,000 | 0.6 s | 140 MB |
-| has 100, and all become one gap | 74,000 | 1.3 s | 380 MB |
-| has 200 with a bound each, and 201 gaps | 137,000 | 16 s | 1.7 GB |
-| starts with the 100 of another list, with 100 ties and one gap | 24,000 | 6 s | 170 MB |
-| has 300, and all become one gap | 346,000 | 16 s | 4.4 GB |
-| has 400 that stay, and one gap after them | 1,600 | 33 s | 20 MB |
-| only has to be 2,048 long, with rows of up to 4,096 drawn | 58 | 4.5 s | 730 MB |
-
-**Many ties among many gaps are slow.** Without ties, `fits` takes time in proportion to the input's
-size. Ties are quick too if each has a place that's in no list with more than one gap. Otherwise, it
-may have to try each combination of their values. One tie takes 10 ms on a list of 1,000, but for
-two, a list of 1,000 that nearly fits in many ways took 3 s, and 18 s for `broken_rules`. A search
-and its report took 0.4 s with 10 ties in one list, and 8 s with 15. With 20, it was stopped after
-40 s.
-
-## Stopping early
+### Stopping early
 If your test is slow, say how many calls you can afford, as in `Options { max_calls: 200 }`. Every
-call counts, including the one for the original, those for invalid or repeated inputs, and those that
-look for limits. The search makes the same calls in the same order as it would without the option,
-and if it needs no more than that, you get the same finding.
+call counts, including the one for the original, those for invalid or repeated inputs, and those
+that look for limits. The search makes the same calls in the same order as it would without the
+option, and if it needs no more than that, you get the same finding.
 
 If it wants another call, it stops there. The finding's `was_cut_short` is then true, and its report
 ends with:
@@ -199,12 +135,14 @@ Not fully searched:
   the search stopped at max_calls (200)
 ```
 The template has the wildcards and gaps that had been found, and the rest of the original stays as
-it is. So a part may be fixed only because the search never came to it, and a longer search might
-have withdrawn one of those wildcards or gaps. The support, limits, other failures and `unconfirmed`
-come from the trials that were made. Limits are looked for last, so there may be fewer, or farther
-ones.
+it is. The support, limits, other failures and `unconfirmed` come from the trials that were made.
 
-## What's proved
+## What's proved and what's only tested
+In short, it's proved that a template agrees with its trials. Your original fits it, no trial that
+passed does, and each wildcard and gap has the required support. That the search finds a good
+template, and that the report prints it correctly, is only tested.
+
+### Proved
 These hold of every finding that `explain` returns, whatever the generator and the test answer, even
 if the test is flaky, however far a bound moved, and wherever the search was cut short.
 - An input fits a template with no gaps just when it's the original with nothing changed outside the
@@ -248,33 +186,153 @@ breaking a rule for these proofs, without using the code that they're about.
   printed.
 
 ### Checked at run time
-A wildcard that would overlap another is a bug in the search, and panics. So does a gap that would
-lie inside a wildcard, or cover anything but a wildcard with no condition and no tie.
+A wildcard that would overlap another, or be added after a gap, is a bug in the search, and panics.
+So does a gap that would lie inside a wildcard, or cover anything but a wildcard with no condition
+and no tie.
 
 ### Only tested
 Most of these are tested on generated searches, against a separate model or a planted template.
-- that a search never calls your test more than `max_calls` times, that it makes the first of the
-  calls that it would without the option, that it says it was cut short just when it wanted another,
-  and that otherwise its finding is the same
-- that the printed template says what fits, that no tag is printed as something else would be, and
-  that no reason, kind or predicate's name breaks up the report's lines
-- that the search finds the wildcards, ties and conditions that are there to find, including your
-  own predicates, and finds the same ones when most inputs are invalid
-- that a bound stands at a value that failed, that no valid draw was left between it and what
-  stopped it, and that the stretch it gained has trials of its own
-- that your test only gets nodes from the generator or the original
-- that invalid inputs never make the search give up on a part while it has draws left
-- that it finds a pass that's hidden in one setting of up to six flags, in two parts being equal, or
-  at an edge of the valid values
-- that the search finds the gaps that are there to find, and that the original failed without the
-  items that became gaps
-- that it finds a pass that's hidden in one choice of which lists are empty and which flags are on,
-  among up to three of them
-- that with gaps, `broken_rules` goes by a lining up that breaks the fewest
-- that a rule has a limit if a trial passed that would fit without it, and that it's the nearest
-- `support()`, `unconfirmed` and `not_fully_searched`
+- A search never calls your test more than `max_calls` times, and makes the first of the calls that
+  it would without the option. It says that it was cut short just when it wanted another, and
+  otherwise its finding is the same.
+- The printed template says what fits, and no tag is printed exactly as something else would be. No
+  reason, kind or predicate's name breaks up the report's lines.
+- The search finds the wildcards, ties and conditions that are there to find, including your own
+  predicates, and finds the same ones when most inputs are invalid.
+- A bound stands at a value that failed, no valid draw was left between it and what stopped it, and
+  the stretch that it gained has trials of its own.
+- Your test only gets nodes from the generator or the original.
+- Invalid inputs never make the search give up on a part while it has draws left.
+- The search finds a pass that's hidden in one setting of up to six flags, in two parts being equal,
+  or at an edge of the valid values.
+- It finds the gaps that are there to find, and the original failed without the items that became
+  gaps.
+- It finds a pass that's hidden in one choice of which lists are empty and which flags are on, among
+  up to three of them.
+- With gaps, `broken_rules` goes by a lining up that breaks the fewest.
+- A rule has a limit if a trial passed that would fit without it, and that limit is the nearest.
+- `support()`, `unconfirmed` and `not_fully_searched` list what they should.
 
 The report's wording, how gaps are printed, the runs that a gap is tried with, the options' budgets,
-the refusals, the order in which values are tried, what a search keeps when it's cut short and how
-soon it then returns are tested by examples. The scripts in test/ time searches with a high
-`max_groups`, equal numbers that share a sum, many ties beside one gap, and long lists.
+the refusals, the order in which values are tried and what a search keeps when it's cut short are
+tested by examples. So is the speed of a few large searches.
+
+## Known limits
+### A template can be too wide
+- It rests on samples, so an input that wasn't tried may fit it and still pass. It says nothing
+  about invalid inputs.
+- Even an obvious pass can fit. Bounds on a sum can be too wide, and "at least 3 long" can stand in
+  for "unsorted". A gap can let in the very value whose absence is the cause, as for a list with no
+  0, or a key that isn't in a list.
+- A few passing values inside a long stretch of a bound can be missed. So can a pass that needs one
+  choice among very many of which gaps are empty and which wildcards are replaced.
+
+### A template can be too narrow
+- It may not be the only template that holds, or the widest. A rule's limit shows that the rule
+  can't just be dropped, and not that every input that breaks it passes.
+- A wildcard has at most one condition. It can't be a range, or be less than another wildcard, so a
+  report may say "must be 15" though 14 fails too.
+- A bound is only as exact as the draws. If your test fails from 10 up, and the generator only gives
+  multiples of 25, you get "at least 25".
+
+### A report can mislead
+- One that's cut short may say that a part must stay as it is, though the search was still trying
+  that part or never came to it. A longer search might also have withdrawn one of its wildcards or
+  gaps. Limits are looked for last, so there may be fewer, or farther ones.
+- For a list of 256 items or more, a limit or another failure that's shown may not be the very
+  nearest. With `gaps` on, the items that two lists share at their start and end are left out, and
+  if both still have 256 or more, those are compared place by place.
+- A tag's outer spaces aren't quoted.
+
+### A search can be slow
+- Every trial is kept, so memory grows with the square of the original's size, and time faster
+  still. Shrink a counterexample first.
+- `max_calls` doesn't limit the time. With one call, a chain 2,000 deep took 23 s. With 8,000 calls
+  and `gaps` on, the report on 20 repeated numbers took two minutes.
+- With `gaps` on, a table that only has to be long is slow. For 30 rows of 30 it took 19 s, against
+  1.5 s with it off, and 60 rows of 60 were stopped after 150 s.
+- One gap after many items that stay is slow too. For 400 items it takes 33 s.
+- Many ties among many gaps are slow, since `fits` may have to try each combination of their values.
+  One tie takes 10 ms on a list of 1,000, but for two, a list of 1,000 that nearly fits in many ways
+  took 3 s, and 18 s for `broken_rules`. A search and its report took 0.4 s with 10 ties in one
+  list, and 8 s with 15. With 20, it was stopped after 40 s.
+- The times in the [tables of costs](#what-it-costs) depend on the input. Another list of 400 moving
+  bounds took 134 s.
+
+## How it searches
+It takes the largest parts first. Each is replaced alone, and then beside the wildcards found so
+far: with the same value as one of them, with some of them replaced, and with all of them replaced.
+
+Equal parts that can't go by themselves are tried in groups that share one value, smallest group
+first. What's left is tried with a condition, widest first: negative, positive, not negative, not
+positive, nonzero, even, odd, any number, nonempty, at least or at most the original's value, or at
+least its length.
+
+A bound is "at least", "at most", "at least N long", or a plain name for one, such as "positive". It
+moves outward from the original through the drawn values, skipping the invalid ones, and only to a
+value that failed the same way. It stops where the next valid one passes or fails in another way,
+alone or beside the other wildcards. So if your test fails from 10 up, both 90 and 100 give "at
+least 10". The stretch that a bound gains gets `required` valid trials of its own, or all of its
+valid draws if there are fewer.
+
+Equal parts have so many places and groups that some can miss a rare pass by luck. So once their
+trials have led to a withdrawal three times, the search reuses the passes that it has seen. A
+wildcard is first tried with what ruled it out in an equal part's places, and a bound is also tried
+in the input that stopped the last one.
+
+Gaps are found after the wildcards, from left to right, in every list outside them that has items,
+all of one kind.
+- A gap needs `required` valid trials that add runs of one, two and three drawn items there. A run
+  of 20 and each of the list's own items are tried on top of those, and can only rule it out.
+- The template needs as many with items in every gap and every wildcard replaced.
+- A wildcard with no condition and no tie becomes a gap itself, if that gap holds and the original
+  still fails the same way without it and those that have already gone.
+- When an item is to become a gap, and for each gap that's tried while such a gap stands, up to
+  `required` different valid inputs that would fit are tried too. Each has a random choice of which
+  gaps are empty and which wildcards are replaced. These come on top of the required trials, and can
+  only rule something out.
+
+## What it costs
+With the defaults, a wildcard costs up to about 250 valid calls of your test, and about twice that
+if its bound moves. A bound that has to be drawn back pays that again each time. A part that matters
+costs a few, and a node that only holds such parts about 50. Invalid inputs come on top, and can
+cost a part or group a few thousand calls. The tables are for a test that takes no time.
+
+| A list of numbers that | Calls | Time | Memory |
+|-|-:|-:|-:|
+| has 100, and all can be anything | 24,000 | 0.6 s | 140 MB |
+| is the same, but half of the draws are invalid | 94,000 | 1.2 s | 260 MB |
+| has 100, and each has a bound that moves | 56,000 | 2 s | 160 MB |
+| has 400, and all can be anything | 100,000 | 11 s | 2 GB |
+| has 400, and each has a bound that moves | 230,000 | 60 s | 2.2 GB |
+| has 30 equal ones, and a limit on their sum | 15,000 | 0.4 s | 30 MB |
+| has 100 equal ones, and a limit on their sum | 51,000 | 8 s | 210 MB |
+| has 20 equal ones, and every change is invalid | 350,000 | 2 s | 300 MB |
+
+A gap costs about 100 valid calls, or 150 with those choices, and one more for each different item
+of its list. Invalid inputs come on top, and can cost a gap a few thousand.
+
+| A list of numbers, with `gaps` on, that | Calls | Time | Memory |
+|-|-:|-:|-:|
+| has 100 that stay, with 101 gaps | 21,000 | 0.6 s | 140 MB |
+| has 100, and all become one gap | 74,000 | 1.3 s | 380 MB |
+| has 200 with a bound each, and 201 gaps | 137,000 | 16 s | 1.7 GB |
+| starts with the 100 of another list, with 100 ties and one gap | 24,000 | 6 s | 170 MB |
+| has 300, and all become one gap | 346,000 | 16 s | 4.4 GB |
+| has 400 that stay, and one gap after them | 1,600 | 33 s | 20 MB |
+| only has to be 2,048 long, with rows of up to 4,096 drawn | 58 | 4.5 s | 730 MB |
+
+Without ties, `fits` takes time in proportion to the input's size. Ties are quick too if each has a
+place that's in no list with more than one gap.
+
+## Working on the package
+- [generalize.stet](generalize.stet) has all that a caller can use, and src/ has the code. To follow
+  a search, start at [src/explain.stet](src/explain.stet). A .tests file beside a module tests that
+  module, and src/samples.tests has the trees and generators that all of the tests share.
+- tests/ holds the tests that use the package as a caller does, with a file for each subject. It
+  also holds their helpers, in searches.tests and generated.tests, and the slow models that they're
+  checked against, in model.tests and gap_model.tests. `stet test` runs them.
+- test/ holds scripts that time large searches in a real build, since a test's clock isn't real.
+  `stet test --scripts` runs those too.
+- `stet prove` proves the claims, and [NOTES.md](NOTES.md) lists the rules that a change has to
+  keep.
