@@ -262,6 +262,7 @@ tested by examples. So is the speed of a few large searches.
 ## How it searches
 It takes the largest parts first. Each is replaced alone, and then beside the wildcards found so
 far: with the same value as one of them, with some of them replaced, and with all of them replaced.
+If a later trial shows that a wildcard or a gap was wrong, it's withdrawn and tried again.
 
 Equal parts that can't go by themselves are tried in groups that share one value, smallest group
 first. What's left is tried with a condition, widest first: negative, positive, not negative, not
